@@ -1,0 +1,12 @@
+// The roles at a school. Each may do all that those of a lower rank may.
+import json { Json }
+
+// An account stores its rank, so these numbers can't change.
+pub table Role | rank: Int {
+  student      | 0
+  instructor   | 1
+  manager      | 2
+  owner        | 3
+}
+
+pub Role is Json
