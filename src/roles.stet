@@ -10,3 +10,7 @@ pub table Role | rank: Int {
 }
 
 pub Role is Json
+
+pub fn of_rank(rank: Int) -> Role {
+  Role.all.first_where(role => role.rank == rank) else panic("every account has a role's rank")
+}
