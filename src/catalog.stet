@@ -1,5 +1,7 @@
 // How a school describes what it teaches.
+import bitset { BitSet }
 import json { Json }
+import ./difficulty { Combination, Difficulty, Feature, Level }
 
 pub type Name = Text where is_name(it), "must be 1 to 40 lower-case letters, digits or hyphens"
 
@@ -9,7 +11,10 @@ fn is_name(text: Str) -> Bool {
 
 pub type Subject = vehicle | route | conditions
 
-pub data Variant { name: Name, harder_than: List<Name> = [] }
+// A refusal names a level among the features, so the two can't share a name.
+pub type FeatureName = Name where Level.from_name(it) is none, "can't be yard, escorted or road"
+
+pub data Variant { name: FeatureName, harder_than: List<Name> = [] }
 
 pub type Variants = List<Variant>
   where is_easiest_first(it),
@@ -33,3 +38,30 @@ fn is_easiest_first(variants: [Variant]) -> Bool {
 // its alternatives. Two of them needn't be comparable, as a tanker and a long trailer aren't.
 pub data Respect { describes: Subject, features: Variants }
 pub Respect is Json
+
+// The school's features, each with how hard it is. Skills are numbered afresh in each Ranking, so
+// compare only difficulties that come from the same one, and never store them.
+pub type Ranking { features: Map<Text, Feature> }
+
+pub fn Ranking.new(respects: [Respect]) -> Ranking {
+  var ranking = Ranking { features: Map() }
+  for respect in respects {
+    for variant in respect.features {
+      var difficulty = Difficulty { level: :yard, skills: BitSet.of([ranking.features.size]) }
+      for easier in variant.harder_than { difficulty.raise_to(ranking.feature(easier).difficulty) }
+      ranking.features[variant.name] = Feature { name: variant.name, difficulty }
+    }
+  }
+
+  ranking
+}
+
+fn Ranking.feature(self, name: Str) -> read Feature {
+  @features.get(name) else panic("a feature that is in use is never removed")
+}
+
+pub fn Ranking.combination(self, level: Level, names: [Text]) -> Combination {
+  var combination = Combination(level)
+  for name in names { combination.add(@feature(name)) }
+  combination
+}

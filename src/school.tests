@@ -22,6 +22,7 @@ test "a respect lists different features, easiest first" {
     for features in [
       "",
       `{"name":"Not A Name"}`,
+      `{"name":"road"}`,
       `{"name":"a"},{"name":"a"}`,
       `{"name":"a","harder_than":["a"]}`,
       `{"name":"a","harder_than":["b"]},{"name":"b","harder_than":["a"]}`,
