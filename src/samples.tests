@@ -1,0 +1,38 @@
+// A small school for the tests of the rules.
+import ./catalog { Ranking, Respect, Variant }
+import ./difficulty { Combination, Level }
+import ./history { Check }
+
+fn ranking() -> Ranking {
+  gearbox = Respect {
+    describes: :vehicle,
+    features: [
+      Variant { name: "automatic" },
+      Variant { name: "manual", harder_than: ["automatic"] },
+    ],
+  }
+
+  trailer = Respect {
+    describes: :vehicle,
+    features: [
+      Variant { name: "short" },
+      Variant { name: "long", harder_than: ["short"] },
+      Variant { name: "tanker", harder_than: ["short"] },
+    ],
+  }
+
+  Ranking([gearbox, trailer])
+}
+
+// Reads a level and then features, as in "road manual long".
+pub fn combination(description: Str) -> Combination {
+  words = description.words().map(word => "{word}")
+  level = Level.from_name(words[0]) else panic("a description begins with a level")
+  ranking().combination(level, words[1..])
+}
+
+pub fn on_day(day: Int) -> Moment { Moment.epoch() + 24h * day }
+
+pub fn taken(description: Str, day: Int) -> Check {
+  Check { id: "day {day}", at: on_day(day), combination: combination(description) }
+}
