@@ -1,11 +1,11 @@
 // Decides what a student is cleared for, and explains each refusal.
 import json { Json }
-import ./difficulty { Combination, Difficulty }
+import ./difficulty { Combination, Difficulty, Level }
 import ./history { Check, History }
 
-pub type ReasonKind = not_passed | suspended
+pub type ReasonKind = not_passed | suspended | lapsed
 
-// `assessment` is the pass that came closest, or the check that was failed.
+// `assessment` is the pass that came closest, the check that was failed or the pass that lapsed.
 pub data Reason { kind: ReasonKind, features: List<Text>, assessment: Text? }
 pub Reason is Json
 
@@ -41,7 +41,52 @@ pub fn Standing.clears(self, wanted: Difficulty) -> Bool {
 fn Standing.supports(self, wanted: Difficulty) -> Bool {
   claim result == @history.supports(wanted)
 
-  @history.passes.any(pass => pass.combination.difficulty.covers(wanted))
+  @supports_from(:road, wanted)
+    or @supports_from(:escorted, wanted)
+    or @supports_from(:yard, wanted)
+}
+
+// Passes at one level survive the same gap, so the drives are read once for all of them.
+fn Standing.supports_from(self, level: Level, wanted: Difficulty) -> Bool {
+  claim result == any pass in @history.passes {
+    is_cover_at(pass, level, wanted) and @history.is_current(pass, wanted)
+  }
+
+  if not @history.passes.any(pass => is_cover_at(pass, level, wanted)) { return false }
+
+  allowed = @history.gap_allowed(level, wanted.level)
+  since = in_practice_since(@history, wanted, allowed)
+  @history.passes.any(pass => is_cover_at(pass, level, wanted) and since - pass.at <= allowed)
+}
+
+fn is_cover_at(pass: Check, level: Level, wanted: Difficulty) -> Bool {
+  pass.combination.difficulty.level == level and pass.combination.difficulty.covers(wanted)
+}
+
+// The start of the run of drives, each at least as hard as `wanted`, that reaches the present with
+// no gap over `allowed`. If there's no such run, it's the present.
+fn in_practice_since(history: History, wanted: Difficulty, allowed: Duration) -> Moment {
+  claim result <= history.now and not history.drove_before(result, allowed, wanted)
+  claim every moment: Moment {
+    if result < moment <= history.now { history.drove_before(moment, allowed, wanted) }
+  }
+
+  var since = history.now
+  for at, drive in reverse history.drives {
+    invariant since <= history.now
+    invariant every moment: Moment {
+      if since < moment <= history.now { history.drove_before(moment, allowed, wanted) }
+    }
+
+    invariant every i in at..history.drives.size {
+      history.drives[i].at >= since or not history.drives[i].difficulty.covers(wanted)
+    }
+
+    if since - drive.at > allowed { break }
+    if drive.at < since and drive.difficulty.covers(wanted) { since = drive.at }
+  }
+
+  since
 }
 
 // Every reason to refuse. The student is cleared if there are none.
@@ -66,12 +111,32 @@ pub fn Standing.reasons_against(self, wanted: Combination) -> List<Reason> {
   var reasons = @open_failures
     .filter(failure => wanted.difficulty.covers(failure.combination.difficulty))
     .map(suspension)
-  if not @supports(wanted.difficulty) { reasons.push(@missing_pass(wanted)) }
+  if not @supports(wanted.difficulty) { reasons.push(@lapse(wanted) else @missing_pass(wanted)) }
   reasons
 }
 
 fn suspension(failure: Check) -> Reason {
   Reason { kind: :suspended, features: failure.combination.names(), assessment: failure.id }
+}
+
+// For a combination that no current pass supports, names what was missing from the closest drive in
+// the gap. Returns none if no pass ever covered it.
+fn Standing.lapse(self, wanted: Combination) -> Reason? {
+  claim (result is none)
+    == every pass in @history.passes { not pass.combination.difficulty.covers(wanted.difficulty) }
+  claim if result is some(reason) { not reason.features.is_empty() }
+
+  covering = @history.passes.filter(pass => pass.combination.difficulty.covers(wanted.difficulty))
+  latest = try covering.max_by(pass => pass.at)
+  allowed = @history.gap_allowed(latest.combination.difficulty.level, wanted.difficulty.level)
+  gap_end = in_practice_since(@history, wanted.difficulty, allowed)
+  in_gap = @history.drives.filter(drive => drive.at < gap_end and gap_end - drive.at <= allowed)
+  features = match in_gap.min_by(drive => wanted.beyond(drive.difficulty).size) {
+    some(closest) => wanted.beyond(closest.difficulty)
+    none => wanted.names()
+  }
+
+  Reason { kind: :lapsed, features, assessment: latest.id }
 }
 
 fn Standing.missing_pass(self, wanted: Combination) -> Reason {

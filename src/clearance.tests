@@ -1,12 +1,11 @@
-import ./samples { combination, taken }
+import ./history { Drive }
+import ./samples { combination, history_of, on_day, taken }
 
 fn answer(history: History, wanted: Str) -> Text {
   reasons = Standing(history).reasons_against(combination(wanted))
   if reasons.is_empty() { return "cleared" }
   reasons.map(reason => "{reason.kind.name}: {reason.features.join(" ")}").join(", ")
 }
-
-fn history_of(passes: [Check], failures: [Check] = []) -> History { History { passes, failures } }
 
 expect answer(history_of([]), "yard automatic short") == "not_passed: yard automatic short"
 expect answer(history_of([]), "yard") == "not_passed: yard"
@@ -47,4 +46,29 @@ test "only one later pass that is at least as hard ends a suspension" {
   expect answer_after_retests([taken("yard manual long", 5)]) == suspended
   expect answer_after_retests([taken("road manual short", 6), taken("road automatic long", 7)])
     == suspended
+}
+
+// A student who passed on the road in a manual with a long trailer on day 0.
+fn graduate(today: Int, drove: Str = "yard", days: [Int] = []) -> History {
+  drives = days.map(day => Drive { at: on_day(day), difficulty: combination(drove).difficulty })
+  History { ..history_of([taken("road manual long", 0)]), drives, now: on_day(today) }
+}
+
+test "an unused pass narrows by one level for each gap" {
+  (level, last_day) = each(("road", 90), ("escorted", 180), ("yard", 270))
+  expect answer(graduate(last_day), "{level} manual") == "cleared"
+  expect answer(graduate(last_day + 1), "{level} manual") == "lapsed: {level} manual"
+}
+
+test "driving keeps up only what it is at least as hard as" {
+  history = graduate(300, "road automatic long", [90, 180, 180, 270])
+  expect answer(history, "road automatic short") == "cleared"
+  expect answer(history, "yard manual short") == "lapsed: manual"
+  expect answer(graduate(100, "yard manual long", [50]), "road manual long") == "lapsed: road"
+}
+
+test "driving after a gap, or in the future, doesn't close it" {
+  history = graduate(each(95, 120), "road manual long", [100, 110])
+  expect answer(history, "road manual") == "lapsed: road manual"
+  expect answer(history, "escorted manual") == "cleared"
 }

@@ -1,10 +1,25 @@
-// What a student has done, and the school's rules about it in their plainest form. The rules here
-// never run. clearance.stet is proved to agree with them.
-import ./difficulty { Combination, Difficulty }
+// What a student has done, and the school's rules about it in their plainest form. The spec
+// functions never run. clearance.stet is proved to agree with them.
+import ./difficulty { Combination, Difficulty, Level }
 
 pub data Check { id: Text, at: Moment, combination: Combination }
 
-pub data History { passes: List<Check>, failures: List<Check> }
+// A time when the student was given keys.
+pub data Drive { at: Moment, difficulty: Difficulty }
+
+pub data History {
+  passes: List<Check>,
+  failures: List<Check>,
+  drives: List<Drive>,
+  max_gap: Duration,
+  now: Moment,
+} where max_gap > 0s, every i in 1..drives.size { drives[i - 1].at <= drives[i].at }
+
+// The longest gap that a pass survives: one period at its own level, and one more for each level
+// below that.
+pub fn History.gap_allowed(self, passed: Level, wanted: Level) -> Duration {
+  @max_gap * (1 + passed.rank - wanted.rank)
+}
 
 // A pass at the same moment as the failure isn't later, so a tie leaves the student suspended.
 pub spec fn History.has_made_good(self, failure: Check) -> Bool {
@@ -19,10 +34,44 @@ pub spec fn History.suspends(self, wanted: Difficulty) -> Bool {
   }
 }
 
+// Whether the student drove something at least this hard in the `period` before `moment`.
+pub spec fn History.drove_before(
+  self,
+  moment: Moment,
+  period: Duration,
+  wanted: Difficulty,
+) -> Bool {
+  any drive in @drives {
+    drive.at < moment and moment - drive.at <= period and drive.difficulty.covers(wanted)
+  }
+}
+
+// Whether there has been no moment since the pass at which the student had gone too long without
+// driving something as hard as `wanted`.
+pub spec fn History.is_current(self, pass: Check, wanted: Difficulty) -> Bool {
+  allowed = @gap_allowed(pass.combination.difficulty.level, wanted.level)
+  every moment: Moment {
+    if moment <= @now and moment - pass.at > allowed { @drove_before(moment, allowed, wanted) }
+  }
+}
+
 pub spec fn History.supports(self, wanted: Difficulty) -> Bool {
-  any pass in @passes { pass.combination.difficulty.covers(wanted) }
+  any pass in @passes {
+    pass.combination.difficulty.covers(wanted) and @is_current(pass, wanted)
+  }
 }
 
 pub spec fn History.clears(self, wanted: Difficulty) -> Bool {
   @supports(wanted) and not @suspends(wanted)
+}
+
+// Neither waiting nor more driving brings back a clearance that was lost.
+pub proof fn only_a_pass_restores(earlier: History, later: History, wanted: Difficulty) {
+  require identical(later.passes, earlier.passes), later.max_gap == earlier.max_gap
+  require later.now >= earlier.now
+  require every drive in later.drives {
+    drive.at >= earlier.now or any known in earlier.drives { identical(known, drive) }
+  }
+
+  claim if not earlier.supports(wanted) { not later.supports(wanted) }
 }

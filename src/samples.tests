@@ -1,7 +1,7 @@
 // A small school for the tests of the rules.
 import ./catalog { Ranking, Respect, Variant }
 import ./difficulty { Combination, Level }
-import ./history { Check }
+import ./history { Check, History }
 
 fn ranking() -> Ranking {
   gearbox = Respect {
@@ -35,4 +35,8 @@ pub fn on_day(day: Int) -> Moment { Moment.epoch() + 24h * day }
 
 pub fn taken(description: Str, day: Int) -> Check {
   Check { id: "day {day}", at: on_day(day), combination: combination(description) }
+}
+
+pub fn history_of(passes: [Check], failures: [Check] = []) -> History {
+  History { passes, failures, drives: [], max_gap: 24h * 90, now: on_day(10) }
 }
