@@ -146,3 +146,24 @@ fn Standing.missing_pass(self, wanted: Combination) -> Reason {
   features = wanted.beyond(closest.combination.difficulty)
   Reason { kind: :not_passed, features, assessment: closest.id }
 }
+
+// The easiest assessment that would clear the student for `wanted`.
+pub fn Standing.remedy(self, wanted: Difficulty) -> Difficulty {
+  claim every test: Difficulty { test.covers(result) == @history.would_clear(test, wanted) }
+
+  if not @supports(wanted) { return wanted }
+
+  var remedy = Combination(:yard).difficulty
+  for at, failure in @open_failures {
+    invariant every test: Difficulty {
+      test.covers(remedy) == every done in @open_failures[..at] {
+        if wanted.covers(done.combination.difficulty) { test.covers(done.combination.difficulty) }
+      }
+    }
+
+    failed = failure.combination.difficulty
+    if wanted.covers(failed) { remedy.raise_to(failed) }
+  }
+
+  remedy
+}

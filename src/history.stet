@@ -75,3 +75,25 @@ pub proof fn only_a_pass_restores(earlier: History, later: History, wanted: Diff
 
   claim if not earlier.supports(wanted) { not later.supports(wanted) }
 }
+
+// Whether passing `test` next would leave the student cleared for `wanted`.
+pub spec fn History.would_clear(self, test: Difficulty, wanted: Difficulty) -> Bool {
+  (test.covers(wanted) or @supports(wanted)) and every failure in @failures {
+    if wanted.covers(failure.combination.difficulty) and not @has_made_good(failure) {
+      test.covers(failure.combination.difficulty)
+    }
+  }
+}
+
+pub proof fn would_clear_comes_true(
+  before: History,
+  after: History,
+  pass: Check,
+  wanted: Difficulty,
+) {
+  require identical(after, History { ..before, passes: after.passes })
+  require identical(after.passes, before.passes + [pass])
+  require pass.at >= before.now, every failure in before.failures { pass.at > failure.at }
+
+  claim after.clears(wanted) == before.would_clear(pass.combination.difficulty, wanted)
+}

@@ -1,0 +1,23 @@
+import ./samples { combination, history_of, taken }
+
+fn suggested(history: History, options: [Str]) -> Str {
+  difficulties = options.map(option => combination(option).difficulty)
+  options[best(Standing(history), difficulties) else return "nothing"]
+}
+
+test "the suggestion counts only what is still restricted" {
+  options = ["yard automatic tanker", "yard manual long", "yard manual short"]
+  long = taken("yard manual long", 0)
+  expect suggested(history_of([]), options) == "yard manual long"
+  expect suggested(history_of([long]), options) == "yard automatic tanker"
+  expect suggested(history_of([long, taken("road manual tanker", 1)]), options) == "nothing"
+  expect suggested(history_of([]), []) == "nothing"
+}
+
+test "a suspended student is sent to the easiest test that ends every suspension" {
+  options = ["road manual long", "yard manual long", "yard manual short", "yard automatic long"]
+  passes = [taken("road manual long", 0)]
+  failures = [taken("yard manual short", 1), taken("yard automatic long", 2)]
+  expect suggested(history_of(passes, failures[..1]), options) == "yard manual short"
+  expect suggested(history_of(passes, failures), options) == "yard manual long"
+}
