@@ -39,6 +39,19 @@ fn is_easiest_first(variants: [Variant]) -> Bool {
 pub data Respect { describes: Subject, features: Variants }
 pub Respect is Json
 
+pub data Vehicle { features: List<Name> }
+pub Vehicle is Json
+
+pub type Ground = yard | public
+
+pub data Route { ground: Ground, features: List<Name> }
+pub Route is Json
+
+pub type GapDays = Int where 1 <= it <= 36_500
+
+pub data Policy { max_gap_days: GapDays }
+pub Policy is Json
+
 // The school's features, each with how hard it is. Skills are numbered afresh in each Ranking, so
 // compare only difficulties that come from the same one, and never store them.
 pub type Ranking { features: Map<Text, Feature> }

@@ -10,6 +10,7 @@ import server/http
 import server/members
 import server/saved_state
 import ./accounts
+import ./rejections
 import ./roles { Role }
 import ./school
 import ./state { database }
@@ -44,7 +45,7 @@ pub fn main() {
         port,
         http_config,
         sign_in,
-        http.coded_errors,
+        rejections.respond,
         add_routes,
         store: database.upkeep(),
       )

@@ -1,6 +1,7 @@
 // Helpers for the tests that run the real server on a simulated network, disk and clock.
 import json
 import server/scenarios { TestClient, anonymous, as_user }
+import ./catalog { FeatureName, Respect, Subject, Variant }
 import ./main
 
 pub fn with_server(scene: fn()) {
@@ -21,4 +22,40 @@ pub fn new_person(name: Str, role: Str) -> Text {
 pub fn enroll(manager: TestClient, name: Str, role: Str) -> Person {
   id = manager.post("/people", new_person(name, role)).text_at("id")
   Person { id, client: log_in(name) }
+}
+
+pub fn two_step_respect(describes: Subject, easy: FeatureName, hard: FeatureName) -> Text {
+  harder = Variant { name: hard, harder_than: [easy] }
+  json.encode(Respect { describes, features: [Variant { name: easy }, harder] })
+}
+
+pub fn describe_school(manager: TestClient) {
+  descriptions: List<(Text, Text)> = [
+    ("/respects/gearbox", two_step_respect(:vehicle, "automatic", "manual")),
+    ("/respects/trailer", two_step_respect(:vehicle, "short", "long")),
+    ("/respects/traffic", two_step_respect(:route, "quiet", "busy")),
+    ("/respects/light", two_step_respect(:conditions, "day", "night")),
+    ("/vehicles/pup", `{"features":["automatic","short"]}`),
+    ("/vehicles/mule", `{"features":["manual","short"]}`),
+    ("/vehicles/barge", `{"features":["automatic","long"]}`),
+    ("/vehicles/rig", `{"features":["manual","long"]}`),
+    ("/routes/cones", `{"ground":"yard","features":["quiet"]}`),
+    ("/routes/town", `{"ground":"public","features":["busy"]}`),
+  ]
+  for (path, body) in descriptions { expect manager.put(path, body).status() == 200 }
+}
+
+// A described school, where Ida is an instructor and Ann is a student.
+pub data Cast { owner: TestClient, ida: Person, ann: Person }
+
+pub fn with_school(scene: fn(Cast)) {
+  with_server(() => {
+    owner = log_in("owner")
+    describe_school(owner)
+    scene(Cast {
+      owner,
+      ida: enroll(owner, "ida", "instructor"),
+      ann: enroll(owner, "ann", "student"),
+    })
+  })
 }

@@ -1,14 +1,46 @@
 // The routes by which managers describe the school.
 import error
-import server/http { Request, Response }
+import json { Json }
+import server/http { Request, Response, SignedIn }
 import server/verbs { Verbs }
 import ./access { Manager }
-import ./catalog { Name, Respect }
+import ./catalog { Name, Policy, Respect, Route, Vehicle }
+import ./features
 import ./state { database }
 
 pub fn add_routes(edit router: http.Router<Text>) {
-  // allow(mass-assignment): a manager sets all of a description.
+  router.read("GET /school", show_school)
+
+  // allow(mass-assignment): a manager sets all of a respect.
   router.write("PUT /respects/:name", put_respect)
+  router.write("DELETE /respects/:name", delete_respect)
+
+  // allow(mass-assignment): a manager sets all of a vehicle.
+  router.write("PUT /vehicles/:name", put_vehicle)
+  router.write("DELETE /vehicles/:name", delete_vehicle)
+
+  // allow(mass-assignment): a manager sets all of a route.
+  router.write("PUT /routes/:name", put_route)
+  router.write("DELETE /routes/:name", delete_route)
+
+  // allow(mass-assignment): a manager sets all of the policy.
+  router.write("PUT /policy", put_policy)
+}
+
+data School is Json {
+  respects: Map<Text, Respect>,
+  vehicles: Map<Text, Vehicle>,
+  routes: Map<Text, Route>,
+  policy: Policy,
+}
+
+fn show_school(_: SignedIn<Text>, request: Request) -> School {
+  database.read(request, state => School {
+    respects: state.respects.all().to_map(),
+    vehicles: state.vehicles.all().to_map(),
+    routes: state.routes.all().to_map(),
+    policy: state.policy,
+  })
 }
 
 fn put_respect(manager: Manager, request: Request, name: Name, respect: Respect) -> Response {
@@ -17,7 +49,58 @@ fn put_respect(manager: Manager, request: Request, name: Name, respect: Respect)
       fail error.conflict("another respect has one of these features", code: "feature_taken")
     }
 
+    if state.respects.get(name) is some(current) {
+      features.check_replacement(state, current, respect)
+    }
+
     state.respects.put(name, respect)
     http.json_of(200, respect)
+  })
+}
+
+fn delete_respect(manager: Manager, request: Request, name: Name) -> Response {
+  database.write(request, manager.caller, (state, _) => {
+    features.check_replacement(state, error.found(state.respects.get(name)), none)
+    state.respects.remove(name)
+    http.empty(204)
+  })
+}
+
+fn put_vehicle(manager: Manager, request: Request, name: Name, vehicle: Vehicle) -> Response {
+  database.write(request, manager.caller, (state, _) => {
+    features.check_list(state, :vehicle, vehicle.features)
+    state.vehicles.put(name, vehicle)
+    http.json_of(200, vehicle)
+  })
+}
+
+fn delete_vehicle(manager: Manager, request: Request, name: Name) -> Response {
+  database.write(request, manager.caller, (state, _) => {
+    if not state.vehicles.has(name) { fail error.not_found() }
+    state.vehicles.remove(name)
+    http.empty(204)
+  })
+}
+
+fn put_route(manager: Manager, request: Request, name: Name, route: Route) -> Response {
+  database.write(request, manager.caller, (state, _) => {
+    features.check_list(state, :route, route.features)
+    state.routes.put(name, route)
+    http.json_of(200, route)
+  })
+}
+
+fn delete_route(manager: Manager, request: Request, name: Name) -> Response {
+  database.write(request, manager.caller, (state, _) => {
+    if not state.routes.has(name) { fail error.not_found() }
+    state.routes.remove(name)
+    http.empty(204)
+  })
+}
+
+fn put_policy(manager: Manager, request: Request, policy: Policy) -> Response {
+  database.write(request, manager.caller, (state, _) => {
+    state.policy = policy
+    http.json_of(200, policy)
   })
 }

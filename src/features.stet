@@ -1,0 +1,37 @@
+// Keeps the names of features in step with the school's respects.
+import ./catalog { Respect, Subject, Variant }
+import ./rejections { naming }
+import ./state { State }
+
+// Fails with 400 unless each name is a feature of this subject, in a respect of its own.
+pub fn check_list(state: State, subject: Subject, names: [Text]) {
+  var listed = Set<Text>()
+  for name in names {
+    (respect_name, respect) = state.respects.find(it => it.feature, name)
+      else fail naming(400, "unknown_feature", `there is no feature "{name}"`, name)
+    if respect.describes != subject {
+      fail naming(400, "misplaced_feature", `"{name}" describes something else`, name)
+    }
+
+    if not listed.add(respect_name) {
+      fail naming(400, "repeated_respect", `give only one feature for "{name}"`, respect_name)
+    }
+  }
+}
+
+// Fails with 409 if the replacement drops a feature that is in use, or gives it another subject.
+pub fn check_replacement(state: State, current: Respect, replacement: Respect?) {
+  for Variant { name, .. } in current.features {
+    is_kept = replacement is some(next)
+      and next.describes == current.describes
+      and next.features.any(variant => variant.name == name)
+    if not is_kept and is_in_use(state, name) {
+      fail naming(409, "feature_in_use", `the feature "{name}" is in use`, name)
+    }
+  }
+}
+
+fn is_in_use(state: State, name: Str) -> Bool {
+  state.vehicles.all().values().any(vehicle => vehicle.features.has(name))
+    or state.routes.all().values().any(route => route.features.has(name))
+}
