@@ -44,6 +44,8 @@ pub Vehicle is Json
 
 pub type Ground = yard | public
 
+pub fn Ground.suits(self, level: Level) -> Bool { (self is :yard) == (level is :yard) }
+
 pub data Route { ground: Ground, features: List<Name> }
 pub Route is Json
 

@@ -19,6 +19,18 @@ pub fn check_list(state: State, subject: Subject, names: [Text]) {
   }
 }
 
+// Every condition has to be given. Otherwise leaving one out would make a drive seem easier than it
+// is, and slip past a missing pass or a suspension.
+pub fn check_conditions(state: State, names: [Text]) {
+  check_list(state, :conditions, names)
+  for (respect_name, respect) in state.respects.all().to_list() {
+    is_given = respect.features.any(variant => names.has(variant.name))
+    if respect.describes is :conditions and not is_given {
+      fail naming(400, "missing_condition", `give a condition for "{name}"`, respect_name)
+    }
+  }
+}
+
 // Fails with 409 if the replacement drops a feature that is in use, or gives it another subject.
 pub fn check_replacement(state: State, current: Respect, replacement: Respect?) {
   for Variant { name, .. } in current.features {
@@ -32,6 +44,14 @@ pub fn check_replacement(state: State, current: Respect, replacement: Respect?) 
 }
 
 fn is_in_use(state: State, name: Str) -> Bool {
-  state.vehicles.all().values().any(vehicle => vehicle.features.has(name))
+  state.recorded_features.has(name)
+    or state.vehicles.all().values().any(vehicle => vehicle.features.has(name))
     or state.routes.all().values().any(route => route.features.has(name))
+}
+
+// Clearances are worked out from old records, so the features that those name can never be dropped.
+pub fn keep_for_good(edit state: State, names: [Text]) {
+  for name in names {
+    if not state.recorded_features.has(name) { state.recorded_features.insert(name, ()) }
+  }
 }

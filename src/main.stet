@@ -10,6 +10,7 @@ import server/http
 import server/members
 import server/saved_state
 import ./accounts
+import ./assessments
 import ./rejections
 import ./roles { Role }
 import ./school
@@ -18,6 +19,7 @@ import ./state { database }
 fn add_routes(edit router: http.Router<Text>) {
   accounts.add_routes(edit router)
   school.add_routes(edit router)
+  assessments.add_routes(edit router)
   router.health("/healthz", () => true)
 }
 
@@ -32,7 +34,7 @@ pub fn main() {
   http_config = http.Config {
     max_body: 65_536,
     staff_role: Role.instructor.rank,
-    logged_params: ["id", "name"],
+    logged_params: ["id", "name", "student_id"],
   }
 
   // Check the settings first, since opening the data may upgrade it, and that can't be undone.

@@ -1,6 +1,6 @@
 // Helpers for the tests that run the real server on a simulated network, disk and clock.
 import json
-import server/scenarios { TestClient, anonymous, as_user }
+import server/scenarios { Reply, TestClient, anonymous, as_user }
 import ./catalog { FeatureName, Respect, Subject, Variant }
 import ./main
 
@@ -58,4 +58,25 @@ pub fn with_school(scene: fn(Cast)) {
       ann: enroll(owner, "ann", "student"),
     })
   })
+}
+
+// Reads an outcome, a level, a vehicle, a route and conditions, as in "passed road rig town day".
+pub fn assessment(description: Str, taken_at: Moment? = none) -> Text {
+  words = description.words().map(word => "{word}")
+  json.object()
+    .put("outcome", words[0])
+    .put("level", words[1])
+    .put("vehicle", words[2])
+    .put("route", words[3])
+    .put("conditions", copy words[4..])
+    .put("taken_at", taken_at)
+    .finish()
+}
+
+pub fn Cast.path(self, rest: Str) -> Text { "/students/{@ann.id}/{rest}" }
+
+// Has Ida assess Ann a moment from now, and returns the assessment's id.
+pub fn Cast.assess(self, description: Str, taken_at: Moment? = none) -> ignorable Text {
+  scenarios.wait(1s)
+  @ida.client.post(@path("assessments"), assessment(description, taken_at)).text_at("id")
 }

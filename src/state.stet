@@ -2,6 +2,7 @@
 import server/saved_state { Tx }
 import server/store
 import ./catalog { Policy, Respect, Route, Vehicle }
+import ./records { Assessment }
 import ./roles { Role }
 
 pub data RespectIndexes { feature: store.Index<Text> }
@@ -17,6 +18,10 @@ pub type State {
   pub vehicles: store.Table<Text, Vehicle> = store.Table(),
   pub routes: store.Table<Text, Route> = store.Table(),
   pub policy: Policy = Policy { max_gap_days: 90 },
+  pub recorded_features: store.Table<Text, ()> = store.Table(),
+
+  // A student's records are kept by the student's id, and then their own.
+  pub assessments: store.Table<(Text, Text), Assessment> = store.Table(),
 }
 
 pub State is store.Tables
@@ -28,7 +33,7 @@ pub State is saved_state.Stored {
 
   fn rules(before: State, after: State, edit tx: Tx) {
     // A new table won't compile until it's listed here.
-    State { respects, vehicles, routes, policy } = after
+    State { respects, vehicles, routes, policy, recorded_features: _, assessments } = after
 
     is_manager = tx.role >= Role.manager.rank
     by_managers = respects.all_changes(before.respects, (_, _, _) => is_manager)
@@ -41,6 +46,26 @@ pub State is saved_state.Stored {
       "the school is within its quotas",
       respects.size() <= 32 and vehicles.size() <= 200 and routes.size() <= 100,
       message: "A school can have at most 32 respects, 200 vehicles and 100 routes.",
+    )
+
+    is_staff = tx.role >= Role.instructor.rank
+    signed = assessments.all_changes(before.assessments, (_, was, now) => match (was, now) {
+      (none, some(added)) => is_staff and added.instructor == tx.user_id
+      else => true
+    })
+
+    tx.guard_rule("only staff record assessments, in their own names", signed)
+
+    only_voided = assessments.all_changes(before.assessments, (_, was, now) => match (was, now) {
+      (none, _) => true
+      (some(_), none) => false
+      (some(original), some(edited)) => is_manager
+        and original == Assessment { ..edited, voided: none }
+    })
+
+    tx.guard_rule(
+      "an assessment never changes, except that a manager may void it once",
+      only_voided,
     )
   }
 }

@@ -1,0 +1,58 @@
+import tasks
+import server/scenarios
+import ./scenes { assessment, enroll, with_school }
+
+with scenarios
+
+test "an assessment keeps the features that it was taken with" {
+  with_school(cast => {
+    cast.assess("passed yard pup cones day")
+    expect cast.owner.put("/vehicles/pup", `{"features":["manual","long"]}`).status() == 200
+    expect cast.owner.delete("/respects/light").text_at("error") == "feature_in_use"
+
+    listed = cast.ann.client.get(cast.path("assessments"))
+    expect listed.json_at("items.0.outing.features") == `["automatic","short","quiet","day"]`
+    expect listed.text_at("items.0.instructor") == cast.ida.id
+  })
+}
+
+test "an assessment that makes no sense isn't recorded" {
+  with_school(cast => {
+    for (body, code) in [
+      (assessment("passed yard tram cones day"), "unknown_vehicle"),
+      (assessment("passed yard pup moon day"), "unknown_route"),
+      (assessment("passed road pup cones day"), "wrong_level"),
+      (assessment("passed yard pup town day"), "wrong_level"),
+      (assessment("passed yard pup cones"), "missing_condition"),
+      (assessment("passed yard pup cones day manual"), "misplaced_feature"),
+      (assessment("passed yard pup cones day", Clock.now() + 1h), "in_the_future"),
+    ] {
+      expect cast.ida.client.post(cast.path("assessments"), body).text_at("error") == code
+    }
+
+    expect cast.ida.client.get(cast.path("assessments")).int_at("items.size") == 0
+  })
+}
+
+test "only students are assessed, and they neither record assessments nor see each other's" {
+  with_school(cast => {
+    body = assessment("passed road rig town night")
+    expect cast.ann.client.post(cast.path("assessments"), body).status() == 403
+    expect cast.ida.client.post("/students/{cast.ida.id}/assessments", body).status() == 404
+    expect enroll(cast.owner, "bo", "student").client.get(cast.path("assessments")).status() == 404
+  })
+}
+
+test "a manager voids a mistake once, and it stays on the record" {
+  with_school(cast => {
+    path = cast.path("assessments/{cast.assess("failed yard pup cones day")}/void")
+    body = `{"reason":"wrong student"}`
+    expect cast.ida.client.post(path, body).status() == 403
+    statuses =
+      simulate(only: [], () => tasks.map_index(2, _ => cast.owner.post(path, body).status()))
+    expect statuses.sorted() == [200, 409]
+
+    listed = cast.ann.client.get(cast.path("assessments"))
+    expect listed.text_at("items.0.voided.reason") == "wrong student"
+  })
+}

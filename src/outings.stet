@@ -1,0 +1,38 @@
+// Turns the vehicle, route and conditions that a caller names into the features of an outing.
+import error
+import ./catalog { Name, Route }
+import ./difficulty { Level }
+import ./features
+import ./records { Outing }
+import ./rejections { naming }
+import ./state { State }
+
+pub fn route_named(state: State, name: Str) -> Route {
+  state.routes.get(name) else fail naming(404, "unknown_route", `there is no route "{name}"`, name)
+}
+
+pub fn describe(
+  state: State,
+  vehicle_name: Name,
+  route_name: Name,
+  level: Level,
+  conditions: [Name],
+) -> Outing {
+  vehicle = state.vehicles.get(vehicle_name)
+    else fail naming(404, "unknown_vehicle", `there is no vehicle "{name}"`, vehicle_name)
+  route = route_named(state, route_name)
+  if not route.ground.suits(level) {
+    fail error.bad_request(
+      "the level is yard in a yard, and escorted or road elsewhere",
+      code: "wrong_level",
+    )
+  }
+
+  features.check_conditions(state, conditions)
+  Outing {
+    vehicle: vehicle_name,
+    route: route_name,
+    level,
+    features: vehicle.features + route.features + conditions,
+  }
+}

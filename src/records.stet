@@ -1,0 +1,26 @@
+// What is kept about each student.
+import json { Json }
+import ./catalog { Name }
+import ./difficulty { Level }
+
+// `features` has those of the vehicle, the route and the conditions. They're copied when the record
+// is made, so that refitting a truck doesn't change what anyone passed in.
+pub data Outing { vehicle: Name, route: Name, level: Level, features: List<Name> }
+pub Outing is Json
+
+pub type Outcome = passed | failed
+pub Outcome is Json
+
+pub type Remark = Text where 1 <= it.size <= 2_000
+
+pub data Voiding { manager: Text, at: Moment, reason: Remark }
+pub Voiding is Json
+
+pub data Assessment {
+  outing: Outing,
+  outcome: Outcome,
+  instructor: Text,
+  taken_at: Moment,
+  recorded_at: Moment,
+  voided: Voiding? = none,
+}
