@@ -11,6 +11,7 @@ import server/members
 import server/saved_state
 import ./accounts
 import ./assessments
+import ./key_requests
 import ./rejections
 import ./roles { Role }
 import ./school
@@ -20,6 +21,7 @@ fn add_routes(edit router: http.Router<Text>) {
   accounts.add_routes(edit router)
   school.add_routes(edit router)
   assessments.add_routes(edit router)
+  key_requests.add_routes(edit router)
   router.health("/healthz", () => true)
 }
 

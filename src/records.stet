@@ -1,6 +1,7 @@
 // What is kept about each student.
 import json { Json }
 import ./catalog { Name }
+import ./clearance { Reason }
 import ./difficulty { Level }
 
 // `features` has those of the vehicle, the route and the conditions. They're copied when the record
@@ -24,3 +25,13 @@ pub data Assessment {
   recorded_at: Moment,
   voided: Voiding? = none,
 }
+
+pub data KeyRequest {
+  outing: Outing,
+  escort: Text?,
+  asked_by: Text,
+  at: Moment,
+  reasons: List<Reason>,
+}
+
+pub fn KeyRequest.is_granted(self) -> Bool { @reasons.is_empty() }

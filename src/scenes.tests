@@ -2,6 +2,7 @@
 import json
 import server/scenarios { Reply, TestClient, anonymous, as_user }
 import ./catalog { FeatureName, Respect, Subject, Variant }
+import ./clearance { Reason }
 import ./main
 
 pub fn with_server(scene: fn()) {
@@ -79,4 +80,25 @@ pub fn Cast.path(self, rest: Str) -> Text { "/students/{@ann.id}/{rest}" }
 pub fn Cast.assess(self, description: Str, taken_at: Moment? = none) -> ignorable Text {
   scenarios.wait(1s)
   @ida.client.post(@path("assessments"), assessment(description, taken_at)).text_at("id")
+}
+
+// Reads a vehicle, a route and conditions, as in "rig town day".
+pub fn keys_wanted(description: Str, escort: Text? = none) -> Text {
+  words = description.words().map(word => "{word}")
+  json.object()
+    .put("vehicle", words[0])
+    .put("route", words[1])
+    .put("conditions", copy words[2..])
+    .put("escort", escort)
+    .finish()
+}
+
+// Has Ida ask for keys for Ann, and returns "granted", the reasons, or the error's code.
+pub fn Cast.keys(self, description: Str, escort: Text? = none) -> Text {
+  reply = @ida.client.post(@path("key-requests"), keys_wanted(description, escort))
+  if reply.status() != 201 { return reply.text_at("error") }
+  if reply.json_at("is_granted") == "true" { return "granted" }
+
+  reasons = json.decode<List<Reason>>(reply.json_at("reasons"))
+  reasons.map(reason => "{reason.kind.name}: {reason.features.join(" ")}").join(", ")
 }

@@ -1,8 +1,8 @@
 // The stored data, and the rules that every change to it has to follow.
 import server/saved_state { Tx }
 import server/store
-import ./catalog { Policy, Respect, Route, Vehicle }
-import ./records { Assessment }
+import ./catalog { Policy, Ranking, Respect, Route, Vehicle }
+import ./records { Assessment, KeyRequest }
 import ./roles { Role }
 
 pub data RespectIndexes { feature: store.Index<Text> }
@@ -22,9 +22,12 @@ pub type State {
 
   // A student's records are kept by the student's id, and then their own.
   pub assessments: store.Table<(Text, Text), Assessment> = store.Table(),
+  pub key_requests: store.Table<(Text, Text), KeyRequest> = store.Table(),
 }
 
 pub State is store.Tables
+
+pub fn State.ranking(self) -> Ranking { Ranking(@respects.all().values()) }
 
 pub const database = saved_state.Database<State>.new()
 
@@ -33,7 +36,8 @@ pub State is saved_state.Stored {
 
   fn rules(before: State, after: State, edit tx: Tx) {
     // A new table won't compile until it's listed here.
-    State { respects, vehicles, routes, policy, recorded_features: _, assessments } = after
+    State { respects, vehicles, routes, policy, recorded_features: _, assessments, key_requests } =
+      after
 
     is_manager = tx.role >= Role.manager.rank
     by_managers = respects.all_changes(before.respects, (_, _, _) => is_manager)
@@ -67,5 +71,9 @@ pub State is saved_state.Stored {
       "an assessment never changes, except that a manager may void it once",
       only_voided,
     )
+
+    only_added =
+      key_requests.all_changes(before.key_requests, (_, was, _) => is_staff and was is none)
+    tx.guard_rule("only staff ask for keys, and an answer never changes", only_added)
   }
 }

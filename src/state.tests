@@ -9,6 +9,7 @@ fn is_allowed(role: Role, make_edit: fn(edit State)) -> Bool {
   add_respect(edit before, 0)
   before.assessments.put(("ann", "failed"), failure_by("ida"))
   before.assessments.put(("ann", "void"), voided(failure_by("ida")))
+  ask_for_keys(edit before, "old", "max")
   var after = copy before, tx = saved_state.fake_tx("ida", Moment.epoch(), role.rank)
   make_edit(edit after)
   saved_state.run_rules(before, after, edit tx)
@@ -42,6 +43,11 @@ fn voided(assessment: Assessment) -> Assessment {
     ..assessment,
     voided: Voiding { manager: "ida", at: Moment.epoch(), reason: "slip" },
   }
+}
+
+fn ask_for_keys(edit state: State, id: Str, asked_by: Str) {
+  asked = KeyRequest { outing: outing(), escort: none, asked_by, at: Moment.epoch(), reasons: [] }
+  state.key_requests.put(("ann", id), asked)
 }
 
 fn may_save(role: Role, id: Str, assessment: Assessment) -> Bool {
@@ -81,4 +87,11 @@ test "an assessment never changes, except that a manager may void it once" {
   expect not may_save(:owner, "failed", Assessment { ..failure, outcome: :passed })
   expect not may_save(:owner, "void", failure)
   expect not is_allowed(:owner, state => state.assessments.remove(("ann", "failed")))
+}
+
+test "only staff ask for keys, and an answer never changes" {
+  expect is_allowed(:instructor, state => ask_for_keys(edit state, "new", "ida"))
+  expect not is_allowed(:student, state => ask_for_keys(edit state, "new", "ida"))
+  expect not is_allowed(:owner, state => ask_for_keys(edit state, "old", "ida"))
+  expect not is_allowed(:owner, state => state.key_requests.remove(("ann", "old")))
 }
