@@ -44,7 +44,12 @@ pub Vehicle is Json
 
 pub type Ground = yard | public
 
-pub fn Ground.suits(self, level: Level) -> Bool { (self is :yard) == (level is :yard) }
+pub fn Ground.levels(self) -> List<Level> {
+  match self {
+    :yard => [:yard]
+    :public => [:escorted, :road]
+  }
+}
 
 pub data Route { ground: Ground, features: List<Name> }
 pub Route is Json

@@ -1,5 +1,5 @@
 // Keeps the names of features in step with the school's respects.
-import ./catalog { Respect, Subject, Variant }
+import ./catalog { Name, Respect, Subject, Variant }
 import ./rejections { naming }
 import ./state { State }
 
@@ -43,7 +43,7 @@ pub fn check_replacement(state: State, current: Respect, replacement: Respect?) 
   }
 }
 
-fn is_in_use(state: State, name: Str) -> Bool {
+fn is_in_use(state: State, name: Name) -> Bool {
   state.recorded_features.has(name)
     or state.vehicles.all().values().any(vehicle => vehicle.features.has(name))
     or state.routes.all().values().any(route => route.features.has(name))

@@ -12,6 +12,7 @@ import server/saved_state
 import ./accounts
 import ./assessments
 import ./key_requests
+import ./progress
 import ./rejections
 import ./roles { Role }
 import ./school
@@ -22,6 +23,7 @@ fn add_routes(edit router: http.Router<Text>) {
   school.add_routes(edit router)
   assessments.add_routes(edit router)
   key_requests.add_routes(edit router)
+  progress.add_routes(edit router)
   router.health("/healthz", () => true)
 }
 

@@ -1,6 +1,6 @@
 // Turns the vehicle, route and conditions that a caller names into the features of an outing.
 import error
-import ./catalog { Name, Route }
+import ./catalog { Name, Route, Vehicle }
 import ./difficulty { Level }
 import ./features
 import ./records { Outing }
@@ -9,6 +9,10 @@ import ./state { State }
 
 pub fn route_named(state: State, name: Str) -> Route {
   state.routes.get(name) else fail naming(404, "unknown_route", `there is no route "{name}"`, name)
+}
+
+pub fn features_of(vehicle: Vehicle, route: Route, conditions: [Name]) -> List<Name> {
+  vehicle.features + route.features + conditions
 }
 
 pub fn describe(
@@ -21,7 +25,7 @@ pub fn describe(
   vehicle = state.vehicles.get(vehicle_name)
     else fail naming(404, "unknown_vehicle", `there is no vehicle "{name}"`, vehicle_name)
   route = route_named(state, route_name)
-  if not route.ground.suits(level) {
+  if not route.ground.levels().has(level) {
     fail error.bad_request(
       "the level is yard in a yard, and escorted or road elsewhere",
       code: "wrong_level",
@@ -33,6 +37,6 @@ pub fn describe(
     vehicle: vehicle_name,
     route: route_name,
     level,
-    features: vehicle.features + route.features + conditions,
+    features: features_of(vehicle, route, conditions),
   }
 }
