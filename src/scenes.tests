@@ -99,6 +99,7 @@ pub fn Cast.keys(self, description: Str, escort: Text? = none) -> Text {
   if reply.status() != 201 { return reply.text_at("error") }
   if reply.json_at("is_granted") == "true" { return "granted" }
 
-  reasons = json.decode<List<Reason>>(reply.json_at("reasons"))
+  reasons =
+    json.try_decode<List<Reason>>(reply.json_at("reasons")) else panic("a refusal has reasons")
   reasons.map(reason => "{reason.kind.name}: {reason.features.join(" ")}").join(", ")
 }
