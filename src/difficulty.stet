@@ -44,6 +44,14 @@ pub fn Difficulty.raise_to(edit self, other: Difficulty) {
   @skills.add_all(other.skills)
 }
 
+// Makes this easy enough for `other` to cover.
+pub fn Difficulty.lower_to(edit self, other: Difficulty) {
+  claim (old self).covers(self) and other.covers(self)
+
+  if other.level.rank < @level.rank { @level = other.level }
+  @skills.retain_all(other.skills)
+}
+
 pub data Feature { name: Text, difficulty: Difficulty }
 
 // The features of one drive. Its level counts as one, so that a refusal can name that too.

@@ -35,7 +35,88 @@ pub fn best(standing: Standing, options: [Difficulty]) -> Size? {
     remedies.count(remedy => test.covers(remedy)) == gain(standing.history, test, options)
   }
 
-  options.find_max_by(test => {
-    (remedies.count(remedy => test.covers(remedy)), -test.level.rank, -test.skills.count())
-  })
+  borrowed = remedies.map(difficulty => Remedy { difficulty })
+  prove every test in options {
+    count_covered(test, borrowed) == remedies.count(remedy => test.covers(remedy))
+  }
+
+  search(options, borrowed, at_least: 0)?.position
+}
+
+// This borrows, so that lists of them are cheap to filter.
+data Remedy { difficulty: read Difficulty }
+
+fn count_covered(test: Difficulty, remedies: [Remedy]) -> Int {
+  remedies.count(remedy => test.covers(remedy.difficulty))
+}
+
+data Choice { position: Size, covered: Int }
+
+// Finds the test that covers the most remedies, or none if that's fewer than `at_least`. A large
+// school has too many pairs to compare, but neighboring tests are alike. So this settles the
+// remedies that all of the tests cover or none does, and passes only the rest on to each half.
+fn search(tests: [Difficulty], remedies: [Remedy], at_least: Int) -> Choice? {
+  require not tests.is_empty()
+  claim if result is some(choice) {
+    choice.position < tests.size
+      and at_least <= choice.covered
+      and choice.covered == count_covered(tests[choice.position], remedies)
+      and every test in tests { count_covered(test, remedies) <= choice.covered }
+  } else {
+    every test in tests { count_covered(test, remedies) < at_least }
+  }
+
+  if tests.size == 1 {
+    covered = count_covered(tests[0], remedies)
+    return if covered < at_least { none } else { Choice { position: 0, covered } }
+  }
+
+  (settled, unsettled) = settle(tests, remedies)
+  needed = at_least - settled
+  if unsettled.size < needed { return none }
+
+  middle = tests.size / 2
+
+  // allow(may-not-terminate): each call has half as many tests.
+  var leader = search(tests[..middle], unsettled, needed)
+  if search(tests[middle..], unsettled, leader?.covered else needed) is some(found) {
+    rival = Choice { ..found, position: middle + found.position }
+    stays = leader is some(first)
+      and first.covered == rival.covered
+      and effort(tests[first.position]) <= effort(tests[rival.position])
+    if not stays { leader = rival }
+  }
+
+  leader.map(choice => Choice { ..choice, covered: settled + choice.covered })
+}
+
+fn effort(test: Difficulty) -> (Int, Int) { (test.level.rank, test.skills.count()) }
+
+// Counts the remedies that all of the tests cover, and lists those that only some of them might.
+fn settle(tests: [Difficulty], remedies: [Remedy]) -> (Int, List<Remedy>) {
+  require not tests.is_empty()
+  claim every test in tests {
+    count_covered(test, remedies) == result.0 + count_covered(test, result.1)
+  }
+
+  (floor, ceiling) = bounds(tests)
+  unsettled = remedies.filter(
+    remedy => ceiling.covers(remedy.difficulty) and not floor.covers(remedy.difficulty)
+  )
+  (count_covered(floor, remedies), unsettled)
+}
+
+fn bounds(tests: [Difficulty]) -> (Difficulty, Difficulty) {
+  require not tests.is_empty()
+  claim every test in tests { test.covers(result.0) and result.1.covers(test) }
+
+  var floor = tests[0], ceiling = tests[0]
+  for at, test in tests {
+    invariant every done in tests[..at] { done.covers(floor) and ceiling.covers(done) }
+
+    floor.lower_to(test)
+    ceiling.raise_to(test)
+  }
+
+  (floor, ceiling)
 }

@@ -1,3 +1,4 @@
+import ./difficulty { Level }
 import ./samples { combination, history_of, taken }
 
 fn suggested(history: History, options: [Str]) -> Str {
@@ -20,4 +21,22 @@ test "a suspended student is sent to the easiest test that ends every suspension
   failures = [taken("yard manual short", 1), taken("yard automatic long", 2)]
   expect suggested(history_of(passes, failures[..1]), options) == "yard manual short"
   expect suggested(history_of(passes, failures), options) == "yard manual long"
+}
+
+type Gearbox = automatic | manual
+type Trailer = short | long | tanker
+
+test "the search picks what comparing every pair would, and the easiest in a tie" (
+  drawn: [(Level, Gearbox, Trailer)],
+) {
+  options = drawn.map(((level, gearbox, trailer)) => {
+    combination("{level.name} {gearbox.name} {trailer.name}").difficulty
+  })
+
+  standing = Standing(history_of([taken("road manual long", 0)], [taken("yard manual short", 1)]))
+  gains = options.map(test => options.count(wanted => lifts(standing, test, wanted)))
+  scores =
+    List.filled_by(options.size, i => (-gains[i], options[i].level.rank, options[i].skills.count()))
+  expected = if gains.any(count => count > 0) { scores.find_min_by(score => score) } else { none }
+  expect best(standing, options) == expected
 }

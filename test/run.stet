@@ -8,6 +8,22 @@ import web
 data Login is Json { name: Text, password: Text }
 data Session is Json { token: Text }
 
+data NewPerson is Json { name: Text, password: Text, role: Text }
+data Person is Json { id: Text }
+data Clearance is Json { vehicle: Text, route: Text, level: Text }
+data Clearances is Json { cleared: List<Clearance>, restricted: List<Clearance> }
+data Suggestion is Json { assessment: Clearance, lifts: List<Clearance> }
+data Answer is Json { is_granted: Bool }
+data Variant is Json { name: Text, harder_than: List<Text> }
+
+// The largest school that the quotas allow, and a student with years of records.
+const respect_count = 32
+const features_per_respect = 32
+const vehicle_count = 200
+const route_count = 100
+const assessment_count = 200
+const drive_count = 1_000
+
 // Starts the server, and waits until it says that it's ready.
 fn start() -> exec.Child {
   program = settings.program("PROGRAM") else panic("PROGRAM isn't set")
@@ -26,17 +42,114 @@ fn start() -> exec.Child {
   server
 }
 
+fn feature(respect: Int, step: Int) -> Text { "{respect}-{step}".pad_start(40, 'f') }
+
+fn put(api: web.Client, path: Url, body: Str) {
+  _ = api.request(path, web.Request { method: "PUT", body: :bytes("application/json", body) })
+}
+
+// Two respects tell routes apart, and two tell vehicles apart. The rest are conditions, which every
+// option shares. Those come first, so that no comparison can stop early.
+fn describe_school(api: web.Client) {
+  for respect in 0..respect_count {
+    describes = if respect < 28 { "conditions" } else if respect < 30 { "route" } else { "vehicle" }
+    variants = List.filled_by(features_per_respect, step => Variant {
+      name: feature(respect, step),
+      harder_than: List.filled_by(step, easier => feature(respect, easier)),
+    })
+
+    body = json.object().put("describes", describes).put("features", variants)
+    put(api, "/respects/{respect.zero_pad(2)}", body.finish())
+  }
+
+  for route in 0..route_count {
+    features: List<Text> = [feature(28, route / 10), feature(29, route % 10)]
+    put(
+      api,
+      "/routes/{route}",
+      json.object().put("ground", "public").put("features", features).finish(),
+    )
+  }
+
+  for vehicle in 0..vehicle_count {
+    features: List<Text> = [feature(30, vehicle / 10), feature(31, vehicle % 10)]
+    put(api, "/vehicles/{vehicle}", json.object().put("features", features).finish())
+  }
+}
+
+data Outing is Json {
+  vehicle: Text,
+  route: Text,
+  conditions: List<Text>,
+  level: Text? = none,
+  outcome: Text? = none,
+}
+
+fn outing(vehicle: Int, route: Int) -> Outing {
+  conditions = List.filled_by(28, respect => feature(respect, features_per_respect - 1))
+  Outing { vehicle: "{vehicle}", route: "{route}", conditions }
+}
+
+fn is_granted(api: web.Client, student: Str, wanted: Outing) -> Bool {
+  api.post_json<Answer>("/students/{student}/key-requests", json.encode(wanted)).is_granted
+}
+
+// Leaves the student cleared for just the easiest vehicle on the easiest route.
+fn train_student(api: web.Client) -> Text {
+  new = NewPerson { name: "ann", password: "a long password", role: "student" }
+  student = api.post_json<Person>("/people", json.encode(new)).id
+  for attempt in 0..assessment_count {
+    outcome = if attempt % 2 == 0 { "failed" } else { "passed" }
+    body = json.encode(Outing { ..outing(0, 0), level: "road", outcome })
+    _ = api.post("/students/{student}/assessments", :json(body))
+  }
+
+  for _ in 0..drive_count {
+    if not is_granted(api, student, outing(0, 0)) { panic("the keys were refused") }
+  }
+
+  student
+}
+
+fn in_conditions(take path: Url) -> Url {
+  for name in outing(0, 0).conditions { path = path.add_query_param("condition", name) }
+  path
+}
+
+fn check_progress(api: web.Client, student: Str) {
+  restriction_count = 2 * (vehicle_count * route_count - 1)
+
+  began = Clock.monotonic()
+  clearances = api.get_json<Clearances>(in_conditions("/students/{student}/clearances"))
+  Console.print("clearances after {Clock.monotonic() - began}")
+  if clearances.restricted.size != restriction_count { panic("the clearances are wrong") }
+
+  next = api.get_json<Suggestion>(in_conditions("/students/{student}/next-assessment"))
+  Console.print("a suggestion after {Clock.monotonic() - began}")
+  hardest = Clearance { vehicle: "{vehicle_count - 1}", route: "{route_count - 1}", level: "road" }
+  if next.assessment != hardest or next.lifts != clearances.restricted {
+    panic("the suggestion is wrong")
+  }
+}
+
 fn main() {
   url = settings.url("URL") else panic("URL isn't set")
-  var api = web.Client { site: web.site(url) }, server = start()
+  var api = web.Client { site: web.site(url), timeout: 60s }, server = start()
   login = Login { name: "owner", password: "a long password" }
   token = api.post_json<Session>("/login", json.encode(login)).token
   api.auth = web.bearer_from_secret(copy token, url)
 
-  // The session is really on the disk.
+  describe_school(api)
+  student = train_student(api)
+
+  // It's all really on the disk.
   _ = exec.stop(server, :kill, 0s)
   server = start()
-  _ = api.request("/logout", web.Request { method: "POST" })
+  _ = api.get("/school")
+  _ = api.get("/students/{student}/assessments?limit=200")
+  _ = api.get("/students/{student}/key-requests?limit=200")
+  if is_granted(api, student, outing(1, 0)) { panic("the keys to a harder truck were granted") }
+  check_progress(api, student)
 
   // On Windows, :term is a kill.
   stopped = exec.stop(server, :term, 10s)
