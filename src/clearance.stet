@@ -34,8 +34,8 @@ fn is_made_good(failure: Check, passes: [Check]) -> Bool {
 pub fn Standing.clears(self, wanted: Difficulty) -> Bool {
   claim result == @history.clears(wanted)
 
-  @supports(wanted)
-    and not @open_failures.any(failure => wanted.covers(failure.combination.difficulty))
+  not @open_failures.any(failure => wanted.covers(failure.combination.difficulty))
+    and @supports(wanted)
 }
 
 fn Standing.supports(self, wanted: Difficulty) -> Bool {

@@ -40,7 +40,23 @@ pub fn best(standing: Standing, options: [Difficulty]) -> Size? {
     count_covered(test, borrowed) == remedies.count(remedy => test.covers(remedy))
   }
 
-  search(options, borrowed, at_least: 0)?.position
+  order = alike_together(options)
+  tests = order.map(position => options[position])
+  prove every option in options {
+    any test in tests { identical(test, option) }
+  }
+
+  search(tests, borrowed, at_least: 0).map(choice => order[choice.position])
+}
+
+// The options' positions, in an order that puts similar ones side by side.
+fn alike_together(options: [Difficulty]) -> List<Size> {
+  claim every position in result { position < options.size }
+  claim every position in 0..options.size { result.has(position) }
+
+  var order = List.filled_by(options.size, position => Size(position))
+  order.sort_by(position => (options[position].level.rank, options[position].skills.key()))
+  order
 }
 
 // This borrows, so that lists of them are cheap to filter.

@@ -37,6 +37,6 @@ test "the search picks what comparing every pair would, and the easiest in a tie
   gains = options.map(test => options.count(wanted => lifts(standing, test, wanted)))
   scores =
     List.filled_by(options.size, i => (-gains[i], options[i].level.rank, options[i].skills.count()))
-  expected = if gains.any(count => count > 0) { scores.find_min_by(score => score) } else { none }
-  expect best(standing, options) == expected
+  expected = if gains.any(count => count > 0) { scores.min() } else { none }
+  expect best(standing, options).map(position => scores[position]) == expected
 }

@@ -132,6 +132,22 @@ fn check_progress(api: web.Client, student: Str) {
   }
 }
 
+// Ties are the hardest case for the search, since it can't rule any of them out.
+fn check_uniform_fleet(api: web.Client, student: Str) {
+  for vehicle in 0..vehicle_count { put(api, "/vehicles/{vehicle}", `{"features":[]}`) }
+  for route in 0..route_count {
+    features: List<Text> = [feature(28 + route % 2, 1)]
+    put(
+      api,
+      "/routes/{route}",
+      json.object().put("ground", "public").put("features", features).finish(),
+    )
+  }
+
+  next = api.get_json<Suggestion>(in_conditions("/students/{student}/next-assessment"))
+  if next.lifts.size != vehicle_count * route_count { panic("it should lift half of the options") }
+}
+
 fn main() {
   url = settings.url("URL") else panic("URL isn't set")
   var api = web.Client { site: web.site(url), timeout: 60s }, server = start()
@@ -150,6 +166,7 @@ fn main() {
   _ = api.get("/students/{student}/key-requests?limit=200")
   if is_granted(api, student, outing(1, 0)) { panic("the keys to a harder truck were granted") }
   check_progress(api, student)
+  check_uniform_fleet(api, student)
 
   // On Windows, :term is a kill.
   stopped = exec.stop(server, :term, 10s)
