@@ -22,3 +22,34 @@
 5. The suggested assessment lifts as many restrictions as it says, and no other would lift more.
 6. What an instructor recorded is never lost or rewritten, even when a truck is refitted or sold.
 7. Students can't clear themselves, and can't see each other's records.
+
+## Other rules
+- A name is 1 to 40 lower-case letters, digits or hyphens. A feature belongs to one respect, and can't
+  be called yard, escorted or road.
+- A feature is harder than those that it lists, and than all that they are harder than.
+- A vehicle or a route has at most one feature in a respect. Leaving a respect out counts as easier
+  than any of its features, so a failure with a trailer doesn't suspend a truck that lists none.
+- Conditions can't be left out: each respect of conditions needs exactly one feature.
+- A yard route is driven at the yard level. A public one needs escorted if an escort is named, and
+  otherwise road. An escort is an active member of staff.
+- The level is part of a combination: a road pass also clears escorted and yard driving, and a failed
+  yard check also suspends the road, where the features are at least as hard.
+- A failed check suspends even what was never passed, and doesn't wear off.
+- Assessments count in the order they were taken, which can be backdated but not in the future. A pass
+  at the same moment as a failure doesn't make it good.
+- A failure with no `taken_at` is never dated before the student's other assessments, even if the
+  clock was set back.
+- A record copies the features that its vehicle and route have when it's recorded, even if backdated.
+  So an old pass doesn't cover a respect that is added later.
+- Changing the ranking of features or the longest gap (1 to 36,500 days) applies to old records too.
+- A feature can't be dropped, or moved to another respect, while a vehicle or a route has it, or once
+  an assessment or a granted request has named it.
+- A void assessment stays on the record, and counts for nothing.
+- Each granted request for keys counts as a drive, and nothing else does. The service doesn't track
+  who holds a key, or its return.
+- Accounts are never removed. An inactive person can't log in, and an inactive student gets no keys.
+- A manager gives roles up to their own, and can shut out or reset the password of anyone below them,
+  which would also let them log in as that person.
+- A restriction is one vehicle on one route at one level. If suggestions tie, the lower level wins,
+  and then the one that covers fewer features.
+- A school has at most 32 respects of 32 features each, 200 vehicles and 100 routes.
