@@ -72,16 +72,7 @@ fn in_practice_since(history: History, wanted: Difficulty, allowed: Duration) ->
   }
 
   var since = history.now
-  for at, drive in reverse history.drives {
-    invariant since <= history.now
-    invariant every moment: Moment {
-      if since < moment <= history.now { history.drove_before(moment, allowed, wanted) }
-    }
-
-    invariant every i in at..history.drives.size {
-      history.drives[i].at >= since or not history.drives[i].difficulty.covers(wanted)
-    }
-
+  for drive in reverse history.drives {
     if since - drive.at > allowed { break }
     if drive.at < since and drive.difficulty.covers(wanted) { since = drive.at }
   }

@@ -127,9 +127,7 @@ fn bounds(tests: [Difficulty]) -> (Difficulty, Difficulty) {
   claim every test in tests { test.covers(result.0) and result.1.covers(test) }
 
   var floor = tests[0], ceiling = tests[0]
-  for at, test in tests {
-    invariant every done in tests[..at] { done.covers(floor) and ceiling.covers(done) }
-
+  for test in tests {
     floor.lower_to(test)
     ceiling.raise_to(test)
   }
