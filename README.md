@@ -87,14 +87,14 @@ These are proved for every history of passes, failed checks and drives. src/hist
   the ranking of features stay the same.
 - Every refusal has a reason, and every reason names at least one feature or the level. That they're
   the right ones is only tested.
-- Passing the suggested assessment lifts just what it's said to, and no other that was considered
+- Passing the suggested assessment now lifts just what it's said to, and no other that was considered
   would lift more. There's a suggestion whenever something is restricted.
 - The check that opens a student's records lets in only that student and staff. That each route makes
   the check is only tested.
 
-Only tested: ranking the features from `harder_than`, gathering a student's history and the school's
-vehicles and routes from the store, choosing the easiest suggestion in a tie, the HTTP routes, and
-keeping what was acknowledged through crashes and disk faults.
+Only tested: ranking the features from `harder_than`, how long a gap each level allows, gathering a
+student's history and the school's vehicles and routes from the store, choosing the easiest suggestion
+in a tie, the HTTP routes, and keeping what was acknowledged through crashes and disk faults.
 
 Checked on every write: only managers describe the school, only staff record assessments and ask for
 keys, and no record is removed or changed, except that a manager may void an assessment once.
