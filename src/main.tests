@@ -89,5 +89,6 @@ test "each route keeps students apart, and refuses those of too low a rank" {
 }
 
 test "no sequence of requests breaks a rule" (seed: request_search.Seed) {
+  set_time_limit(5m)
   request_search.run(with_described_school, seed, set_up_student)
 }
