@@ -54,9 +54,15 @@ fn Standing.supports_from(self, level: Level, wanted: Difficulty) -> Bool {
 
   if not @history.passes.any(pass => is_cover_at(pass, level, wanted)) { return false }
 
-  allowed = @history.gap_allowed(level, wanted.level)
+  allowed = @gap_allowed(level, wanted.level)
   since = in_practice_since(@history, wanted, allowed)
   @history.passes.any(pass => is_cover_at(pass, level, wanted) and since - pass.at <= allowed)
+}
+
+fn Standing.gap_allowed(self, passed: Level, wanted: Level) -> Duration {
+  claim if wanted.rank <= passed.rank { result == @history.longest_gap(passed, wanted) }
+
+  @history.max_gap * (1 + passed.rank - wanted.rank)
 }
 
 fn is_cover_at(pass: Check, level: Level, wanted: Difficulty) -> Bool {
@@ -119,7 +125,7 @@ fn Standing.lapse(self, wanted: Combination) -> Reason? {
 
   covering = @history.passes.filter(pass => pass.combination.difficulty.covers(wanted.difficulty))
   latest = try covering.max_by(pass => pass.at)
-  allowed = @history.gap_allowed(latest.combination.difficulty.level, wanted.difficulty.level)
+  allowed = @gap_allowed(latest.combination.difficulty.level, wanted.difficulty.level)
   gap_end = in_practice_since(@history, wanted.difficulty, allowed)
   in_gap = @history.drives.filter(drive => drive.at < gap_end and gap_end - drive.at <= allowed)
   features = match in_gap.min_by(drive => wanted.beyond(drive.difficulty).size) {

@@ -15,10 +15,14 @@ pub data History {
   now: Moment,
 } where max_gap > 0s, every i in 1..drives.size { drives[i - 1].at <= drives[i].at }
 
-// The longest gap that a pass survives: one period at its own level, and one more for each level
-// below that.
-pub fn History.gap_allowed(self, passed: Level, wanted: Level) -> Duration {
-  @max_gap * (1 + passed.rank - wanted.rank)
+// The longest gap that a pass survives: one period at its own level, two at the level below, and
+// three at the level below that.
+pub spec fn History.longest_gap(self, passed: Level, wanted: Level) -> Duration {
+  match (passed, wanted) {
+    (:road, :yard) => @max_gap * 3
+    (:road, :escorted) | (:escorted, :yard) => @max_gap * 2
+    else => @max_gap
+  }
 }
 
 // A pass at the same moment as the failure isn't later, so a tie leaves the student suspended.
@@ -49,7 +53,7 @@ pub spec fn History.drove_before(
 // Whether there has been no moment since the pass at which the student had gone too long without
 // driving something as hard as `wanted`.
 pub spec fn History.is_current(self, pass: Check, wanted: Difficulty) -> Bool {
-  allowed = @gap_allowed(pass.combination.difficulty.level, wanted.level)
+  allowed = @longest_gap(pass.combination.difficulty.level, wanted.level)
   every moment: Moment {
     if moment <= @now and moment - pass.at > allowed { @drove_before(moment, allowed, wanted) }
   }
@@ -63,6 +67,24 @@ pub spec fn History.supports(self, wanted: Difficulty) -> Bool {
 
 pub spec fn History.clears(self, wanted: Difficulty) -> Bool {
   @supports(wanted) and not @suspends(wanted)
+}
+
+// Nobody drives alone on the road who hasn't passed or driven something as hard in the last period.
+pub proof fn the_road_takes_recent_practice(history: History, wanted: Difficulty) {
+  require wanted.level is :road, history.clears(wanted)
+
+  claim history.drove_before(history.now, history.max_gap, wanted) or any pass in history.passes {
+    history.now - pass.at <= history.max_gap and pass.combination.difficulty.covers(wanted)
+  }
+}
+
+// Nobody loses a pass to a gap until a whole period has gone by.
+pub proof fn a_fresh_pass_counts(history: History, wanted: Difficulty) {
+  require any pass in history.passes {
+    history.now - pass.at <= history.max_gap and pass.combination.difficulty.covers(wanted)
+  }
+
+  claim history.supports(wanted)
 }
 
 // Neither waiting nor more driving brings back a clearance that was lost.
