@@ -1,7 +1,8 @@
 // Decides what a student is cleared for, and explains each refusal.
 import json { Json }
 import ./difficulty { Combination, Difficulty, Level }
-import ./history { Check, History }
+import ./history { Check, Drive, History }
+import ./refusals
 
 pub type ReasonKind = not_passed | suspended | lapsed
 
@@ -18,6 +19,10 @@ pub type Standing { pub readonly history: History, open_failures: List<Check> }
   claim every failure in @history.failures {
     @history.has_made_good(failure) or any open in @open_failures { identical(open, failure) }
   }
+  claim identical(
+    @open_failures,
+    @history.failures.filter(failure => not @history.has_made_good(failure)),
+  )
 
 pub fn Standing.new(take history: History) -> Standing {
   claim identical(result.history, history)
@@ -89,6 +94,7 @@ fn in_practice_since(history: History, wanted: Difficulty, allowed: Duration) ->
 // Every reason to refuse. The student is cleared if there are none.
 pub fn Standing.reasons_against(self, wanted: Combination) -> List<Reason> {
   claim result.is_empty() == @history.clears(wanted.difficulty)
+  claim refusals.explain(result, @history, wanted)
   claim every reason in result { not reason.features.is_empty() }
 
   // Whoever is cleared has shown every one of these features in a single assessment.
@@ -122,21 +128,37 @@ fn Standing.lapse(self, wanted: Combination) -> Reason? {
   claim (result is none)
     == every pass in @history.passes { not pass.combination.difficulty.covers(wanted.difficulty) }
   claim if result is some(reason) { not reason.features.is_empty() }
+  claim if result is some(reason) and not @history.supports(wanted.difficulty) {
+    refusals.names_lapse(reason, @history, wanted)
+  }
 
   covering = @history.passes.filter(pass => pass.combination.difficulty.covers(wanted.difficulty))
   latest = try covering.max_by(pass => pass.at)
   allowed = @gap_allowed(latest.combination.difficulty.level, wanted.difficulty.level)
   gap_end = in_practice_since(@history, wanted.difficulty, allowed)
   in_gap = @history.drives.filter(drive => drive.at < gap_end and gap_end - drive.at <= allowed)
-  features = match in_gap.min_by(drive => wanted.beyond(drive.difficulty).size) {
-    some(closest) => wanted.beyond(closest.difficulty)
-    none => wanted.names()
+  features = unpractised(wanted, in_gap)
+  prove refusals.is_latest_cover(latest, @history, wanted.difficulty)
+  prove refusals.ends_last_gap(gap_end, @history, allowed, wanted.difficulty)
+  prove identical(in_gap[..], refusals.drives_before(@history, gap_end, allowed))
+  prove if not @history.is_current(latest, wanted.difficulty) {
+    gap_end - latest.at > allowed and refusals.names_last_gap(features, @history, latest, wanted)
   }
 
   Reason { kind: :lapsed, features, assessment: latest.id }
 }
 
+fn unpractised(wanted: Combination, drives: [Drive]) -> List<Text> {
+  claim refusals.names_closest_drive(result, drives, wanted)
+  claim result.is_empty() == any drive in drives { drive.difficulty.covers(wanted.difficulty) }
+
+  closest = drives.min_by(drive => wanted.beyond(drive.difficulty).size) else return wanted.names()
+  wanted.beyond(closest.difficulty)
+}
+
 fn Standing.missing_pass(self, wanted: Combination) -> Reason {
+  claim refusals.names_closest_pass(result, @history.passes, wanted)
+
   closest = @history.passes.min_by(pass => wanted.beyond(pass.combination.difficulty).size)
     else return Reason { kind: :not_passed, features: wanted.names(), assessment: none }
 

@@ -72,3 +72,23 @@ test "driving after a gap, or in the future, doesn't close it" {
   expect answer(history, "road manual") == "lapsed: road manual"
   expect answer(history, "escorted manual") == "cleared"
 }
+
+test "a refusal names each check that still suspends, and the latest pass that lapsed" {
+  passes = [
+    taken("road manual long", 3),
+    taken("road manual tanker", 4),
+    taken("road manual long", 2),
+  ]
+  failures = [
+    taken("yard manual", 1),
+    taken("yard long", 5),
+    taken("yard tanker", 6),
+    taken("road", 7),
+  ]
+  history = History { ..history_of(passes, failures), now: on_day(100) }
+  expect Standing(history).reasons_against(combination("road manual long")) == [
+    Reason { kind: :suspended, features: ["yard", "long"], assessment: "day 5" },
+    Reason { kind: :suspended, features: ["road"], assessment: "day 7" },
+    Reason { kind: :lapsed, features: ["road", "manual", "long"], assessment: "day 3" },
+  ]
+}
