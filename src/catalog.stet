@@ -2,6 +2,8 @@
 import bitset { BitSet }
 import json { Json }
 import ./difficulty { Combination, Difficulty, Feature, Level }
+import ./hardness { leads_to, shows }
+import ./refusals
 
 pub type Name = Text where is_name(it), "must be 1 to 40 lower-case letters, digits or hyphens"
 
@@ -61,27 +63,160 @@ pub Policy is Json
 
 // The school's features, each with how hard it is. Skills are numbered afresh in each Ranking, so
 // compare only difficulties that come from the same one, and never store them.
-pub type Ranking { features: Map<Text, Feature> }
+pub type Ranking {
+  features: Map<Text, Feature> = Map(),
+
+  // A feature's position here is the number of its skill.
+  pub readonly variants: ProofOnly<List<Variant>> = proof_only([]),
+}
+  claim @features.size == @variants.size
+  claim every variant in @variants { @features.has(variant.name) }
+  claim every name, feature in @features {
+    feature.name == name
+      and feature.difficulty.level is :yard
+      and any variant in @variants { variant.name == name }
+  }
+  claim every name, feature in @features {
+    every skill: Int {
+      feature.difficulty.skills.has(skill)
+        == (0 <= skill < @variants.size and leads_to(@variants, name, @variants[skill].name))
+    }
+  }
+  claim every hard: Text {
+    every easy: Text {
+      if hard != easy and leads_to(@variants, hard, easy) {
+        @features.has(hard) and @features.has(easy)
+      }
+    }
+  }
+  claim hardness.is_transitive(@variants)
 
 pub fn Ranking.new(respects: [Respect]) -> Ranking {
-  var ranking = Ranking { features: Map() }
-  for respect in respects {
-    for variant in respect.features {
-      var difficulty = Difficulty { level: :yard, skills: BitSet.of([ranking.features.size]) }
-      for easier in variant.harder_than { difficulty.raise_to(ranking.feature(easier).difficulty) }
-      ranking.features[variant.name] = Feature { name: variant.name, difficulty }
+  claim result.variants == respects.flat_map(respect => respect.features)
+
+  var ranking = Ranking {}
+  for at, respect in respects {
+    invariant ranking.variants == respects[..at].flat_map(done => done.features)
+
+    spec earlier = ranking.variants
+    for position, variant in respect.features {
+      invariant ranking.variants == earlier + respect.features[..position]
+
+      ranking.add(variant)
     }
   }
 
   ranking
 }
 
+fn Ranking.add(edit self, variant: Variant) {
+  claim @variants == old @variants + [variant]
+
+  if @features.has(variant.name) { panic("no two features have the same name") }
+
+  var difficulty = Difficulty { level: :yard, skills: BitSet.of([@features.size]) }
+  for at, easier in variant.harder_than {
+    invariant difficulty.level is :yard
+    invariant every listed in variant.harder_than[..at] { @features.has(listed) }
+    invariant every skill: Int {
+      difficulty.skills.has(skill)
+        == (skill == @variants.size or @has_skill(variant.harder_than[..at], skill))
+    }
+
+    difficulty.raise_to(@feature(easier).difficulty)
+  }
+
+  proof hardness.chains_after_adding(@variants, variant)
+  @features[variant.name] = Feature { name: variant.name, difficulty }
+  @variants = proof_only(@variants + [variant])
+}
+
+spec fn Ranking.has_skill(self, names: [Text], skill: Int) -> Bool {
+  0 <= skill < @variants.size and shows(@variants, names, @variants[skill].name)
+}
+
 fn Ranking.feature(self, name: Str) -> read Feature {
   @features.get(name) else panic("a feature that is in use is never removed")
 }
 
+// Whether this is the difficulty of driving with these features at this level.
+pub spec fn Ranking.measures(self, difficulty: Difficulty, level: Level, names: [Text]) -> Bool {
+  difficulty.level == level
+    and every name in names { @features.has(name) }
+    and every skill: Int { difficulty.skills.has(skill) == @has_skill(names, skill) }
+}
+
+// Whether this is the combination of this level and then these features.
+pub spec fn Ranking.describes(self, combination: Combination, level: Level, names: [Text]) -> Bool {
+  Combination { features, difficulty } = combination
+  @measures(difficulty, level, names)
+    and features.size == names.size + 1
+    and features[0].name == level.name
+    and @measures(features[0].difficulty, level, [])
+    and every i, name in names { identical(@features.get(name), some(features[i + 1])) }
+}
+
 pub fn Ranking.combination(self, level: Level, names: [Text]) -> Combination {
+  claim @describes(result, level, names)
+
   var combination = Combination(level)
-  for name in names { combination.add(@feature(name)) }
+  for at, name in names {
+    invariant @describes(combination, level, names[..at])
+
+    combination.add(@feature(name))
+  }
+
   combination
+}
+
+// One drive covers another just when its level is as high, and each of the other's features is one
+// of its own, or is reached from one by the `harder_than` lists.
+pub proof fn Ranking.covering_follows_the_lists(
+  self,
+  hard: Difficulty,
+  hard_names: [Text],
+  easy: Difficulty,
+  easy_names: [Text],
+) {
+  require @measures(hard, hard.level, hard_names), @measures(easy, easy.level, easy_names)
+
+  claim hard.covers(easy)
+    == (hardness.is_as_high(hard.level, easy.level)
+      and every name in easy_names { shows(@variants, hard_names, name) })
+
+  prove every name in easy_names {
+    any skill in 0..@variants.size { @variants[skill].name == name and easy.skills.has(skill) }
+  }
+}
+
+// What a refusal says was lacking is the level, if that was too low, and then just those features
+// that the `harder_than` lists don't reach from what was shown.
+pub proof fn Ranking.lacking_follows_the_lists(
+  self,
+  wanted: Combination,
+  wanted_names: [Text],
+  shown: Difficulty,
+  shown_names: [Text],
+) {
+  spec level = wanted.difficulty.level
+  spec unshown = wanted_names.filter(name => not shows(@variants, shown_names, name))
+
+  require @describes(wanted, level, wanted_names), @measures(shown, shown.level, shown_names)
+
+  claim refusals.all_of(wanted) == [level.name] + wanted_names
+  claim refusals.lacking(wanted, shown)
+    == if hardness.is_as_high(shown.level, level) { unshown } else { [level.name] + unshown }
+
+  rest = wanted.features[1..]
+  prove every i, name in wanted_names {
+    rest[i].name == name and shown.covers(rest[i].difficulty) == shows(@variants, shown_names, name)
+  } by {
+    @covering_follows_the_lists(shown, shown_names, rest[i].difficulty, [name])
+  }
+
+  prove rest.map(feature => feature.name) == wanted_names
+  prove rest.filter(feature => not shown.covers(feature.difficulty)).map(feature => feature.name)
+    == unshown
+  prove shown.covers(wanted.features[0].difficulty) == hardness.is_as_high(shown.level, level)
+  prove identical(wanted.features[..], [wanted.features[0]] + rest)
 }

@@ -40,6 +40,10 @@ pub fn Difficulty.raise_to(edit self, other: Difficulty) {
     test.covers(self) == (test.covers(old self) and test.covers(other))
   }
 
+  claim every skill: Int {
+    @skills.has(skill) == ((old @skills).has(skill) or other.skills.has(skill))
+  }
+
   if other.level.rank > @level.rank { @level = other.level }
   @skills.add_all(other.skills)
 }
