@@ -93,6 +93,11 @@ pub type Ranking {
 
 pub fn Ranking.new(respects: [Respect]) -> Ranking {
   claim result.variants == respects.flat_map(respect => respect.features)
+  claim every name: Text {
+    result.has(name) == any respect in respects {
+      any variant in respect.features { variant.name == name }
+    }
+  }
 
   var ranking = Ranking {}
   for at, respect in respects {
@@ -135,6 +140,9 @@ spec fn Ranking.has_skill(self, names: [Text], skill: Int) -> Bool {
   0 <= skill < @variants.size and shows(@variants, names, @variants[skill].name)
 }
 
+pub spec fn Ranking.has(self, name: Text) -> Bool { @features.has(name) }
+
+// The rules in feature_rules.stet keep the store from naming a feature that it doesn't have.
 fn Ranking.feature(self, name: Str) -> read Feature {
   @features.get(name) else panic("a feature that is in use is never removed")
 }

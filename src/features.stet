@@ -1,10 +1,13 @@
 // Keeps the names of features in step with the school's respects.
 import ./catalog { Name, Respect, Subject, Variant }
+import ./feature_rules { all_exist, is_needed }
 import ./rejections { naming }
 import ./state { State }
 
 // Fails with 400 unless each name is a feature of this subject, in a respect of its own.
 pub fn check_list(state: State, subject: Subject, names: [Text]) {
+  claim if succeeds { all_exist(state, names) }
+
   var listed = Set<Text>()
   for name in names {
     (respect_name, respect) = state.respects.find(it => it.feature, name)
@@ -22,6 +25,8 @@ pub fn check_list(state: State, subject: Subject, names: [Text]) {
 // Every condition has to be given. Otherwise leaving one out would make a drive seem easier than it
 // is, and slip past a missing pass or a suspension.
 pub fn check_conditions(state: State, names: [Text]) {
+  claim if succeeds { all_exist(state, names) }
+
   check_list(state, :conditions, names)
   for (respect_name, respect) in state.respects.all().to_list() {
     is_given = respect.features.any(variant => names.has(variant.name))
@@ -33,6 +38,10 @@ pub fn check_conditions(state: State, names: [Text]) {
 
 // Fails with 409 if the replacement drops a feature that is in use, or gives it another subject.
 pub fn check_replacement(state: State, current: Respect, replacement: Respect?) {
+  claim succeeds == every variant in current.features {
+    feature_rules.stays(variant.name, current, replacement) or not is_needed(state, variant.name)
+  }
+
   for Variant { name, .. } in current.features {
     is_kept = replacement is some(next)
       and next.describes == current.describes
@@ -44,6 +53,8 @@ pub fn check_replacement(state: State, current: Respect, replacement: Respect?) 
 }
 
 fn is_in_use(state: State, name: Name) -> Bool {
+  claim result == is_needed(state, name)
+
   state.recorded_features.has(name)
     or state.vehicles.all().values().any(vehicle => vehicle.features.has(name))
     or state.routes.all().values().any(route => route.features.has(name))
@@ -51,6 +62,12 @@ fn is_in_use(state: State, name: Name) -> Bool {
 
 // Clearances are worked out from old records, so the features that those name can never be dropped.
 pub fn keep_for_good(edit state: State, names: [Text]) {
+  claim identical(state, State { ..old state, recorded_features: state.recorded_features })
+  claim every name: Text {
+    (state.recorded_features.row(name) is not none)
+      == (names.has(name) or (old state).recorded_features.row(name) is not none)
+  }
+
   for name in names {
     if not state.recorded_features.has(name) { state.recorded_features.insert(name, ()) }
   }

@@ -2,6 +2,7 @@
 import error
 import ./catalog { Name, Route, Vehicle }
 import ./difficulty { Level }
+import ./feature_rules { all_exist, none_has_gone }
 import ./features
 import ./records { Outing }
 import ./rejections { naming }
@@ -22,6 +23,16 @@ pub fn describe(
   level: Level,
   conditions: [Name],
 ) -> Outing {
+  claim if succeeds {
+    state.vehicles.row(vehicle_name) is some(truck)
+      and state.routes.row(route_name) is some(way)
+      and result.features == truck.features + way.features + conditions
+      and (result.level is :yard) == (way.ground is :yard)
+      and (result.vehicle, result.route, result.level) == (vehicle_name, route_name, level)
+  }
+
+  claim if succeeds and none_has_gone(state) { all_exist(state, result.features) }
+
   vehicle = state.vehicles.get(vehicle_name)
     else fail naming(404, "unknown_vehicle", `there is no vehicle "{name}"`, vehicle_name)
   route = route_named(state, route_name)

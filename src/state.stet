@@ -1,7 +1,8 @@
 // The stored data, and the rules that every change to it has to follow.
 import server/saved_state { Tx }
 import server/store
-import ./catalog { Policy, Ranking, Respect, Route, Vehicle }
+import ./catalog { Policy, Ranking, Respect, Route, Variant, Vehicle }
+import ./feature_rules
 import ./records { Assessment, KeyRequest }
 import ./roles { Role }
 
@@ -9,6 +10,11 @@ pub data RespectIndexes { feature: store.Index<Text> }
 
 pub RespectIndexes is store.Indexes<Text, Respect> {
   fn add_keys(edit self, _name: Text, respect: Respect) {
+    claim every name: Text {
+      @feature.has(name)
+        == ((old @feature).has(name) or any variant in respect.features { variant.name == name })
+    }
+
     for variant in respect.features { @feature.add_unique(variant.name) }
   }
 }
@@ -27,7 +33,16 @@ pub type State {
 
 pub State is store.Tables
 
-pub fn State.ranking(self) -> Ranking { Ranking(@respects.all().values()) }
+pub spec fn State.variants(self) -> [Variant] {
+  @respects.entries().map(entry => entry.1).flat_map(respect => respect.features)
+}
+
+pub fn State.ranking(self) -> Ranking {
+  claim result.variants == @variants()
+  claim every name: Text { result.has(name) == feature_rules.exists(self, name) }
+
+  Ranking(@respects.all().values())
+}
 
 pub const database = saved_state.Database<State>.new()
 
@@ -36,7 +51,7 @@ pub State is saved_state.Stored {
 
   fn rules(before: State, after: State, edit tx: Tx) {
     // A new table won't compile until it's listed here.
-    State { respects, vehicles, routes, policy, recorded_features: _, assessments, key_requests } =
+    State { respects, vehicles, routes, policy, recorded_features, assessments, key_requests } =
       after
 
     is_manager = tx.role >= Role.manager.rank
@@ -75,5 +90,31 @@ pub State is saved_state.Stored {
     only_added =
       key_requests.all_changes(before.key_requests, (_, was, _) => is_staff and was is none)
     tx.guard_rule("only staff ask for keys, and an answer never changes", only_added)
+
+    kept_known = tx.keeps_rule(
+      "a vehicle or a route has only features that exist",
+      feature_rules.equipment_is_known(before, after),
+    )
+    proved require kept_known
+
+    kept_in_use = tx.keeps_rule(
+      "a feature that is in use stays in its respect",
+      feature_rules.those_in_use_stay(before, after),
+    )
+    proved require kept_in_use
+
+    for_good = feature_rules.records_are_noted(before, after)
+      and recorded_features.all_old_rows(before.recorded_features, _ => false)
+    kept_for_good =
+      tx.keeps_rule("the features of an assessment or a drive are recorded for good", for_good)
+    proved require kept_for_good
+
+    recorded_exist = feature_rules.recorded_ones_exist(before, after)
+    tx.guard_rule("only a feature that exists is recorded", recorded_exist)
+
+    if not tx.skips_proof {
+      proved require if feature_rules.none_has_gone(before) { recorded_exist }
+      proved require if feature_rules.none_has_gone(before) { feature_rules.none_has_gone(after) }
+    }
   }
 }

@@ -1,6 +1,6 @@
 // These tests break each rule in `State.rules` on purpose. The routes never do, so nothing else
 // would notice if a rule were weakened or removed.
-import ./catalog { Variant }
+import ./catalog { FeatureName, Name, Subject }
 import ./records { Outing, Voiding }
 
 // Returns whether the rules let someone in this role make this edit to a small school.
@@ -10,10 +10,14 @@ fn is_allowed(role: Role, make_edit: fn(edit State)) -> Bool {
   before.assessments.put(("ann", "failed"), failure_by("ida"))
   before.assessments.put(("ann", "void"), voided(failure_by("ida")))
   ask_for_keys(edit before, "old", "max")
+  broken_rule(before, role, make_edit) is none
+}
+
+fn broken_rule(before: State, role: Role, make_edit: fn(edit State)) -> Text? {
   var after = copy before, tx = saved_state.fake_tx("ida", Moment.epoch(), role.rank)
   make_edit(edit after)
   saved_state.run_rules(before, after, edit tx)
-  tx.broken_rule is none
+  tx.broken_rule.map(rule => "{rule}")
 }
 
 fn add_respect(edit state: State, number: Int) {
@@ -94,4 +98,85 @@ test "only staff ask for keys, and an answer never changes" {
   expect not is_allowed(:student, state => ask_for_keys(edit state, "new", "ida"))
   expect not is_allowed(:owner, state => ask_for_keys(edit state, "old", "ida"))
   expect not is_allowed(:owner, state => state.key_requests.remove(("ann", "old")))
+}
+
+fn respect_of(describes: Subject, names: [FeatureName]) -> Respect {
+  Respect { describes, features: names.map(name => Variant { name }) }
+}
+
+// Returns the rule that's broken by this edit to a school whose one respect is the gearbox.
+fn broken_after(set_up: fn(edit State), make_edit: fn(edit State)) -> Text? {
+  var before = State {}
+  before.respects.put("gearbox", respect_of(:vehicle, ["automatic", "manual"]))
+  set_up(edit before)
+  broken_rule(before, :manager, make_edit)
+}
+
+type User = vehicle | route | record
+
+fn use_feature(edit state: State, user: User, name: Name) {
+  match user {
+    :vehicle => state.vehicles.put("rig", Vehicle { features: [name] })
+    :route => state.routes.put("cones", Route { ground: :yard, features: [name] })
+    :record => state.recorded_features.put(name, ())
+  }
+}
+
+test "nothing comes to name a feature that doesn't exist" {
+  user = each(User.all)
+  rule = if user is :record {
+    "only a feature that exists is recorded"
+  } else {
+    "a vehicle or a route has only features that exist"
+  }
+
+  expect broken_after(_ => {}, state => use_feature(edit state, user, "manual")) is none
+  expect broken_after(_ => {}, state => use_feature(edit state, user, "wings")) == rule
+}
+
+type Loss = deleted | dropped | moved | redescribed
+
+fn lose_manual(edit state: State, loss: Loss) {
+  match loss {
+    :deleted => state.respects.remove("gearbox")
+    :dropped | :moved => state.respects.put("gearbox", respect_of(:vehicle, ["automatic"]))
+    :redescribed => state.respects.put("gearbox", respect_of(:conditions, ["automatic", "manual"]))
+  }
+
+  if loss is :moved {
+    state.respects.put("levers", respect_of(:vehicle, ["manual"]))
+  }
+}
+
+test "a feature that is in use stays in its respect" {
+  (user, loss) = (each(User.all), each(Loss.all))
+  expect broken_after(_ => {}, state => lose_manual(edit state, loss)) is none
+  expect broken_after(
+    state => use_feature(edit state, user, "manual"),
+    state => lose_manual(edit state, loss),
+  ) == "a feature that is in use stays in its respect"
+}
+
+fn drive_a_manual(edit state: State, is_assessed: Bool) {
+  manual = Outing { ..outing(), features: ["manual"] }
+  if is_assessed {
+    state.assessments.put(("ann", "new"), Assessment { ..failure_by("ida"), outing: manual })
+  } else {
+    ask_for_keys(edit state, "new", "ida")
+    _ = state.key_requests.update(("ann", "new"), asked => { asked.outing = manual })
+  }
+}
+
+test "the features of an assessment or a drive are recorded for good" {
+  rule = "the features of an assessment or a drive are recorded for good"
+  is_assessed = each(true, false)
+  expect broken_after(_ => {}, state => drive_a_manual(edit state, is_assessed)) == rule
+  expect broken_after(
+    state => use_feature(edit state, :record, "manual"),
+    state => drive_a_manual(edit state, is_assessed),
+  ) is none
+  expect broken_after(
+    state => use_feature(edit state, :record, "manual"),
+    state => state.recorded_features.remove("manual"),
+  ) == rule
 }

@@ -1,0 +1,121 @@
+// The store's rules about the names of features, which together keep `Ranking.feature` from meeting
+// one that has gone. They share no code with features.stet, which the routes use to follow them.
+import ./catalog { Respect }
+import ./state { State }
+
+pub spec fn exists(state: State, name: Text) -> Bool {
+  any key: Text {
+    state.respects.row(key) is some(respect)
+      and any variant in respect.features { variant.name == name }
+  }
+}
+
+pub spec fn all_exist(state: State, names: [Text]) -> Bool {
+  every name in names { exists(state, name) }
+}
+
+// Whether a vehicle or a route has this feature, or it's among the recorded ones.
+pub spec fn is_needed(state: State, name: Text) -> Bool {
+  state.recorded_features.row(name) is not none
+    or any key: Text {
+      state.vehicles.row(key) is some(vehicle) and is_among(name, vehicle.features)
+    }
+    or any key: Text {
+      state.routes.row(key) is some(route) and is_among(name, route.features)
+    }
+}
+
+spec fn is_among(name: Text, names: [Text]) -> Bool {
+  any other in names { other == name }
+}
+
+// Every feature that a vehicle, a route, an assessment or a granted request names is still there.
+pub spec fn none_has_gone(state: State) -> Bool {
+  notes_every_record(state) and every name: Text {
+    if is_needed(state, name) { exists(state, name) }
+  }
+}
+
+spec fn notes_every_record(state: State) -> Bool {
+  in_assessments = every key: (Text, Text) {
+    if state.assessments.row(key) is some(assessment) {
+      all_recorded(state, assessment.outing.features)
+    }
+  }
+
+  in_assessments and every key: (Text, Text) {
+    if state.key_requests.row(key) is some(asked) and asked.reasons.is_empty() {
+      all_recorded(state, asked.outing.features)
+    }
+  }
+}
+
+pub spec fn all_recorded(state: State, names: [Text]) -> Bool {
+  every name in names { state.recorded_features.row(name) is not none }
+}
+
+pub proof fn none_has_gone_at_first() { claim none_has_gone(State {}) }
+
+fn is_listed(state: State, name: Str) -> Bool {
+  claim result == exists(state, name)
+
+  state.respects.count_by(it => it.feature, name) > 0
+}
+
+fn are_recorded(state: State, names: [Text]) -> Bool {
+  names.all(name => state.recorded_features.has(name))
+}
+
+pub fn equipment_is_known(before: State, after: State) -> Bool {
+  after.vehicles.all_new_values(
+    before.vehicles,
+    vehicle => vehicle.features,
+    names => names.all(name => is_listed(after, name)),
+  )
+    and after.routes.all_new_values(
+      before.routes,
+      route => route.features,
+      names => names.all(name => is_listed(after, name)),
+    )
+}
+
+pub fn those_in_use_stay(before: State, after: State) -> Bool {
+  after.respects.all_changes(before.respects, (_, was, now) => {
+    original = was else return true
+    original.features.all(
+      variant => stays(variant.name, original, now) or is_unused(after, variant.name)
+    )
+  })
+}
+
+pub fn stays(name: Str, original: Respect, replacement: Respect?) -> Bool {
+  next = replacement else return false
+  next.describes == original.describes and next.features.any(variant => variant.name == name)
+}
+
+fn is_unused(state: State, name: Str) -> Bool {
+  claim result == not is_needed(state, name)
+
+  not state.recorded_features.has(name)
+    and state.vehicles.all().values().all(vehicle => vehicle.features.all(used => used != name))
+    and state.routes.all().values().all(route => route.features.all(used => used != name))
+}
+
+pub fn records_are_noted(before: State, after: State) -> Bool {
+  after.assessments.all_new_values(
+    before.assessments,
+    assessment => assessment.outing.features,
+    names => are_recorded(after, names),
+  )
+    and after.key_requests.all_changes(before.key_requests, (_, _, now) => {
+      asked = now else return true
+      not asked.is_granted() or are_recorded(after, asked.outing.features)
+    })
+}
+
+pub fn recorded_ones_exist(before: State, after: State) -> Bool {
+  after.recorded_features.all_changes(
+    before.recorded_features,
+    (name, _, _) => is_listed(after, name),
+  )
+}
