@@ -1,7 +1,7 @@
 // Decides what a student is cleared for, and explains each refusal.
 import json { Json }
 import ./difficulty { Combination, Difficulty, Level }
-import ./history { Check, Drive, History }
+import ./history { Check, Drive, History, longest_gap }
 import ./refusals
 
 pub type ReasonKind = not_passed | suspended | lapsed
@@ -65,7 +65,7 @@ fn Standing.supports_from(self, level: Level, wanted: Difficulty) -> Bool {
 }
 
 fn Standing.gap_allowed(self, passed: Level, wanted: Level) -> Duration {
-  claim if wanted.rank <= passed.rank { result == @history.longest_gap(passed, wanted) }
+  claim if wanted.rank <= passed.rank { result == longest_gap(@history.max_gap, passed, wanted) }
 
   @history.max_gap * (1 + passed.rank - wanted.rank)
 }

@@ -17,11 +17,11 @@ pub data History {
 
 // The longest gap that a pass survives: one period at its own level, two at the level below, and
 // three at the level below that.
-pub spec fn History.longest_gap(self, passed: Level, wanted: Level) -> Duration {
+pub spec fn longest_gap(period: Duration, passed: Level, wanted: Level) -> Duration {
   match (passed, wanted) {
-    (:road, :yard) => @max_gap * 3
-    (:road, :escorted) | (:escorted, :yard) => @max_gap * 2
-    else => @max_gap
+    (:road, :yard) => period * 3
+    (:road, :escorted) | (:escorted, :yard) => period * 2
+    else => period
   }
 }
 
@@ -53,7 +53,7 @@ pub spec fn History.drove_before(
 // Whether there has been no moment since the pass at which the student had gone too long without
 // driving something as hard as `wanted`.
 pub spec fn History.is_current(self, pass: Check, wanted: Difficulty) -> Bool {
-  allowed = @longest_gap(pass.combination.difficulty.level, wanted.level)
+  allowed = longest_gap(@max_gap, pass.combination.difficulty.level, wanted.level)
   every moment: Moment {
     if moment <= @now and moment - pass.at > allowed { @drove_before(moment, allowed, wanted) }
   }

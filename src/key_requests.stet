@@ -67,10 +67,7 @@ fn ask(caller: Staff<Text>, request: Request, student_id: Str, wanted: KeysWante
     ground = outings.route_named(state, wanted.route).ground
     level = level_needed(ground, wanted.escort is not none)
     outing = outings.describe(state, wanted.vehicle, wanted.route, level, wanted.conditions)
-
-    ranking = state.ranking()
-    standing = standings.of(state, ranking, student, tx.now)
-    reasons = standing.reasons_against(ranking.combination(level, outing.features))
+    reasons = standings.reasons_against(state, student, outing, tx.now)
 
     id = tx.new_id()
     asked = KeyRequest { outing, escort: wanted.escort, asked_by: tx.user_id, at: tx.now, reasons }

@@ -2,7 +2,7 @@
 // them.
 import ./clearance { Reason }
 import ./difficulty { Combination, Difficulty }
-import ./history { Check, Drive, History }
+import ./history { Check, Drive, History, longest_gap }
 
 pub spec fn all_of(combination: Combination) -> [Text] {
   combination.features.map(feature => feature.name)
@@ -87,7 +87,7 @@ pub spec fn names_last_gap(
   pass: Check,
   wanted: Combination,
 ) -> Bool {
-  period = history.longest_gap(pass.combination.difficulty.level, wanted.difficulty.level)
+  period = longest_gap(history.max_gap, pass.combination.difficulty.level, wanted.difficulty.level)
   any end: Moment {
     ends_last_gap(end, history, period, wanted.difficulty)
       and end - pass.at > period

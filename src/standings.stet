@@ -1,14 +1,52 @@
 // Gathers a student's stored records into the history that clearances are decided from.
 import ./access { Student }
 import ./catalog { Ranking }
-import ./clearance { Standing }
+import ./clearance { Reason, Standing }
+import ./gathering
 import ./history { Check, Drive, History }
-import ./records { Assessment }
+import ./key_rules
+import ./records { Assessment, Outing }
 import ./state { State }
 
+// Every reason to refuse the student the keys for this outing.
+pub fn reasons_against(
+  state: State,
+  student: Student,
+  outing: Outing,
+  now: Moment,
+) -> List<Reason> {
+  claim result.is_empty() == key_rules.clears(state, student.id, outing, now)
+
+  ranking = state.ranking()
+  standing = of(state, ranking, student, now)
+  wanted = ranking.combination(outing.level, outing.features)
+  proof gathering.clears_the_same(
+    standing.history, state, ranking, student.id, wanted.difficulty, outing,
+  )
+  standing.reasons_against(wanted)
+}
+
 pub fn of(state: State, ranking: Ranking, student: Student, now: Moment) -> Standing {
+  proved require ranking.variants == state.variants()
+  claim gathering.is_history_of(result.history, state, ranking, student.id)
+    and result.history.now == now
+
   var passes = List<Check>(), failures = List<Check>()
   for row in state.assessments.all().under(student.id) {
+    invariant gathering.are_saved_checks(passes, :passed, state, ranking, student.id)
+    invariant gathering.are_saved_checks(failures, :failed, state, ranking, student.id)
+    invariant every id: Text {
+      if state.assessments.row((student.id, id)) is some(saved)
+          and saved.voided is none
+          and not _rest.rows_left().has((student.id, id)) {
+        if saved.outcome is :passed {
+          any pass in passes { pass.id == id }
+        } else {
+          any failure in failures { failure.id == id }
+        }
+      }
+    }
+
     Assessment { outing, outcome, taken_at, voided, .. } = row.value()
     if voided is not none { continue }
 
@@ -25,13 +63,27 @@ pub fn of(state: State, ranking: Ranking, student: Student, now: Moment) -> Stan
 }
 
 fn drives_of(state: State, ranking: Ranking, student: Student) -> List<Drive> {
+  claim gathering.are_drives_of(result, state, ranking, student.id)
+
   var drives = List<Drive>()
   for row in state.key_requests.all().under(student.id) {
+    invariant every drive in drives { gathering.is_saved_drive(drive, state, ranking, student.id) }
+    invariant every id: Text {
+      if state.key_requests.row((student.id, id)) is some(saved)
+          and saved.reasons.is_empty()
+          and not _rest.rows_left().has((student.id, id)) {
+        any drive in drives { gathering.is_drive_of(drive, saved, ranking) }
+      }
+    }
+
     asked = row.value()
     if not asked.is_granted() { continue }
 
     difficulty = ranking.combination(asked.outing.level, asked.outing.features).difficulty
-    drives.push(Drive { at: asked.at, difficulty })
+    drive = Drive { at: asked.at, difficulty }
+    prove identical(state.key_requests.row((student.id, row.key().1)), some(asked))
+    prove gathering.is_saved_drive(drive, state, ranking, student.id)
+    drives.push(drive)
   }
 
   drives.sort_by(drive => drive.at)  // They're out of order if the clock was ever set back.

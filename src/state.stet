@@ -3,6 +3,7 @@ import server/saved_state { Tx }
 import server/store
 import ./catalog { Policy, Ranking, Respect, Route, Variant, Vehicle }
 import ./feature_rules
+import ./key_rules
 import ./records { Assessment, KeyRequest }
 import ./roles { Role }
 
@@ -113,6 +114,7 @@ pub State is saved_state.Stored {
     tx.guard_rule("only a feature that exists is recorded", recorded_exist)
 
     if not tx.skips_proof {
+      proved require key_rules.grants_rightly(before, after)
       proved require if feature_rules.none_has_gone(before) { recorded_exist }
       proved require if feature_rules.none_has_gone(before) { feature_rules.none_has_gone(after) }
     }

@@ -1,0 +1,86 @@
+// The rule for every saved answer to a request for keys. It restates history.stet for the stored
+// rows and the names of features, and never runs. `State.rules` has it proved for every route.
+import ./hardness
+import ./history
+import ./records { Assessment, Outcome, Outing }
+import ./state { State }
+
+pub spec fn is_as_hard(state: State, hard: Outing, easy: Outing) -> Bool {
+  hardness.is_as_high(hard.level, easy.level)
+    and every name in easy.features { hardness.shows(state.variants(), hard.features, name) }
+}
+
+pub spec fn counts_as(assessment: Assessment, outcome: Outcome) -> Bool {
+  assessment.outcome == outcome and assessment.voided is none
+}
+
+pub spec fn has_made_good(state: State, student: Text, failure: Assessment) -> Bool {
+  any id: Text {
+    state.assessments.row((student, id)) is some(pass)
+      and counts_as(pass, :passed)
+      and pass.taken_at > failure.taken_at
+      and is_as_hard(state, pass.outing, failure.outing)
+  }
+}
+
+pub spec fn suspends(state: State, student: Text, wanted: Outing) -> Bool {
+  any id: Text {
+    state.assessments.row((student, id)) is some(failure)
+      and counts_as(failure, :failed)
+      and is_as_hard(state, wanted, failure.outing)
+      and not has_made_good(state, student, failure)
+  }
+}
+
+pub spec fn drove_before(
+  state: State,
+  student: Text,
+  moment: Moment,
+  period: Duration,
+  wanted: Outing,
+) -> Bool {
+  any id: Text {
+    state.key_requests.row((student, id)) is some(drive)
+      and drive.reasons.is_empty()
+      and drive.at < moment
+      and moment - drive.at <= period
+      and is_as_hard(state, drive.outing, wanted)
+  }
+}
+
+pub spec fn is_current(
+  state: State,
+  student: Text,
+  pass: Assessment,
+  wanted: Outing,
+  now: Moment,
+) -> Bool {
+  allowed = history.longest_gap(24h * state.policy.max_gap_days, pass.outing.level, wanted.level)
+  every moment: Moment {
+    if moment <= now and moment - pass.taken_at > allowed {
+      drove_before(state, student, moment, allowed, wanted)
+    }
+  }
+}
+
+pub spec fn supports(state: State, student: Text, wanted: Outing, now: Moment) -> Bool {
+  any id: Text {
+    state.assessments.row((student, id)) is some(pass)
+      and counts_as(pass, :passed)
+      and is_as_hard(state, pass.outing, wanted)
+      and is_current(state, student, pass, wanted, now)
+  }
+}
+
+pub spec fn clears(state: State, student: Text, wanted: Outing, now: Moment) -> Bool {
+  supports(state, student, wanted, now) and not suspends(state, student, wanted)
+}
+
+// A new request is saved as granted exactly when that student's saved records clear them for it.
+pub spec fn grants_rightly(before: State, after: State) -> Bool {
+  every key: (Text, Text) {
+    if before.key_requests.row(key) is none and after.key_requests.row(key) is some(asked) {
+      asked.reasons.is_empty() == clears(before, key.0, asked.outing, asked.at)
+    }
+  }
+}
