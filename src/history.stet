@@ -87,6 +87,13 @@ pub proof fn a_fresh_pass_counts(history: History, wanted: Difficulty) {
   claim history.supports(wanted)
 }
 
+// Nobody is refused something easier than what they're cleared for.
+pub proof fn easier_is_cleared_too(history: History, hard: Difficulty, easy: Difficulty) {
+  require history.clears(hard), hard.covers(easy)
+
+  claim history.clears(easy)
+}
+
 // Neither waiting nor more driving brings back a clearance that was lost.
 pub proof fn only_a_pass_restores(earlier: History, later: History, wanted: Difficulty) {
   require identical(later.passes, earlier.passes), later.max_gap == earlier.max_gap

@@ -1,8 +1,13 @@
 // The rule for every saved answer to a request for keys. It restates history.stet for the stored
 // rows and the names of features, and never runs. `State.rules` has it proved for every route.
+import ./catalog { Ranking }
+import ./clearance { Reason }
+import ./difficulty { Combination }
+import ./gathering
 import ./hardness
-import ./history
+import ./history { History, longest_gap }
 import ./records { Assessment, Outcome, Outing }
+import ./refusals
 import ./state { State }
 
 pub spec fn is_as_hard(state: State, hard: Outing, easy: Outing) -> Bool {
@@ -55,7 +60,7 @@ pub spec fn is_current(
   wanted: Outing,
   now: Moment,
 ) -> Bool {
-  allowed = history.longest_gap(24h * state.policy.max_gap_days, pass.outing.level, wanted.level)
+  allowed = longest_gap(24h * state.policy.max_gap_days, pass.outing.level, wanted.level)
   every moment: Moment {
     if moment <= now and moment - pass.taken_at > allowed {
       drove_before(state, student, moment, allowed, wanted)
@@ -76,11 +81,53 @@ pub spec fn clears(state: State, student: Text, wanted: Outing, now: Moment) -> 
   supports(state, student, wanted, now) and not suspends(state, student, wanted)
 }
 
-// A new request is saved as granted exactly when that student's saved records clear them for it.
-pub spec fn grants_rightly(before: State, after: State) -> Bool {
+// These are the reasons that refusals.stet calls for, given the student's saved records.
+pub spec fn explain(
+  reasons: [Reason],
+  state: State,
+  student: Text,
+  wanted: Outing,
+  now: Moment,
+) -> Bool {
+  any ranking: Ranking {
+    any history: History {
+      any combination: Combination {
+        gathering.is_history_of(history, state, ranking, student)
+          and history.now == now
+          and ranking.describes(combination, wanted.level, wanted.features)
+          and refusals.explain(reasons, history, combination)
+      }
+    }
+  }
+}
+
+// A new request is saved as granted exactly when that student's saved records clear them for it,
+// and otherwise with the right reasons.
+pub spec fn answers_rightly(before: State, after: State) -> Bool {
   every key: (Text, Text) {
     if before.key_requests.row(key) is none and after.key_requests.row(key) is some(asked) {
       asked.reasons.is_empty() == clears(before, key.0, asked.outing, asked.at)
+        and explain(asked.reasons, before, key.0, asked.outing, asked.at)
     }
   }
+}
+
+// What one student is cleared for doesn't depend on anyone else's records.
+pub proof fn others_make_no_difference(
+  state: State,
+  other: State,
+  student: Text,
+  wanted: Outing,
+  now: Moment,
+) {
+  require identical(other.respects, state.respects), other.policy == state.policy
+  require every id: Text {
+    identical(other.assessments.row((student, id)), state.assessments.row((student, id)))
+  }
+
+  require every id: Text {
+    identical(other.key_requests.row((student, id)), state.key_requests.row((student, id)))
+  }
+
+  claim clears(other, student, wanted, now) == clears(state, student, wanted, now)
 }

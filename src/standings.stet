@@ -16,6 +16,7 @@ pub fn reasons_against(
   now: Moment,
 ) -> List<Reason> {
   claim result.is_empty() == key_rules.clears(state, student.id, outing, now)
+  claim key_rules.explain(result, state, student.id, outing, now)
 
   ranking = state.ranking()
   standing = of(state, ranking, student, now)

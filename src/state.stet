@@ -114,7 +114,7 @@ pub State is saved_state.Stored {
     tx.guard_rule("only a feature that exists is recorded", recorded_exist)
 
     if not tx.skips_proof {
-      proved require key_rules.grants_rightly(before, after)
+      proved require key_rules.answers_rightly(before, after)
       proved require if feature_rules.none_has_gone(before) { recorded_exist }
       proved require if feature_rules.none_has_gone(before) { feature_rules.none_has_gone(after) }
     }
