@@ -76,6 +76,15 @@ fn record(caller: Staff<Text>, request: Request, student_id: Str, new: NewAssess
 }
 
 fn time_taken(state: State, student: Student, new: NewAssessment, now: Moment) -> Moment {
+  // No pass that's already on the record makes good a failure that has just happened.
+  claim if succeeds and new.outcome is :failed and new.taken_at is none {
+    every id: Text {
+      if state.assessments.row((student.id, id)) is some(saved) and saved.voided is none {
+        saved.taken_at <= result
+      }
+    }
+  }
+
   if new.taken_at is some(given) {
     if given > now {
       fail error.bad_request("taken_at is in the future", code: "in_the_future")
@@ -89,6 +98,12 @@ fn time_taken(state: State, student: Student, new: NewAssessment, now: Moment) -
   // If the clock has been set back, an old pass would otherwise seem to make this failure good.
   var latest = now
   for row in state.assessments.all().under(student.id) {
+    invariant every id: Text {
+      if state.assessments.row((student.id, id)) is some(saved) and saved.voided is none {
+        _rest.rows_left().has((student.id, id)) or saved.taken_at <= latest
+      }
+    }
+
     earlier = row.value()
     if earlier.voided is none { latest = max(latest, earlier.taken_at) }
   }

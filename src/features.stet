@@ -1,6 +1,7 @@
 // Keeps the names of features in step with the school's respects.
 import ./catalog { Name, Respect, Subject, Variant }
 import ./feature_rules { all_exist, is_needed }
+import ./outing_rules
 import ./rejections { naming }
 import ./state { State }
 
@@ -25,7 +26,9 @@ pub fn check_list(state: State, subject: Subject, names: [Text]) {
 // Every condition has to be given. Otherwise leaving one out would make a drive seem easier than it
 // is, and slip past a missing pass or a suspension.
 pub fn check_conditions(state: State, names: [Text]) {
-  claim if succeeds { all_exist(state, names) }
+  claim if succeeds {
+    all_exist(state, names) and outing_rules.has_every_condition(state, names)
+  }
 
   check_list(state, :conditions, names)
   for (respect_name, respect) in state.respects.all().to_list() {

@@ -4,6 +4,7 @@ import ./catalog { Name, Route, Vehicle }
 import ./difficulty { Level }
 import ./feature_rules { all_exist, none_has_gone }
 import ./features
+import ./outing_rules
 import ./records { Outing }
 import ./rejections { naming }
 import ./state { State }
@@ -24,11 +25,9 @@ pub fn describe(
   conditions: [Name],
 ) -> Outing {
   claim if succeeds {
-    state.vehicles.row(vehicle_name) is some(truck)
-      and state.routes.row(route_name) is some(way)
-      and result.features == truck.features + way.features + conditions
-      and (result.level is :yard) == (way.ground is :yard)
-      and (result.vehicle, result.route, result.level) == (vehicle_name, route_name, level)
+    (result.vehicle, result.route, result.level) == (vehicle_name, route_name, level)
+      and outing_rules.is_true(state, result)
+      and every name in conditions { result.features.has(name) }
   }
 
   claim if succeeds and none_has_gone(state) { all_exist(state, result.features) }

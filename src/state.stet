@@ -4,6 +4,7 @@ import server/store
 import ./catalog { Policy, Ranking, Respect, Route, Variant, Vehicle }
 import ./feature_rules
 import ./key_rules
+import ./outing_rules
 import ./records { Assessment, KeyRequest }
 import ./roles { Role }
 
@@ -55,6 +56,7 @@ pub State is saved_state.Stored {
     State { respects, vehicles, routes, policy, recorded_features, assessments, key_requests } =
       after
 
+    // A proof doesn't know the caller's role, so the rules about roles are only guarded.
     is_manager = tx.role >= Role.manager.rank
     by_managers = respects.all_changes(before.respects, (_, _, _) => is_manager)
       and vehicles.all_changes(before.vehicles, (_, _, _) => is_manager)
@@ -69,28 +71,60 @@ pub State is saved_state.Stored {
     )
 
     is_staff = tx.role >= Role.instructor.rank
-    signed = assessments.all_changes(before.assessments, (_, was, now) => match (was, now) {
-      (none, some(added)) => is_staff and added.instructor == tx.user_id
-      else => true
-    })
+    signed = assessments.all_changes(
+      before.assessments,
+      ((student, _), was, now) => match (was, now) {
+        (none, some(added)) => is_staff and added.instructor == tx.user_id and student != tx.user_id
+        else => true
+      },
+    )
 
     tx.guard_rule("only staff record assessments, in their own names", signed)
+
+    voided_by_manager = assessments.all_new_values(
+      before.assessments,
+      assessment => assessment.voided,
+      voided => {
+        voiding = voided else return true
+        is_manager and voiding.manager == tx.user_id
+      },
+    )
+    tx.guard_rule("only a manager voids an assessment, in their own name", voided_by_manager)
+
+    asked_by_staff = key_requests.all_new_values(
+      before.key_requests,
+      asked => asked.asked_by,
+      asker => is_staff and asker == tx.user_id,
+    )
+    tx.guard_rule("only staff ask for keys, in their own names", asked_by_staff)
 
     only_voided = assessments.all_changes(before.assessments, (_, was, now) => match (was, now) {
       (none, _) => true
       (some(_), none) => false
-      (some(original), some(edited)) => is_manager
-        and original == Assessment { ..edited, voided: none }
+      (some(original), some(edited)) => original == Assessment { ..edited, voided: none }
     })
 
-    tx.guard_rule(
-      "an assessment never changes, except that a manager may void it once",
-      only_voided,
-    )
+    kept_only_voided =
+      tx.keeps_rule("an assessment never changes, except to be voided once", only_voided)
+    proved require kept_only_voided
 
-    only_added =
-      key_requests.all_changes(before.key_requests, (_, was, _) => is_staff and was is none)
-    tx.guard_rule("only staff ask for keys, and an answer never changes", only_added)
+    only_added = key_requests.all_old_rows(before.key_requests, _ => false)
+    kept_only_added = tx.keeps_rule("an answer never changes", only_added)
+    proved require kept_only_added
+
+    // A false date would hide a gap, or let a pass make good a failure that came after it.
+    asked_now =
+      key_requests.all_new_values(before.key_requests, asked => asked.at, at => at == tx.now)
+    already_passed = assessments.all_changes(before.assessments, (_, was, now) => match (was, now) {
+      (none, some(added)) => added.outcome is :failed or added.taken_at <= tx.now
+      else => true
+    })
+
+    kept_truly_dated = tx.keeps_rule(
+      "a request for keys is dated now, and a pass no later",
+      asked_now and already_passed,
+    )
+    proved require kept_truly_dated
 
     kept_known = tx.keeps_rule(
       "a vehicle or a route has only features that exist",
@@ -113,8 +147,10 @@ pub State is saved_state.Stored {
     recorded_exist = feature_rules.recorded_ones_exist(before, after)
     tx.guard_rule("only a feature that exists is recorded", recorded_exist)
 
+    // These never run. Only the tests that break a rule on purpose skip their proofs.
     if not tx.skips_proof {
       proved require key_rules.answers_rightly(before, after)
+      proved require outing_rules.new_ones_are_true(before, after)
       proved require if feature_rules.none_has_gone(before) { recorded_exist }
       proved require if feature_rules.none_has_gone(before) { feature_rules.none_has_gone(after) }
     }

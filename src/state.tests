@@ -1,7 +1,7 @@
 // These tests break each rule in `State.rules` on purpose. The routes never do, so nothing else
 // would notice if a rule were weakened or removed.
 import ./catalog { FeatureName, Name, Subject }
-import ./records { Outing, Voiding }
+import ./records { Outing, Remark, Voiding }
 
 // Returns whether the rules let someone in this role make this edit to a small school.
 fn is_allowed(role: Role, make_edit: fn(edit State)) -> Bool {
@@ -42,15 +42,12 @@ fn failure_by(instructor: Str) -> Assessment {
   Assessment { outing: outing(), outcome: :failed, instructor, taken_at: at, recorded_at: at }
 }
 
-fn voided(assessment: Assessment) -> Assessment {
-  Assessment {
-    ..assessment,
-    voided: Voiding { manager: "ida", at: Moment.epoch(), reason: "slip" },
-  }
+fn voided(assessment: Assessment, manager: Str = "ida", reason: Remark = "slip") -> Assessment {
+  Assessment { ..assessment, voided: Voiding { manager, at: Moment.epoch(), reason } }
 }
 
-fn ask_for_keys(edit state: State, id: Str, asked_by: Str) {
-  asked = KeyRequest { outing: outing(), escort: none, asked_by, at: Moment.epoch(), reasons: [] }
+fn ask_for_keys(edit state: State, id: Str, asked_by: Str, at: Moment = Moment.epoch()) {
+  asked = KeyRequest { outing: outing(), escort: none, asked_by, at, reasons: [] }
   state.key_requests.put(("ann", id), asked)
 }
 
@@ -82,6 +79,7 @@ test "only staff record assessments, in their own names" {
   expect may_save(:instructor, "new", failure_by("ida"))
   expect not may_save(:instructor, "new", failure_by("max"))
   expect not may_save(:student, "new", failure_by("ida"))
+  expect not is_allowed(:owner, state => state.assessments.put(("ida", "new"), failure_by("ida")))
 }
 
 test "an assessment never changes, except that a manager may void it once" {
@@ -90,14 +88,28 @@ test "an assessment never changes, except that a manager may void it once" {
   expect not may_save(:instructor, "failed", voided(failure))
   expect not may_save(:owner, "failed", Assessment { ..failure, outcome: :passed })
   expect not may_save(:owner, "void", failure)
+  expect not may_save(:instructor, "new", voided(failure))
+  expect not may_save(:manager, "failed", voided(failure, manager: "max"))
+  expect not may_save(:manager, "void", voided(failure, reason: "another slip"))
   expect not is_allowed(:owner, state => state.assessments.remove(("ann", "failed")))
 }
 
 test "only staff ask for keys, and an answer never changes" {
   expect is_allowed(:instructor, state => ask_for_keys(edit state, "new", "ida"))
   expect not is_allowed(:student, state => ask_for_keys(edit state, "new", "ida"))
+  expect not is_allowed(:instructor, state => ask_for_keys(edit state, "new", "max"))
   expect not is_allowed(:owner, state => ask_for_keys(edit state, "old", "ida"))
   expect not is_allowed(:owner, state => state.key_requests.remove(("ann", "old")))
+}
+
+test "a request for keys is dated now, and a pass no later" {
+  seconds = each(-1, 0, 1)
+  at = Moment.epoch() + 1s * seconds
+  expect is_allowed(:instructor, state => ask_for_keys(edit state, "new", "ida", at))
+    == (seconds == 0)
+
+  pass = Assessment { ..failure_by("ida"), outcome: :passed, taken_at: at }
+  expect may_save(:instructor, "new", pass) == (seconds <= 0)
 }
 
 fn respect_of(describes: Subject, names: [FeatureName]) -> Respect {

@@ -1,0 +1,37 @@
+// What a new record has to say of its outing, so that none seems easier than it was.
+// None of this runs. `State.rules` has it proved for every route.
+import ./records { Outing }
+import ./state { State }
+
+// It has its vehicle's features, its route's and then the conditions, at a level that suits the
+// route.
+pub spec fn is_true(state: State, outing: Outing) -> Bool {
+  vehicle = state.vehicles.row(outing.vehicle) else return false
+  route = state.routes.row(outing.route) else return false
+  (vehicle.features + route.features).is_prefix_of(outing.features)
+    and has_every_condition(state, outing.features)
+    and (outing.level is :yard) == (route.ground is :yard)
+}
+
+pub spec fn has_every_condition(state: State, names: [Text]) -> Bool {
+  every key: Text {
+    if state.respects.row(key) is some(respect) and respect.describes is :conditions {
+      any variant in respect.features { names.has(variant.name) }
+    }
+  }
+}
+
+pub spec fn new_ones_are_true(before: State, after: State) -> Bool {
+  in_assessments = every key: (Text, Text) {
+    if before.assessments.row(key) is none and after.assessments.row(key) is some(added) {
+      is_true(before, added.outing)
+    }
+  }
+
+  in_assessments and every key: (Text, Text) {
+    if before.key_requests.row(key) is none and after.key_requests.row(key) is some(asked) {
+      is_true(before, asked.outing)
+        and (asked.outing.level is not :escorted or asked.escort is not none)
+    }
+  }
+}
