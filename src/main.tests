@@ -3,8 +3,11 @@ import json
 import tasks
 import server/access_test { Customer }
 import server/request_search
-import server/scenarios { Reply }
-import ./scenes { Cast, assessment, describe_school, enroll, log_in, with_school, with_server }
+import server/scenarios { Reply, TestClient }
+import ./catalog { Respect, Variant }
+import ./scenes {
+  Cast, assessment, describe_school, enroll, log_in, two_step_respect, with_school, with_server,
+}
 
 with scenarios
 
@@ -32,32 +35,69 @@ test "whatever fails, an acknowledged assessment is kept and a retry doesn't sav
   })
 }
 
-fn with_described_school(scene: fn()) {
+// A request has to give one condition for each respect of conditions, so it takes two schools to
+// try both one and two.
+table School     | conditions: Str | query: Str {
+  one_condition  | "day"           | "condition=day"
+  two_conditions | "day dry"       | "condition=day&condition=dry"
+}
+
+fn with_described_school(school: School, scene: fn()) {
   with_server(() => {
     owner = log_in("owner")
     describe_school(owner)
+    if school is :two_conditions {
+      expect owner.put("/respects/grip", two_step_respect(:conditions, "dry", "icy")).status()
+        == 200
+    }
+
     _ = enroll(owner, "ida", "instructor")
     scene()
   })
 }
 
+// The tests below copy requests that have worked, so these have two of each list.
+fn extend_school(manager: TestClient) {
+  slope = Respect {
+    describes: :route,
+    features: [
+      Variant { name: "flat" },
+      Variant { name: "hilly", harder_than: ["flat"] },
+      Variant { name: "steep", harder_than: ["flat", "hilly"] },
+    ],
+  }
+
+  expect manager.put("/respects/slope", json.encode(slope)).status() == 200
+  expect manager.put("/vehicles/tug", `{"features":["manual","short"]}`).status() == 200
+  expect manager.put("/routes/ridge", `{"ground":"public","features":["quiet","steep"]}`).status()
+    == 200
+}
+
 // Each student is a customer, whom the tests below keep apart from the others.
-fn set_up_student(name: Str) -> Customer {
+fn set_up_student(school: School, name: Str) -> Customer {
   (owner, instructor) = (log_in("owner"), log_in("ida"))
   ida = scenes.Person { id: instructor.get("/me").text_at("id"), client: instructor }
-  cast = Cast { owner, ida, ann: enroll(owner, name, "student") }
+  student = enroll(owner, name, "student")
+  same = json.object().put("old_password", "{name} password").put("password", "{name} password")
+  expect student.client.put("/me/password", same.finish()).status() == 200  // This logs them out.
 
-  cast.assess("passed road mule town day")
-  mistake = cast.assess("failed yard pup cones day")
-  _ = cast.keys("mule town day")
+  cast = Cast { owner, ida, ann: scenes.Person { ..student, client: log_in(name) } }
+  extend_school(owner)
+  cast.assess("passed road mule town {school.conditions}")
+  cast.assess("passed escorted rig town {school.conditions}")
+  mistake = cast.assess("failed yard pup cones {school.conditions}")
+  expect cast.keys("mule town {school.conditions}").starts_with("suspended")
   _ = owner.post(
     cast.path("assessments/{mistake}/void"),
     json.object().put("reason", "not {name}").finish(),
   )
-  _ = cast.keys("mule town day", ida.id)
+  expect cast.keys("mule town {school.conditions}", ida.id) == "granted"
   for page in ["clearances", "clearances/rig/town", "next-assessment"] {
-    _ = cast.ann.client.get(cast.path("{page}?condition=day"))
+    expect cast.ann.client.get(cast.path("{page}?{school.query}")).status() == 200
   }
+
+  expect owner.put("/respects/wind", two_step_respect(:conditions, "calm", "gusty")).status() == 200
+  expect owner.delete("/respects/wind").status() == 204
 
   spare = log_in(name)
   Customer {
@@ -83,12 +123,30 @@ fn set_up_student(name: Str) -> Customer {
   }
 }
 
+fn check_access(school: School) {
+  access_test.run(
+    scene => with_described_school(school, scene),
+    name => set_up_student(school, name),
+    [:shared("/school")],
+  )
+}
+
+// Each of these two notes that no request worked with the other's number of conditions.
 test "each route keeps students apart, and refuses those of too low a rank" {
   set_time_limit(5m)
-  access_test.run(with_described_school, set_up_student, [:shared("/school")])
+  check_access(:one_condition)
+}
+
+test "each route keeps students apart when a request has two conditions" {
+  set_time_limit(5m)
+  check_access(:two_conditions)
 }
 
 test "no sequence of requests breaks a rule" (seed: request_search.Seed) {
   set_time_limit(5m)
-  request_search.run(with_described_school, seed, set_up_student)
+  request_search.run(
+    scene => with_described_school(:one_condition, scene),
+    seed,
+    name => set_up_student(:one_condition, name),
+  )
 }
