@@ -1,0 +1,101 @@
+// server/two_worlds would suit this, but it tries every word of a scene in every input at once, and
+// doesn't finish on a route that has three in its path. So add each new GET route to `pages`.
+import server/scenarios { Reply, TestClient, anonymous, move_clock }
+import ./scenes { Cast, enroll, with_school }
+
+with scenarios
+
+const pages: List<Text> = [
+  "assessments",
+  "assessments?limit=1",
+  "key-requests",
+  "key-requests?limit=1",
+  "clearances",
+  "clearances?condition=day",
+  "clearances?condition=night",
+  "clearances/pup/cones?condition=day",
+  "clearances/mule/town?condition=day",
+  "clearances/rig/town?condition=night",
+  "clearances/tram/town?condition=day",
+  "next-assessment",
+  "next-assessment?condition=day",
+  "next-assessment?condition=night",
+]
+
+fn shown(reply: Reply) -> Text { "{reply.status()} {reply.body}" }
+
+// All that this client is sent when it reads, or tries to write, each of these students' records.
+fn replies_to(
+  client: TestClient,
+  students: [Cast],
+  known_assessment: Str,
+  more_pages: [Text],
+) -> List<Text> {
+  var replies = ["/me", "/people", "/school"].map(path => shown(client.get(path)))
+  for student in students {
+    for page in pages + more_pages { replies.push(shown(client.get(student.path(page)))) }
+    writes: List<(Text, Text)> = [
+      ("assessments", scenes.assessment("passed road rig town day")),
+      ("assessments/{known_assessment}/void", `{"reason":"slip"}`),
+      ("key-requests", scenes.keys_wanted("mule town day")),
+    ]
+    for (path, body) in writes { replies.push(shown(client.post(student.path(path), body))) }
+  }
+
+  replies
+}
+
+type Secret = drive | refusal | pass | failure | voiding
+
+fn Cast.make(self, secret: Secret, first_pass: Str) {
+  match secret {
+    :drive => expect @keys("mule town day") == "granted"
+    :refusal => expect @keys("rig town night") == "not_passed: long night"
+    :pass => @assess("passed road rig town night")
+    :failure => @assess("failed yard pup cones day")
+    :voiding => expect @owner.post(@path("assessments/{first_pass}/void"), `{"reason":"slip"}`)
+        .status()
+      == 200
+  }
+}
+
+test "no reply to one student depends on another's records" {
+  (is_first, has_records) = (each(true, false), each(true, false))
+  with_school(for_ann => {
+    // The reader's rows may be stored before the other student's, or after them.
+    for_bo = Cast { ..for_ann, ann: enroll(for_ann.owner, "bo", "student") }
+    (reader, other) = if is_first { (for_ann, for_bo) } else { (for_bo, for_ann) }
+    first_pass = other.assess("passed road mule town day")
+    other.assess("passed yard pup cones day")
+    for _ in 0..2 { _ = other.keys("pup cones day") }
+
+    // The reader has even got hold of the other's cursors.
+    stolen = ["assessments", "key-requests"].map(list => {
+      "{list}?from={other.owner.get(other.path("{list}?limit=1")).text_at("next")}"
+    })
+
+    // If they counted for the reader, the other's drive would keep a pass from lapsing,
+    // and their pass would end a suspension.
+    if has_records {
+      reader.assess("passed road rig town day", Clock.now() - 24h * 90 + 1h)
+      reader.assess("failed yard barge cones day")
+      _ = reader.keys("rig town day")
+    }
+
+    // Each secret is made just before the reader's pass lapses, and the replies are read just
+    // after.
+    clients = [other.ann.client, reader.ann.client, anonymous()]
+    for secret in Secret.all {
+      move_clock(2h)
+      before = clients.map(client => replies_to(client, [reader, other], first_pass, stolen))
+      move_clock(-2h)
+      other.make(secret, first_pass)
+      move_clock(2h)
+      after = clients.map(client => replies_to(client, [reader, other], first_pass, stolen))
+      move_clock(-2h)
+
+      expect after[0] != before[0]
+      expect after[1..] == before[1..]
+    }
+  })
+}
