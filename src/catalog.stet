@@ -192,6 +192,7 @@ pub proof fn Ranking.covering_follows_the_lists(
     == (hardness.is_as_high(hard.level, easy.level)
       and every name in easy_names { shows(@variants, hard_names, name) })
 
+  // Each feature has a skill of its own, which whatever covers it has to have too.
   prove every name in easy_names {
     any skill in 0..@variants.size { @variants[skill].name == name and easy.skills.has(skill) }
   }
@@ -226,5 +227,4 @@ pub proof fn Ranking.lacking_follows_the_lists(
   prove rest.filter(feature => not shown.covers(feature.difficulty)).map(feature => feature.name)
     == unshown
   prove shown.covers(wanted.features[0].difficulty) == hardness.is_as_high(shown.level, level)
-  prove identical(wanted.features[..], [wanted.features[0]] + rest)
 }

@@ -140,7 +140,6 @@ fn Standing.lapse(self, wanted: Combination) -> Reason? {
   features = unpractised(wanted, in_gap)
   prove refusals.is_latest_cover(latest, @history, wanted.difficulty)
   prove refusals.ends_last_gap(gap_end, @history, allowed, wanted.difficulty)
-  prove identical(in_gap[..], refusals.drives_before(@history, gap_end, allowed))
   prove if not @history.is_current(latest, wanted.difficulty) {
     gap_end - latest.at > allowed and refusals.names_last_gap(features, @history, latest, wanted)
   }

@@ -98,6 +98,7 @@ proof fn covers_the_same(state: State, ranking: Ranking, wanted: Difficulty, out
       }
     }
   } by {
+    // The lemma is needed once in each direction.
     ranking.covering_follows_the_lists(other, saved.features, wanted, outing.features)
     ranking.covering_follows_the_lists(wanted, outing.features, other, saved.features)
   }
@@ -140,6 +141,8 @@ proof fn supports_the_same(
   claim history.supports(wanted) == key_rules.supports(state, student, outing, history.now)
 
   covers_the_same(state, ranking, wanted, outing)
+
+  // The drives are the granted requests, so the gaps between them are the same.
   prove every moment: Moment {
     every period: Duration {
       history.drove_before(moment, period, wanted)
