@@ -7,6 +7,9 @@
   change, without being given keys for something at least as hard. A pass survives one such period at
   its own level, two at the level below, and three at the level below that. So an unused road pass
   becomes escorted after 90 days, yard after 180, and nothing after 270.
+- **Should a lapse be final?** Rule 3 says so, but clearances are worked out afresh each time. So one
+  that has lapsed also comes back if a manager lengthens the gap or changes the ranking, or if the
+  machine's clock is set back to before the lapse, which can't be told from a fast clock being put right.
 - **Should a beginner be sent straight to the hardest test?** The spec asks for the assessment that
   lifts the most restrictions, and often that is the hardest one. No pass requires an earlier one.
 - **Should a suggestion choose the conditions?** Nobody can book the weather, so here the caller gives

@@ -79,22 +79,64 @@ The level is named among the features when it's a cause.
 
 ## What's proved, and what's tested
 
-These are proved for every history of passes, failed checks and drives. src/history.stet states the rules.
+The proofs take the store's own code on trust, and say nothing of a request that panics, which saves
+nothing.
 
-- A student is cleared exactly when one pass is at least as hard in every respect, no gap since has
-  been too long for it, and every failed check at that combination or an easier one has been made good.
+### Proved of what any route saves
+
+- A request for keys is saved as granted exactly when that student's saved, unvoided assessments have
+  one pass that's at least as hard in every respect, no gap in their granted requests since has been
+  too long for it, and every failed check at that combination or an easier one has been made good.
+  Nobody else's records make a difference (src/key_rules.stet).
+- "At least as hard" means that the level is as high, and that each wanted feature was there, or is
+  reached from one that was by the school's `harder_than` lists (src/hardness.stet).
+- A pass survives one longest gap at its own level, two at the level below and three below that
+  (src/history.stet).
+- A refusal has a reason for each check that suspends the student, and one more if no pass supports
+  them. Each has the kind, the features and the assessment in the table above, and names at least one
+  feature or the level. "Closest" means lacking the fewest, and a tie may go either way
+  (src/refusals.stet). That no check is named twice is only tested.
+- A new record has its vehicle's and its route's features, a feature for each respect of conditions,
+  and a level that suits the route. A request at the escorted level names an escort
+  (src/outing_rules.stet). That it's the student, outing and outcome that the caller sent, with no
+  other features, is only tested, and so is that the student and the escort are eligible.
+- A request for keys is dated now, and a pass no later. No record is removed or changed, except that
+  an assessment may be voided once. These are also checked on every write.
+- A feature that a vehicle, a route, an assessment or a granted request names is never dropped, so the
+  ranking always has it (src/feature_rules.stet). The proof is that this is true of an empty store and
+  that every change keeps it true. Each write is checked too, but saved data isn't checked at start-up.
+  That `harder_than` lists only earlier features is checked when a respect is read.
+
+### Proved of the decisions
+
+- The decision and the reasons that the GET routes work from follow the same rules, and come from just
+  that student's records. Listing the vehicles and routes to decide on, and building the replies, are
+  only tested.
+- Nobody is cleared to drive alone on the road who hasn't passed or driven something as hard within the
+  longest gap. Whoever is cleared for something is cleared for all that's easier.
 - Neither waiting nor more driving brings back a clearance that has lapsed, so long as the policy and
-  the ranking of features stay the same.
-- Every refusal has a reason, and every reason names at least one feature or the level. That they're
-  the right ones is only tested.
-- Passing the suggested assessment now lifts just what it's said to, and no other that was considered
-  would lift more. There's a suggestion whenever something is restricted.
+  the ranking of features stay the same, and the clock isn't set back.
+- Passing the suggested assessment now lifts just what it's said to, if every failed check was earlier.
+  No other that was considered would lift more, and there's a suggestion whenever something is
+  restricted. Choosing the easiest in a tie is only tested.
+- A failure with no `taken_at` is dated no earlier than the student's other unvoided assessments.
 - The check that opens a student's records lets in only that student and staff. That each route makes
   the check is only tested.
 
-Only tested: ranking the features from `harder_than`, how long a gap each level allows, gathering a
-student's history and the school's vehicles and routes from the store, choosing the easiest suggestion
-in a tie, the HTTP routes, and keeping what was acknowledged through crashes and disk faults.
+### Checked on every write, but not proved
 
-Checked on every write: only managers describe the school, only staff record assessments and ask for
-keys, and no record is removed or changed, except that a manager may void an assessment once.
+Only managers describe the school and void assessments. Only staff record assessments and ask for keys.
+Each record is in its author's own name, nobody assesses themselves, and the school stays within its
+quotas.
+
+### Only tested
+
+- Valid requests are accepted, and the answers about keys, clearances and suggestions agree with a plain
+  model of two students (src/standings.tests).
+- The status and body of a reply to one student don't change with another's passes, failures, voided
+  assessments or requests for keys. That covers the requests listed in src/access.tests, and not how
+  long a reply takes.
+- Each route keeps students apart and refuses too low a rank (src/main.tests). That test runs on a school
+  with one respect of conditions and on one with two. Each run notes as "not tested" the number of
+  conditions that only the other school accepts.
+- What was acknowledged is kept through crashes and disk faults, and a retry isn't saved twice.
