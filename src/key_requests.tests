@@ -55,6 +55,26 @@ test "a failed check suspends even if the clock has been set back since the pass
   })
 }
 
+test "a failed check that gives its date suspends too, after a fast clock is put right" {
+  with_school(cast => {
+    move_clock(day)
+    cast.assess("passed yard pup cones day")
+    move_clock(-day + 1h)
+    cast.assess("failed yard pup cones day", Clock.now() - 10m)
+    expect cast.keys("pup cones day") == "suspended: yard automatic short quiet day"
+  })
+}
+
+test "a retest ends a suspension, after a fast clock is put right" {
+  with_school(cast => {
+    move_clock(day)
+    cast.assess("failed yard pup cones day")
+    move_clock(-day + 1h)
+    cast.assess("passed yard pup cones day")
+    expect cast.keys("pup cones day") == "granted"
+  })
+}
+
 test "a void assessment counts for nothing" {
   with_school(cast => {
     pass = cast.assess("passed yard pup cones day")
