@@ -1,5 +1,5 @@
 import tasks
-import server/scenarios
+import server/scenarios { day, kill, move_clock, start, wait }
 import ./scenes { assessment, enroll, with_school }
 
 with scenarios
@@ -54,5 +54,43 @@ test "a manager voids a mistake once, and it stays on the record" {
 
     listed = cast.ann.client.get(cast.path("assessments"))
     expect listed.text_at("items.0.voided.reason") == "wrong student"
+  })
+}
+
+// The store's time stands still through a step back of under a minute, and follows a longer one.
+table ClockStep   | by: Duration {
+  back_a_day      | -day
+  back_an_hour    | -1h
+  back_a_little   | -30s
+  tick            | 1s
+  forward_an_hour | 1h
+  forward_a_day   | day
+}
+
+type Entry = pass | failure | dated_failure
+
+data Round { restarts: Bool, step: ClockStep, entry: Entry }
+
+// With more, a session could expire, or the ticks could make up for the shortest step back.
+type Rounds = List<Round> where it.size <= 12
+
+test "whatever the clock does, the assessment that was taken last decides" (rounds: Rounds) {
+  set_time_limit(2m)
+  with_school(cast => {
+    for Round { restarts, step, entry } in rounds {
+      move_clock(step.by)
+      if restarts {
+        kill()
+        start([])
+      }
+
+      match entry {
+        :pass => cast.assess("passed yard pup cones day")
+        :failure => cast.assess("failed yard pup cones day")
+        :dated_failure => cast.assess("failed yard pup cones day", Clock.now())
+      }
+
+      expect (cast.keys("pup cones day") == "granted") == (entry is :pass)
+    }
   })
 }
