@@ -39,9 +39,9 @@
   yard check also suspends the road, where the features are at least as hard.
 - A failed check suspends even what was never passed, and doesn't wear off.
 - Assessments count in the order they were taken, which can be backdated but not in the future. A pass
-  at the same moment as a failure doesn't make it good.
-- A failure with no `taken_at` is never dated before the student's other assessments, even if the
-  clock was set back.
+  that's backdated to the very moment of a failure doesn't make it good.
+- An assessment with no `taken_at` comes after all that are on the record, even if the clock was set
+  back. A pass that's dated ahead of the clock when a failure is recorded never makes it good.
 - A record copies the features that its vehicle and route have when it's recorded, even if backdated.
   So an old pass doesn't cover a respect that is added later.
 - Changing the ranking of features or the longest gap (1 to 36,500 days) applies to old records too.

@@ -100,8 +100,8 @@ nothing.
   and a level that suits the route. A request at the escorted level names an escort
   (src/outing_rules.stet). That it's the student, outing and outcome that the caller sent, with no
   other features, is only tested, and so is that the student and the escort are eligible.
-- A request for keys is dated now, and a pass no later. No record is removed or changed, except that
-  an assessment may be voided once. These are also checked on every write.
+- A record is dated now, and an assessment's `taken_at` is no later. No record is removed or changed,
+  except that an assessment may be voided once. These are also checked on every write.
 - A feature that a vehicle, a route, an assessment or a granted request names is never dropped, so the
   ranking always has it (src/feature_rules.stet). The proof is that this is true of an empty store and
   that every change keeps it true. Each write is checked too, but saved data isn't checked at start-up.
@@ -116,10 +116,13 @@ nothing.
   longest gap. Whoever is cleared for something is cleared for all that's easier.
 - Neither waiting nor more driving brings back a clearance that has lapsed, so long as the policy and
   the ranking of features stay the same, and the clock isn't set back.
-- Passing the suggested assessment now lifts just what it's said to, if every failed check was earlier.
-  No other that was considered would lift more, and there's a suggestion whenever something is
-  restricted. Choosing the easiest in a tie is only tested.
-- A failure with no `taken_at` is dated no earlier than the student's other unvoided assessments.
+- Passing the suggested assessment now lifts just what it's said to, if the pass is recorded as it
+  happens, or is dated after every failed check. No other that was considered would lift more, and
+  there's a suggestion whenever something is restricted. Choosing the easiest in a tie is only tested.
+- No pass that's already on the record makes good a failure that is recorded as it happens, and nor
+  does a pass that's dated ahead of the clock. The order of recording comes from the records' ids. That
+  those go on rising when the clock is set back, and that leaving out `taken_at` means now, are only
+  tested.
 - The check that opens a student's records lets in only that student and staff. That each route makes
   the check is only tested.
 

@@ -3,14 +3,14 @@ import error
 import json { Json }
 import server/http { Created, Reply, Request, Response, SignedIn, Staff }
 import server/verbs { Verbs }
-import ./access { Manager, Student }
+import ./access { Manager }
 import ./catalog { Name }
 import ./difficulty { Level }
 import ./features
 import ./outings
 import ./pages { Page, PageWanted }
 import ./records { Assessment, Outcome, Outing, Remark, Voiding }
-import ./state { database, State }
+import ./state { database }
 
 pub fn add_routes(edit router: http.Router<Text>) {
   router.read("GET /students/:student_id/assessments", list)
@@ -60,12 +60,17 @@ fn record(caller: Staff<Text>, request: Request, student_id: Str, new: NewAssess
   student = access.student(http.caller_of_staff(caller), student_id)
   database.write(request, caller, (state, tx) => {
     outing = outings.describe(state, new.vehicle, new.route, new.level, new.conditions)
+    taken_at = new.taken_at else tx.now
+    if taken_at > tx.now {
+      fail error.bad_request("taken_at is in the future", code: "in_the_future")
+    }
+
     features.keep_for_good(edit state, outing.features)
     assessment = Assessment {
       outing,
       outcome: new.outcome,
       instructor: tx.user_id,
-      taken_at: time_taken(state, student, new, tx.now),
+      taken_at,
       recorded_at: tx.now,
     }
 
@@ -73,42 +78,6 @@ fn record(caller: Staff<Text>, request: Request, student_id: Str, new: NewAssess
     state.assessments.insert((student.id, id), assessment)
     Created(view(id, assessment)).respond()
   })
-}
-
-fn time_taken(state: State, student: Student, new: NewAssessment, now: Moment) -> Moment {
-  // No pass that's already on the record makes good a failure that has just happened.
-  claim if succeeds and new.outcome is :failed and new.taken_at is none {
-    every id: Text {
-      if state.assessments.row((student.id, id)) is some(saved) and saved.voided is none {
-        saved.taken_at <= result
-      }
-    }
-  }
-
-  if new.taken_at is some(given) {
-    if given > now {
-      fail error.bad_request("taken_at is in the future", code: "in_the_future")
-    }
-
-    return given
-  }
-
-  if new.outcome is :passed { return now }
-
-  // If the clock has been set back, an old pass would otherwise seem to make this failure good.
-  var latest = now
-  for row in state.assessments.all().under(student.id) {
-    invariant every id: Text {
-      if state.assessments.row((student.id, id)) is some(saved) and saved.voided is none {
-        _rest.rows_left().has((student.id, id)) or saved.taken_at <= latest
-      }
-    }
-
-    earlier = row.value()
-    if earlier.voided is none { latest = max(latest, earlier.taken_at) }
-  }
-
-  latest
 }
 
 data Mistake is Json { reason: Remark }

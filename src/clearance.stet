@@ -33,7 +33,13 @@ pub fn Standing.new(take history: History) -> Standing {
 
 fn is_made_good(failure: Check, passes: [Check]) -> Bool {
   failed = failure.combination.difficulty
-  passes.any(pass => pass.at > failure.at and pass.combination.difficulty.covers(failed))
+  passes.any(pass => is_later(pass, failure) and pass.combination.difficulty.covers(failed))
+}
+
+fn is_later(pass: Check, failure: Check) -> Bool {
+  is_dated_later = pass.at > failure.at
+  if pass.id > failure.id { return is_dated_later or pass.at == pass.recorded_at }
+  is_dated_later and pass.at < failure.recorded_at
 }
 
 pub fn Standing.clears(self, wanted: Difficulty) -> Bool {
@@ -107,7 +113,19 @@ pub fn Standing.reasons_against(self, wanted: Combination) -> List<Reason> {
   // Nobody is cleared who failed at this or something easier, and has passed nothing since.
   claim every failure in @history.failures {
     if result.is_empty() and wanted.difficulty.covers(failure.combination.difficulty) {
-      any pass in @history.passes { pass.at > failure.at }
+      any pass in @history.passes {
+        pass.at > failure.at or (pass.id > failure.id and pass.at == pass.recorded_at)
+      }
+    }
+  }
+
+  // No pass that's already on the record makes good a failure that has just happened, and nor does
+  // one that the clock has yet to reach.
+  claim every failure in @history.failures {
+    if result.is_empty() and wanted.difficulty.covers(failure.combination.difficulty) {
+      any pass in @history.passes {
+        pass.id > failure.id or (failure.at < failure.recorded_at and pass.at < failure.recorded_at)
+      }
     }
   }
 

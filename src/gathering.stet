@@ -41,6 +41,7 @@ pub spec fn are_saved_checks(
     state.assessments.row((student, check.id)) is some(saved)
       and counts_as(saved, outcome)
       and check.at == saved.taken_at
+      and check.recorded_at == saved.recorded_at
       and ranking.describes(check.combination, saved.outing.level, saved.outing.features)
   }
 }
@@ -119,7 +120,7 @@ proof fn suspends_the_same(
   covers_the_same(state, ranking, wanted, outing)
   prove every failure in history.failures {
     if state.assessments.row((student, failure.id)) is some(saved) {
-      history.has_made_good(failure) == key_rules.has_made_good(state, student, saved)
+      history.has_made_good(failure) == key_rules.has_made_good(state, student, failure.id, saved)
     }
   } by {
     if state.assessments.row((student, failure.id)) is some(saved) {

@@ -2,7 +2,8 @@
 // functions never run. clearance.stet is proved to agree with them.
 import ./difficulty { Combination, Difficulty, Level }
 
-pub data Check { id: Text, at: Moment, combination: Combination }
+// Ids are in the order that checks were recorded, whatever the clock said.
+pub data Check { id: Text, at: Moment, recorded_at: Moment, combination: Combination }
 
 // A time when the student was given keys.
 pub data Drive { at: Moment, difficulty: Difficulty }
@@ -25,10 +26,20 @@ pub spec fn longest_gap(period: Duration, passed: Level, wanted: Level) -> Durat
   }
 }
 
-// A pass at the same moment as the failure isn't later, so a tie leaves the student suspended.
+// Dates alone can't tell, since the clock may have been set back. A pass that was recorded as it
+// happened came after every failure on the record. And a pass that was still in the future when a
+// failure was recorded has a date that can't be trusted. Any doubt leaves the student suspended.
+pub spec fn came_after(pass: Check, failure: Check) -> Bool {
+  if pass.id > failure.id {
+    pass.at == pass.recorded_at or pass.at > failure.at
+  } else {
+    failure.at < pass.at < failure.recorded_at
+  }
+}
+
 pub spec fn History.has_made_good(self, failure: Check) -> Bool {
   any pass in @passes {
-    pass.at > failure.at and pass.combination.difficulty.covers(failure.combination.difficulty)
+    came_after(pass, failure) and pass.combination.difficulty.covers(failure.combination.difficulty)
   }
 }
 
@@ -122,7 +133,10 @@ pub proof fn would_clear_comes_true(
 ) {
   require identical(after, History { ..before, passes: after.passes })
   require identical(after.passes, before.passes + [pass])
-  require pass.at >= before.now, every failure in before.failures { pass.at > failure.at }
+  require pass.at >= before.now,
+    every failure in before.failures {
+      pass.id > failure.id and (pass.at == pass.recorded_at or pass.at > failure.at)
+    }
 
   claim after.clears(wanted) == before.would_clear(pass.combination.difficulty, wanted)
 }

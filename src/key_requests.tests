@@ -56,11 +56,12 @@ test "a failed check suspends even if the clock has been set back since the pass
 }
 
 test "a failed check that gives its date suspends too, after a fast clock is put right" {
+  step = each(day, 1h, 30s)
   with_school(cast => {
-    move_clock(day)
+    move_clock(step)
     cast.assess("passed yard pup cones day")
-    move_clock(-day + 1h)
-    cast.assess("failed yard pup cones day", Clock.now() - 10m)
+    move_clock(-step + 10s)
+    cast.assess("failed yard pup cones day", Clock.now() - 5s)
     expect cast.keys("pup cones day") == "suspended: yard automatic short quiet day"
   })
 }

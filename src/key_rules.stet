@@ -19,11 +19,24 @@ pub spec fn counts_as(assessment: Assessment, outcome: Outcome) -> Bool {
   assessment.outcome == outcome and assessment.voided is none
 }
 
-pub spec fn has_made_good(state: State, student: Text, failure: Assessment) -> Bool {
+spec fn came_after(pass_id: Text, pass: Assessment, failure_id: Text, failure: Assessment) -> Bool {
+  if pass_id > failure_id {
+    pass.taken_at == pass.recorded_at or pass.taken_at > failure.taken_at
+  } else {
+    failure.taken_at < pass.taken_at < failure.recorded_at
+  }
+}
+
+pub spec fn has_made_good(
+  state: State,
+  student: Text,
+  failure_id: Text,
+  failure: Assessment,
+) -> Bool {
   any id: Text {
     state.assessments.row((student, id)) is some(pass)
       and counts_as(pass, :passed)
-      and pass.taken_at > failure.taken_at
+      and came_after(id, pass, failure_id, failure)
       and is_as_hard(state, pass.outing, failure.outing)
   }
 }
@@ -33,7 +46,7 @@ pub spec fn suspends(state: State, student: Text, wanted: Outing) -> Bool {
     state.assessments.row((student, id)) is some(failure)
       and counts_as(failure, :failed)
       and is_as_hard(state, wanted, failure.outing)
-      and not has_made_good(state, student, failure)
+      and not has_made_good(state, student, id, failure)
   }
 }
 

@@ -33,8 +33,14 @@ pub fn combination(description: Str) -> Combination {
 
 pub fn on_day(day: Int) -> Moment { Moment.epoch() + 24h * day }
 
+// It was recorded on day 10.
 pub fn taken(description: Str, day: Int) -> Check {
-  Check { id: "day {day}", at: on_day(day), combination: combination(description) }
+  Check {
+    id: "day {day}",
+    at: on_day(day),
+    recorded_at: on_day(10),
+    combination: combination(description),
+  }
 }
 
 pub fn history_of(passes: [Check], failures: [Check] = []) -> History {

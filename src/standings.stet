@@ -48,11 +48,11 @@ pub fn of(state: State, ranking: Ranking, student: Student, now: Moment) -> Stan
       }
     }
 
-    Assessment { outing, outcome, taken_at, voided, .. } = row.value()
+    Assessment { outing, outcome, taken_at, recorded_at, voided, .. } = row.value()
     if voided is not none { continue }
 
     combination = ranking.combination(outing.level, outing.features)
-    check = Check { id: row.key().1, at: taken_at, combination }
+    check = Check { id: row.key().1, at: taken_at, recorded_at, combination }
     match outcome {
       :passed => passes.push(check)
       :failed => failures.push(check)

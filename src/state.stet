@@ -115,14 +115,14 @@ pub State is saved_state.Stored {
     // A false date would hide a gap, or let a pass make good a failure that came after it.
     asked_now =
       key_requests.all_new_values(before.key_requests, asked => asked.at, at => at == tx.now)
-    already_passed = assessments.all_changes(before.assessments, (_, was, now) => match (was, now) {
-      (none, some(added)) => added.outcome is :failed or added.taken_at <= tx.now
+    recorded_now = assessments.all_changes(before.assessments, (_, was, now) => match (was, now) {
+      (none, some(added)) => added.recorded_at == tx.now and added.taken_at <= tx.now
       else => true
     })
 
     kept_truly_dated = tx.keeps_rule(
-      "a request for keys is dated now, and a pass no later",
-      asked_now and already_passed,
+      "a record is dated now, and an assessment was taken no later",
+      asked_now and recorded_now,
     )
     proved require kept_truly_dated
 

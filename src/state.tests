@@ -1,7 +1,7 @@
 // These tests break each rule in `State.rules` on purpose. The routes never do, so nothing else
 // would notice if a rule were weakened or removed.
 import ./catalog { FeatureName, Name, Subject }
-import ./records { Outing, Remark, Voiding }
+import ./records { Outcome, Outing, Remark, Voiding }
 
 // Returns whether the rules let someone in this role make this edit to a small school.
 fn is_allowed(role: Role, make_edit: fn(edit State)) -> Bool {
@@ -102,14 +102,16 @@ test "only staff ask for keys, and an answer never changes" {
   expect not is_allowed(:owner, state => state.key_requests.remove(("ann", "old")))
 }
 
-test "a request for keys is dated now, and a pass no later" {
+test "a record is dated now, and an assessment was taken no later" {
   seconds = each(-1, 0, 1)
   at = Moment.epoch() + 1s * seconds
   expect is_allowed(:instructor, state => ask_for_keys(edit state, "new", "ida", at))
     == (seconds == 0)
 
-  pass = Assessment { ..failure_by("ida"), outcome: :passed, taken_at: at }
-  expect may_save(:instructor, "new", pass) == (seconds <= 0)
+  assessment = Assessment { ..failure_by("ida"), outcome: each(Outcome.all) }
+  expect may_save(:instructor, "new", Assessment { ..assessment, taken_at: at }) == (seconds <= 0)
+  expect may_save(:instructor, "new", Assessment { ..assessment, recorded_at: at })
+    == (seconds == 0)
 }
 
 fn respect_of(describes: Subject, names: [FeatureName]) -> Respect {
