@@ -97,6 +97,16 @@ test "an old pass doesn't cover a refitted truck or a new condition" {
   })
 }
 
+test "a pass that's recorded late doesn't cover what the truck has been refitted with since" {
+  with_school(cast => {
+    late = assessment("passed yard pup cones day", Clock.now())
+    wait(1h)
+    _ = cast.owner.put("/vehicles/pup", `{"features":["manual","long"]}`)
+    _ = cast.ida.client.post(cast.path("assessments"), late)
+    expect cast.keys("rig cones day").starts_with("not_passed")
+  })
+}
+
 test "a feature can't be dropped once keys were granted for it" {
   with_school(cast => {
     cast.assess("passed yard pup cones night")
