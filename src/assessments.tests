@@ -1,5 +1,5 @@
 import tasks
-import server/scenarios { day, kill, move_clock, start, wait }
+import server/scenarios { TestClient, day, kill, move_clock, start, wait }
 import ./scenes { assessment, enroll, with_school }
 
 with scenarios
@@ -91,6 +91,61 @@ test "whatever the clock does, the assessment that was taken last decides" (roun
       }
 
       expect (cast.keys("pup cones day") == "granted") == (entry is :pass)
+    }
+  })
+}
+
+type Gearbox = automatic | manual
+type Traffic = quiet | busy
+
+// None means that the truck has been sold, or the route closed.
+type Alteration = truck(Gearbox?) | route(Traffic?)
+
+type Alterations = List<Alteration> where it.size <= 8
+
+data Period { at: Moment, gearbox: Gearbox?, traffic: Traffic? }
+
+fn alter(owner: TestClient, edit period: Period, alteration: Alteration) {
+  match alteration {
+    :truck(gearbox) => period.gearbox = gearbox
+    :route(traffic) => period.traffic = traffic
+  }
+
+  _ = match alteration {
+    :truck(some(gearbox)) =>
+      owner.put("/vehicles/tug", `{"features":["?"]}`.replace("?", gearbox.name))
+    :truck(none) => owner.delete("/vehicles/tug")
+    :route(some(traffic)) =>
+      owner.put("/routes/lane", `{"ground":"yard","features":["?"]}`.replace("?", traffic.name))
+    :route(none) => owner.delete("/routes/lane")
+  }
+}
+
+test "a late record has what its truck and its route had at the time" (
+  alterations: Alterations,
+  outcome: Outcome,
+) {
+  set_time_limit(2m)
+  with_school(cast => {
+    var period = Period { at: Clock.now(), gearbox: none, traffic: none }, periods = List<Period>()
+    first: List<Alteration> = [:truck(:automatic), :route(:quiet)]
+    for alteration in first + alterations {
+      alter(cast.owner, edit period, alteration)
+      wait(1m)
+      periods.push(Period { ..period, at: Clock.now() })
+      wait(1m)
+    }
+
+    kill()
+    start([])
+    for i, then in periods {
+      (some(gearbox), some(traffic)) = (then.gearbox, then.traffic) else continue
+      late = assessment("{outcome.name} yard tug lane day", then.at)
+      reply = cast.ida.client.post(cast.path("assessments"), late)
+      is_unchanged = periods[i..].all(later => Period { ..later, at: then.at } == then)
+      if is_unchanged or reply.status() == 201 {
+        expect reply.json_at("outing.features") == json.encode([gearbox.name, traffic.name, "day"])
+      }
     }
   })
 }
