@@ -42,8 +42,10 @@
   that's backdated to the very moment of a failure doesn't make it good.
 - An assessment with no `taken_at` comes after all that are on the record, even if the clock was set
   back. A pass that's dated ahead of the clock when a failure is recorded never makes it good.
-- A record copies the features that its vehicle and route have when it's recorded, even if backdated.
-  So an old pass doesn't cover a respect that is added later.
+- A record copies the features that its vehicle and route have when it's recorded. So an old pass
+  doesn't cover a respect that is added later.
+- For `changed_since`, a vehicle or a route changes when it's deleted or given any other description.
+  Its first description also stands for the time before it was added.
 - Changing the ranking of features or the longest gap (1 to 36,500 days) applies to old records too.
 - A feature can't be dropped, or moved to another respect, while a vehicle or a route has it, or once
   an assessment or a granted request has named it.

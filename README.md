@@ -57,7 +57,7 @@ may. A student can read only their own records.
 | `PUT`, `DELETE /vehicles/:name` | manager | `features` |
 | `PUT`, `DELETE /routes/:name` | manager | `ground` (`yard` or `public`), `features` |
 | `PUT /policy` | manager | `max_gap_days` |
-| `POST /students/:id/assessments` | instructor | `vehicle`, `route`, `conditions`, `level` (`yard`, `escorted` or `road`), `outcome` (`passed` or `failed`), and optionally `taken_at` (RFC 3339) |
+| `POST /students/:id/assessments` | instructor | `vehicle`, `route`, `conditions`, `level` (`yard`, `escorted` or `road`), `outcome` (`passed` or `failed`), and optionally `taken_at` (RFC 3339) and `was_as_described` |
 | `POST /students/:id/assessments/:id/void` | manager | `reason` |
 | `POST /students/:id/key-requests` | instructor | `vehicle`, `route`, `conditions`, and optionally the id of an `escort`. **A refusal also gets 201, so read `is_granted`** |
 | `GET /students/:id/assessments`, `…/key-requests` | student | A page of them, last recorded first |
@@ -68,6 +68,10 @@ may. A student can read only their own records.
 The last three take the conditions as `?condition=night&condition=wet`. A page has `items` and `next`,
 and takes `?from=NEXT&limit=50`. An error is `{"error":"code","message":"…"}`. Send an
 `Idempotency-Key` header to make a write safe to retry.
+
+An assessment gets 409 `changed_since` if its vehicle or its route has changed since its `taken_at`. If
+the description was only put right, send it again with `"was_as_described":true`. If the truck really
+was different, name one that's described as it was, which a manager can add and then delete.
 
 | A reason's `kind` | Its `features` | Its `assessment` |
 |-|-|-|
@@ -100,6 +104,8 @@ nothing.
   and a level that suits the route. A request at the escorted level names an escort
   (src/outing_rules.stet). That it's the student, outing and outcome that the caller sent, with no
   other features, is only tested, and so is that the student and the escort are eligible.
+- The time is saved whenever a vehicle or a route is altered or removed. That an assessment from before
+  then is refused is only tested.
 - A record is dated now, and an assessment's `taken_at` is no later. No record is removed or changed,
   except that an assessment may be voided once. These are also checked on every write.
 - A feature that a vehicle, a route, an assessment or a granted request names is never dropped, so the

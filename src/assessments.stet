@@ -10,7 +10,8 @@ import ./features
 import ./outings
 import ./pages { Page, PageWanted }
 import ./records { Assessment, Outcome, Outing, Remark, Voiding }
-import ./state { database }
+import ./rejections { naming }
+import ./state { database, State }
 
 pub fn add_routes(edit router: http.Router<Text>) {
   router.read("GET /students/:student_id/assessments", list)
@@ -54,6 +55,10 @@ data NewAssessment is Json {
   conditions: List<Name> = [],
   outcome: Outcome,
   taken_at: Moment?,
+
+  // The instructor's word that the vehicle and the route were then as they're described now. It's
+  // for when a description was only put right, which the service can't tell from a refit.
+  was_as_described: Bool = false,
 }
 
 fn record(caller: Staff<Text>, request: Request, student_id: Str, new: NewAssessment) -> Response {
@@ -63,6 +68,10 @@ fn record(caller: Staff<Text>, request: Request, student_id: Str, new: NewAssess
     taken_at = new.taken_at else tx.now
     if taken_at > tx.now {
       fail error.bad_request("taken_at is in the future", code: "in_the_future")
+    }
+
+    if new.taken_at is not none and not new.was_as_described {
+      check_unchanged_since(state, outing, taken_at)
     }
 
     features.keep_for_good(edit state, outing.features)
@@ -78,6 +87,18 @@ fn record(caller: Staff<Text>, request: Request, student_id: Str, new: NewAssess
     state.assessments.insert((student.id, id), assessment)
     Created(view(id, assessment)).respond()
   })
+}
+
+// An outing has today's features, which an earlier assessment may not have been taken with.
+fn check_unchanged_since(state: State, outing: Outing, taken_at: Moment) {
+  Outing { vehicle, route, .. } = outing
+  if state.vehicles_changed.get(vehicle) is some(changed_at) and changed_at >= taken_at {
+    fail naming(409, "changed_since", `the vehicle "{name}" has changed since taken_at`, vehicle)
+  }
+
+  if state.routes_changed.get(route) is some(changed_at) and changed_at >= taken_at {
+    fail naming(409, "changed_since", `the route "{name}" has changed since taken_at`, route)
+  }
 }
 
 data Mistake is Json { reason: Remark }

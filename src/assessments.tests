@@ -34,6 +34,19 @@ test "an assessment that makes no sense isn't recorded" {
   })
 }
 
+test "a record from before a description was changed needs the instructor's word for it" {
+  with_school(cast => {
+    late = assessment("passed yard pup cones day", Clock.now() - day)
+    _ = cast.owner.put("/vehicles/pup", `{"features":["automatic","long"]}`)
+    refusal = cast.ida.client.post(cast.path("assessments"), late)
+    expect refusal.status() == 409 and refusal.text_at("error") == "changed_since"
+
+    vouched = scenes.vouched_for(late)
+    expect cast.ida.client.post(cast.path("assessments"), vouched).json_at("outing.features")
+      == `["automatic","long","quiet","day"]`
+  })
+}
+
 test "only students are assessed, and they neither record assessments nor see each other's" {
   with_school(cast => {
     body = assessment("passed road rig town night")

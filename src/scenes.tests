@@ -74,6 +74,10 @@ pub fn assessment(description: Str, taken_at: Moment? = none) -> Text {
     .finish()
 }
 
+pub fn vouched_for(assessment_body: Str) -> Text {
+  assessment_body.replace("}", `,"was_as_described":true}`)
+}
+
 pub fn Cast.path(self, rest: Str) -> Text { "/students/{@ann.id}/{rest}" }
 
 // Has Ida assess Ann a moment from now, and returns the assessment's id.

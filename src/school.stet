@@ -67,32 +67,42 @@ fn delete_respect(manager: Manager, request: Request, name: Name) -> Response {
 }
 
 fn put_vehicle(manager: Manager, request: Request, name: Name, vehicle: Vehicle) -> Response {
-  database.write(request, manager.caller, (state, _) => {
+  database.write(request, manager.caller, (state, tx) => {
     features.check_list(state, :vehicle, vehicle.features)
+    if state.vehicles.get(name) is some(current) and current != vehicle {
+      state.vehicles_changed.put(name, tx.now)
+    }
+
     state.vehicles.put(name, vehicle)
     http.json_of(200, vehicle)
   })
 }
 
 fn delete_vehicle(manager: Manager, request: Request, name: Name) -> Response {
-  database.write(request, manager.caller, (state, _) => {
+  database.write(request, manager.caller, (state, tx) => {
     if not state.vehicles.has(name) { fail error.not_found() }
+    state.vehicles_changed.put(name, tx.now)
     state.vehicles.remove(name)
     http.empty(204)
   })
 }
 
 fn put_route(manager: Manager, request: Request, name: Name, route: Route) -> Response {
-  database.write(request, manager.caller, (state, _) => {
+  database.write(request, manager.caller, (state, tx) => {
     features.check_list(state, :route, route.features)
+    if state.routes.get(name) is some(current) and current != route {
+      state.routes_changed.put(name, tx.now)
+    }
+
     state.routes.put(name, route)
     http.json_of(200, route)
   })
 }
 
 fn delete_route(manager: Manager, request: Request, name: Name) -> Response {
-  database.write(request, manager.caller, (state, _) => {
+  database.write(request, manager.caller, (state, tx) => {
     if not state.routes.has(name) { fail error.not_found() }
+    state.routes_changed.put(name, tx.now)
     state.routes.remove(name)
     http.empty(204)
   })

@@ -28,6 +28,10 @@ pub type State {
   pub policy: Policy = Policy { max_gap_days: 90 },
   pub recorded_features: store.Table<Text, ()> = store.Table(),
 
+  // When each was last altered or removed. These outlast it, since its name may be used again.
+  pub vehicles_changed: store.Table<Text, Moment> = store.Table(),
+  pub routes_changed: store.Table<Text, Moment> = store.Table(),
+
   // A student's records are kept by the student's id, and then their own.
   pub assessments: store.Table<(Text, Text), Assessment> = store.Table(),
   pub key_requests: store.Table<(Text, Text), KeyRequest> = store.Table(),
@@ -53,8 +57,17 @@ pub State is saved_state.Stored {
 
   fn rules(before: State, after: State, edit tx: Tx) {
     // A new table won't compile until it's listed here.
-    State { respects, vehicles, routes, policy, recorded_features, assessments, key_requests } =
-      after
+    State {
+      respects,
+      vehicles,
+      routes,
+      policy,
+      recorded_features,
+      vehicles_changed,
+      routes_changed,
+      assessments,
+      key_requests,
+    } = after
 
     // A proof doesn't know the caller's role, so the rules about roles are only guarded.
     is_manager = tx.role >= Role.manager.rank
@@ -125,6 +138,18 @@ pub State is saved_state.Stored {
       asked_now and recorded_now,
     )
     proved require kept_truly_dated
+
+    // Otherwise a late record could be credited with features that came after the assessment.
+    changes_dated = vehicles.all_changes(
+      before.vehicles,
+      (name, was, now) => was is none or was == now or vehicles_changed.get(name) == tx.now,
+    )
+      and routes.all_changes(
+        before.routes,
+        (name, was, now) => was is none or was == now or routes_changed.get(name) == tx.now,
+      )
+    kept_changes_dated = tx.keeps_rule("a change to a vehicle or a route is dated", changes_dated)
+    proved require kept_changes_dated
 
     kept_known = tx.keeps_rule(
       "a vehicle or a route has only features that exist",

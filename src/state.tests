@@ -148,6 +148,27 @@ test "nothing comes to name a feature that doesn't exist" {
   expect broken_after(_ => {}, state => use_feature(edit state, user, "wings")) == rule
 }
 
+test "a change to a vehicle or a route is dated" {
+  (user, is_removed, seconds) = (each(User.vehicle, User.route), each(true, false), each(-1, 0))
+  broken = broken_after(
+    state => use_feature(edit state, user, "automatic"),
+    state => {
+      use_feature(edit state, user, "manual")
+      at = Moment.epoch() + 1s * seconds
+      if user is :vehicle {
+        if is_removed { state.vehicles.remove("rig") }
+        state.vehicles_changed.put("rig", at)
+      } else {
+        if is_removed { state.routes.remove("cones") }
+        state.routes_changed.put("cones", at)
+      }
+    },
+  )
+
+  expect broken
+    == if seconds == 0 { none } else { some("a change to a vehicle or a route is dated") }
+}
+
 type Loss = deleted | dropped | moved | redescribed
 
 fn lose_manual(edit state: State, loss: Loss) {
