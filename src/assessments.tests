@@ -41,9 +41,26 @@ test "a record from before a description was changed needs the instructor's word
     refusal = cast.ida.client.post(cast.path("assessments"), late)
     expect refusal.status() == 409 and refusal.text_at("error") == "changed_since"
 
-    vouched = scenes.vouched_for(late)
+    vouched = scenes.vouching(late, true)
     expect cast.ida.client.post(cast.path("assessments"), vouched).json_at("outing.features")
       == `["automatic","long","quiet","day"]`
+  })
+}
+
+test "sending the same description again isn't a change" {
+  with_school(cast => {
+    scenes.describe_school(cast.owner)
+    late = assessment("passed yard pup cones day", Clock.now() - day)
+    expect cast.ida.client.post(cast.path("assessments"), late).status() == 201
+  })
+}
+
+test "a failure can be recorded as it happens, even if the clock was set back since a refit" {
+  with_school(cast => {
+    _ = cast.owner.put("/vehicles/pup", `{"features":["automatic","long"]}`)
+    move_clock(-1h)
+    failure = assessment("failed yard pup cones day")
+    expect cast.ida.client.post(cast.path("assessments"), failure).status() == 201
   })
 }
 

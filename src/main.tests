@@ -86,7 +86,10 @@ fn set_up_student(school: School, name: Str) -> Customer {
   cast.assess("passed road mule town {school.conditions}")
   cast.assess("passed escorted rig town {school.conditions}")
   late = assessment("passed yard pup cones {school.conditions}", Clock.now() - 1h)
-  expect instructor.post(cast.path("assessments"), scenes.vouched_for(late)).status() == 201
+  for word in [true, false] {
+    expect instructor.post(cast.path("assessments"), scenes.vouching(late, word)).status() == 201
+  }
+
   mistake = cast.assess("failed yard pup cones {school.conditions}")
   expect cast.keys("mule town {school.conditions}").starts_with("suspended")
   _ = owner.post(

@@ -74,8 +74,8 @@ pub fn assessment(description: Str, taken_at: Moment? = none) -> Text {
     .finish()
 }
 
-pub fn vouched_for(assessment_body: Str) -> Text {
-  assessment_body.replace("}", `,"was_as_described":true}`)
+pub fn vouching(assessment_body: Str, was_as_described: Bool) -> Text {
+  assessment_body.replace("}", `,"was_as_described":` + "{was_as_described}}")
 }
 
 pub fn Cast.path(self, rest: Str) -> Text { "/students/{@ann.id}/{rest}" }
