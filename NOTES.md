@@ -7,15 +7,28 @@
   change, without being given keys for something at least as hard. A pass survives one such period at
   its own level, two at the level below, and three at the level below that. So an unused road pass
   becomes escorted after 90 days, yard after 180, and nothing after 270.
-- **Should a lapse be final?** Rule 3 says so, but clearances are worked out afresh each time. So one
-  that has lapsed also comes back if a manager lengthens the gap or changes the ranking, or if the
-  machine's clock is set back to before the lapse, which can't be told from a fast clock being put right.
+- **Should a lapse or a suspension outlast a change to the school?** Here clearances are worked out
+  afresh each time. So a longer gap can end a lapse, and a new ranking can end either, with no new pass.
+  The alternative is to judge each record by the policy and the ranking of its day.
+- **Must a vehicle or a route list every respect?** Here it needn't, and leaving one out counts as
+  easiest. So if a manager forgets a truck's trailer, it needs no pass with one, and a failure with one
+  doesn't suspend it. The alternative is to refuse such a description, as is done for conditions.
+- **How far back may an assessment be dated?** Here, any distance. So a failure whose year is mistyped
+  falls before the student's passes, and suspends nothing. The alternative is a limit, with old records
+  left to a manager.
+- **Who can shut out an owner?** Here nobody can, not even another owner, so one who leaves keeps their
+  access. The alternative is to let owners shut each other out, or to allow only one.
+- **Should gaps be measured by a clock that was wrong?** Here they are, since a fast clock being put
+  right can't be told from a right one being set back. So setting it back can end a lapse, and a pass
+  from while it was fast lasts that much longer, unless a manager voids it.
 - **Should a beginner be sent straight to the hardest test?** The spec asks for the assessment that
   lifts the most restrictions, and often that is the hardest one. No pass requires an earlier one.
 - **Should a suggestion choose the conditions?** Nobody can book the weather, so here the caller gives
   the conditions, and the restrictions in those conditions are counted.
 
 ## Rules that must always hold
+These go by the school's present ranking and policy, and gaps by the machine's clock.
+
 1. Nobody gets keys without one passed assessment that was at least as hard in every respect. Two
    easier passes never add up.
 2. After a failed check, nobody gets keys for that combination or a harder one until they have made
@@ -52,7 +65,10 @@
 - A void assessment stays on the record, and counts for nothing.
 - Each granted request for keys counts as a drive, and nothing else does. The service doesn't track
   who holds a key, or its return.
-- Accounts are never removed. An inactive person can't log in, and an inactive student gets no keys.
+- A request for keys that repeats an `Idempotency-Key` within a day gets the first answer, even if the
+  student has failed a check since. So each handover needs a new key.
+- Accounts are never removed. An inactive person can't log in. An inactive student gets no keys, though
+  their clearances are still listed.
 - A manager gives roles up to their own, and can shut out or reset the password of anyone below them,
   which would also let them log in as that person.
 - A restriction is one vehicle on one route at one level. If suggestions tie, the lower level wins,

@@ -119,7 +119,8 @@ nothing.
   that student's records. Listing the vehicles and routes to decide on, and building the replies, are
   only tested.
 - Nobody is cleared to drive alone on the road who hasn't passed or driven something as hard within the
-  longest gap. Whoever is cleared for something is cleared for all that's easier.
+  longest gap, going by the records' dates. A pass that's dated ahead of the clock counts as recent.
+- Whoever is cleared for something is cleared for all that's easier.
 - Neither waiting nor more driving brings back a clearance that has lapsed, so long as the policy and
   the ranking of features stay the same, and the clock isn't set back.
 - Passing the suggested assessment now lifts just what it's said to, if the pass is recorded as it
