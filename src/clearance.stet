@@ -157,6 +157,8 @@ fn Standing.lapse(self, wanted: Combination) -> Reason? {
   in_gap = @history.drives.filter(drive => drive.at < gap_end and gap_end - drive.at <= allowed)
   features = unpractised(wanted, in_gap)
   prove refusals.is_latest_cover(latest, @history, wanted.difficulty)
+
+  // The last long gap ends where the present run of practice begins.
   prove refusals.ends_last_gap(gap_end, @history, allowed, wanted.difficulty)
   prove if not @history.is_current(latest, wanted.difficulty) {
     gap_end - latest.at > allowed and refusals.names_last_gap(features, @history, latest, wanted)
