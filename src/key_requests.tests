@@ -66,6 +66,17 @@ test "a failed check that gives its date suspends too, after a fast clock is put
   })
 }
 
+test "a failed check that gives its date suspends while the store's time is standing still" {
+  with_school(cast => {
+    cast.assess("passed yard pup cones day")
+    wait(1s)
+    expect cast.keys("pup cones day") == "granted"
+    move_clock(-30s)
+    cast.assess("failed yard pup cones day", Clock.now())
+    expect cast.keys("pup cones day") == "suspended: yard automatic short quiet day"
+  })
+}
+
 test "a retest ends a suspension, after a fast clock is put right" {
   with_school(cast => {
     move_clock(day)
