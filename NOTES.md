@@ -54,7 +54,8 @@ These go by the school's present ranking and policy, and gaps by the machine's c
 - Assessments count in the order they were taken, which can be backdated but not in the future. A pass
   that's backdated to the very moment of a failure doesn't make it good.
 - An assessment with no `taken_at` comes after all that are on the record, even if the clock was set
-  back. A pass that's dated ahead of the clock when a failure is recorded never makes it good.
+  back. So does a failure that's dated within the last minute. A pass that's dated ahead of the clock
+  when a failure is recorded never makes it good.
 - A record copies the features that its vehicle and route have when it's recorded. So an old pass
   doesn't cover a respect that is added later.
 - For `changed_since`, a vehicle or a route changes when it's deleted or given any other description.

@@ -126,10 +126,10 @@ nothing.
 - Passing the suggested assessment now lifts just what it's said to, if the pass is recorded as it
   happens, or is dated after every failed check. No other that was considered would lift more, and
   there's a suggestion whenever something is restricted. Choosing the easiest in a tie is only tested.
-- A pass that's already on the record never makes good a failure that is recorded as it happens, or
-  while the pass is dated ahead of the clock. The order of recording comes from the records' ids. That
-  those go on rising when the clock is set back, and that leaving out `taken_at` means now, are only
-  tested.
+- A pass that's already on the record never makes good a failure that is recorded within a minute of its
+  `taken_at`, or while the pass is dated ahead of the clock. The order of recording comes from the
+  records' ids. That those go on rising when the clock is set back, and that leaving out `taken_at`
+  means now, are only tested.
 - The check that opens a student's records lets in only that student and staff. That each route makes
   the check is only tested.
 

@@ -101,8 +101,7 @@ type Entry = pass | failure | dated_failure
 
 data Round { restarts: Bool, step: ClockStep, entry: Entry }
 
-// With more, a session could expire, or the ticks could make up for the shortest step back.
-type Rounds = List<Round> where it.size <= 12
+type Rounds = List<Round> where it.size <= 12  // With many more, a session could expire.
 
 test "whatever the clock does, the assessment that was taken last decides" (rounds: Rounds) {
   set_time_limit(2m)

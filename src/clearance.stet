@@ -1,7 +1,7 @@
 // Decides what a student is cleared for, and explains each refusal.
 import json { Json }
 import ./difficulty { Combination, Difficulty, Level }
-import ./history { Check, Drive, History, longest_gap }
+import ./history { Check, Drive, History, is_backdated, longest_gap }
 import ./refusals
 
 pub type ReasonKind = not_passed | suspended | lapsed
@@ -39,7 +39,7 @@ fn is_made_good(failure: Check, passes: [Check]) -> Bool {
 fn is_later(pass: Check, failure: Check) -> Bool {
   is_dated_later = pass.at > failure.at
   if pass.id > failure.id { return is_dated_later or pass.at == pass.recorded_at }
-  is_dated_later and pass.at < failure.recorded_at
+  is_dated_later and pass.at < failure.recorded_at and failure.recorded_at - failure.at > 1m
 }
 
 pub fn Standing.clears(self, wanted: Difficulty) -> Bool {
@@ -124,7 +124,7 @@ pub fn Standing.reasons_against(self, wanted: Combination) -> List<Reason> {
   claim every failure in @history.failures {
     if result.is_empty() and wanted.difficulty.covers(failure.combination.difficulty) {
       any pass in @history.passes {
-        pass.id > failure.id or (failure.at < failure.recorded_at and pass.at < failure.recorded_at)
+        pass.id > failure.id or (is_backdated(failure) and pass.at < failure.recorded_at)
       }
     }
   }

@@ -48,6 +48,13 @@ test "only one later pass that is at least as hard ends a suspension" {
     == suspended
 }
 
+test "a failure only goes before a pass on the record if it's backdated by over a minute" {
+  seconds = each(60, 61)
+  pass = Check { ..taken("yard manual", 1), at: on_day(10) - 1s }
+  failure = Check { ..taken("yard manual", 2), at: on_day(10) - 1s * seconds }
+  expect (answer(history_of([pass], [failure]), "yard manual") == "cleared") == (seconds == 61)
+}
+
 // A student who passed on the road in a manual with a long trailer on day 0.
 fn graduate(today: Int, drove: Str = "yard", days: [Int] = []) -> History {
   drives = days.map(day => Drive { at: on_day(day), difficulty: combination(drove).difficulty })

@@ -26,6 +26,9 @@ pub spec fn longest_gap(period: Duration, passed: Level, wanted: Level) -> Durat
   }
 }
 
+// The store's time can be up to a minute ahead of the clock, so a smaller difference shows nothing.
+pub spec fn is_backdated(check: Check) -> Bool { check.recorded_at - check.at > 1m }
+
 // Dates alone can't tell, since the clock may have been set back. A pass that was recorded as it
 // happened came after every failure on the record. And a pass that was still in the future when a
 // failure was recorded has a date that can't be trusted. Any doubt leaves the student suspended.
@@ -33,7 +36,7 @@ pub spec fn came_after(pass: Check, failure: Check) -> Bool {
   if pass.id > failure.id {
     pass.at == pass.recorded_at or pass.at > failure.at
   } else {
-    failure.at < pass.at < failure.recorded_at
+    is_backdated(failure) and failure.at < pass.at < failure.recorded_at
   }
 }
 

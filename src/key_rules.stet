@@ -23,7 +23,8 @@ spec fn came_after(pass_id: Text, pass: Assessment, failure_id: Text, failure: A
   if pass_id > failure_id {
     pass.taken_at == pass.recorded_at or pass.taken_at > failure.taken_at
   } else {
-    failure.taken_at < pass.taken_at < failure.recorded_at
+    failure.taken_at + 1m < failure.recorded_at
+      and failure.taken_at < pass.taken_at < failure.recorded_at
   }
 }
 
