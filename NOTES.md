@@ -1,15 +1,6 @@
 # Notes
 
 ## Open questions
-- **What ends a suspension?** Here, a later pass that is at least as hard as the failed check. That
-  also brings back the harder clearances that the student had before, without retaking each.
-- **What is a long gap, and how does it narrow a clearance?** Here it is 90 days, which a manager can
-  change, without being given keys for something at least as hard. A pass survives one such period at
-  its own level, two at the level below, and three at the level below that. So an unused road pass
-  becomes escorted after 90 days, yard after 180, and nothing after 270.
-- **Should a lapse or a suspension outlast a change to the school?** Here clearances are worked out
-  afresh each time. So a longer gap can end a lapse, and a new ranking can end either, with no new pass.
-  The alternative is to judge each record by the policy and the ranking of its day.
 - **Must a vehicle or a route list every respect?** Here it needn't, and leaving one out counts as
   easiest. So if a manager forgets a truck's trailer, it needs no pass with one, and a failure with one
   doesn't suspend it. The alternative is to refuse such a description, as is done for conditions.
@@ -18,13 +9,6 @@
   left to a manager.
 - **Who can shut out an owner?** Here nobody can, not even another owner, so one who leaves keeps their
   access. The alternative is to let owners shut each other out, or to allow only one.
-- **Should gaps be measured by a clock that was wrong?** Here they are, since a fast clock being put
-  right can't be told from a right one being set back. So setting it back can end a lapse, and a pass
-  from while it was fast lasts that much longer, unless a manager voids it.
-- **Should a beginner be sent straight to the hardest test?** The spec asks for the assessment that
-  lifts the most restrictions, and often that is the hardest one. No pass requires an earlier one.
-- **Should a suggestion choose the conditions?** Nobody can book the weather, so here the caller gives
-  the conditions, and the restrictions in those conditions are counted.
 
 ## Rules that must always hold
 These go by the school's present ranking and policy, and gaps by the machine's clock.
@@ -51,6 +35,13 @@ These go by the school's present ranking and policy, and gaps by the machine's c
 - The level is part of a combination: a road pass also clears escorted and yard driving, and a failed
   yard check also suspends the road, where the features are at least as hard.
 - A failed check suspends even what was never passed, and doesn't wear off.
+- A later pass that's at least as hard as the failed check ends the suspension. That also brings back
+  the harder clearances that the student had before, without retaking each.
+- A gap is a time without being given keys for something at least as hard. The longest is 90 days by
+  default, and each costs one level. So an unused road pass becomes escorted after 90 days, yard after
+  180, and nothing after 270.
+- Gaps go by the machine's clock. So setting it back can end a lapse, and a pass from while it was fast
+  lasts that much longer, unless a manager voids it.
 - Assessments count in the order they were taken, which can be backdated but not in the future. A pass
   that's backdated to the very moment of a failure doesn't make it good.
 - An assessment with no `taken_at` comes after all that are on the record, even if the clock was set
@@ -60,7 +51,8 @@ These go by the school's present ranking and policy, and gaps by the machine's c
   doesn't cover a respect that is added later.
 - For `changed_since`, a vehicle or a route changes when it's deleted or given any other description.
   Its first description also stands for the time before it was added.
-- Changing the ranking of features or the longest gap (1 to 36,500 days) applies to old records too.
+- Changing the ranking of features or the longest gap (1 to 36,500 days) applies to old records too,
+  even where that ends a lapse or a suspension with no new pass.
 - A feature can't be dropped, or moved to another respect, while a vehicle or a route has it, or once
   an assessment or a granted request has named it.
 - A void assessment stays on the record, and counts for nothing.
@@ -72,6 +64,8 @@ These go by the school's present ranking and policy, and gaps by the machine's c
   their clearances are still listed.
 - A manager gives roles up to their own, and can shut out or reset the password of anyone below them,
   which would also let them log in as that person.
+- The caller gives a suggestion's conditions, and only the restrictions in those are counted. No pass
+  requires an earlier one, so a beginner may be sent straight to the hardest test.
 - A restriction is one vehicle on one route at one level. If suggestions tie, the lower level wins,
   and then the one that covers fewer features.
 - A school has at most 32 respects of 32 features each, 200 vehicles and 100 routes.
