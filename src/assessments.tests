@@ -34,6 +34,32 @@ test "an assessment that makes no sense isn't recorded" {
   })
 }
 
+test "a failed check with a mistyped year is refused, so that it's sent again and suspends" {
+  with_school(cast => {
+    cast.assess("passed road rig town day", Clock.now() - day * 10)
+    mistyped = assessment("failed road rig town day", Clock.now() - day * 365)
+    refusal = cast.ida.client.post(cast.path("assessments"), mistyped)
+    expect refusal.status() == 400 and refusal.text_at("error") == "too_long_ago"
+    expect refusal.text_at("message").contains(`"is_old_record":true`)
+    expect cast.ann.client.get(cast.path("assessments")).int_at("items.size") == 1
+
+    cast.assess("failed road rig town day", Clock.now() - 1h)
+    expect cast.keys("rig town day") == "suspended: road manual long busy day"
+  })
+}
+
+// Returns Ann's pass in the rig, with `taken_at` spelled just like this.
+fn pass_dated(taken_at: Str) -> Text {
+  assessment("passed road rig town day").replace("null", json.quote(taken_at))
+}
+
+test "a date that RFC 3339 can't give in UTC is refused" {
+  with_school(cast => {
+    reply = cast.ida.client.post(cast.path("assessments"), pass_dated("0000-01-01T00:00:00+01:00"))
+    expect reply.status() == 400 and reply.text_at("error") == "too_long_ago"
+  })
+}
+
 test "a record from before a description was changed needs the instructor's word for it" {
   with_school(cast => {
     late = assessment("passed yard pup cones day", Clock.now() - day)
