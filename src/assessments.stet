@@ -30,7 +30,7 @@ data AssessmentView is Json {
 }
 
 fn view(id: Str, assessment: Assessment) -> AssessmentView {
-  Assessment { outing, outcome, instructor, taken_at, recorded_at, voided } = assessment
+  Assessment { outing, outcome, instructor, taken_at, recorded_at, voided, .. } = assessment
   AssessmentView { id, outing, outcome, instructor, taken_at, recorded_at, voided }
 }
 

@@ -24,6 +24,9 @@ pub data Assessment {
   taken_at: Moment,
   recorded_at: Moment,
   voided: Voiding? = none,
+
+  // Whether its instructor said that it's an old record. Those saved before they could are false.
+  is_old_record: Bool = false,
 }
 
 pub data KeyRequest {

@@ -139,6 +139,23 @@ pub State is saved_state.Stored {
     )
     proved require kept_truly_dated
 
+    // A failure with a mistyped year would fall before the student's passes, and suspend nothing.
+    start_of_1900 = Moment.from_seconds(-2_208_988_800)
+    plausibly_dated = assessments.all_changes(
+      before.assessments,
+      (_, was, now) => match (was, now) {
+        (none, some(added)) => added.taken_at >= start_of_1900
+          and (added.taken_at >= tx.now - 720h or added.is_old_record)
+        else => true
+      },
+    )
+
+    kept_plausibly_dated = tx.keeps_rule(
+      "a new assessment is from the last 30 days, or is an old record from 1900 or later",
+      plausibly_dated,
+    )
+    proved require kept_plausibly_dated
+
     // Otherwise a late record could be credited with features that came after the assessment.
     changes_dated = vehicles.all_changes(
       before.vehicles,

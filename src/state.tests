@@ -1,5 +1,6 @@
 // These tests break each rule in `State.rules` on purpose. The routes never do, so nothing else
 // would notice if a rule were weakened or removed.
+import time
 import ./catalog { FeatureName, Name, Subject }
 import ./records { Outcome, Outing, Remark, Voiding }
 
@@ -112,6 +113,28 @@ test "a record is dated now, and an assessment was taken no later" {
   expect may_save(:instructor, "new", Assessment { ..assessment, taken_at: at }) == (seconds <= 0)
   expect may_save(:instructor, "new", Assessment { ..assessment, recorded_at: at })
     == (seconds == 0)
+}
+
+test "a new assessment is from the last 30 days, or is an old record from 1900 or later" {
+  (is_old_record, outcome, early) = (each(true, false), each(Outcome.all), each(0s, 1us))
+  assessment = Assessment { ..failure_by("ida"), outcome, is_old_record }
+  month_old = Assessment { ..assessment, taken_at: Moment.epoch() - 24h * 30 - early }
+  expect may_save(:instructor, "new", month_old) == (is_old_record or early == 0s)
+
+  start_of_1900 = time.parse("1900-01-01T00:00:00Z") else panic("that's RFC 3339")
+  ancient = Assessment { ..assessment, taken_at: start_of_1900 - early }
+  expect may_save(:instructor, "new", ancient) == (is_old_record and early == 0s)
+}
+
+test "an assessment that's already saved can be voided, however it's dated" {
+  var before = State {}
+  mistyped = Assessment { ..failure_by("ida"), taken_at: Moment.epoch() - 24h * 365 * 2_000 }
+  before.assessments.put(("ann", "old"), mistyped)
+  expect broken_rule(
+    before,
+    :manager,
+    state => state.assessments.put(("ann", "old"), voided(mistyped)),
+  ) is none
 }
 
 fn respect_of(describes: Subject, names: [FeatureName]) -> Respect {
