@@ -4,9 +4,6 @@
 - **Must a vehicle or a route list every respect?** Here it needn't, and leaving one out counts as
   easiest. So if a manager forgets a truck's trailer, it needs no pass with one, and a failure with one
   doesn't suspend it. The alternative is to refuse such a description, as is done for conditions.
-- **How far back may an assessment be dated?** Here, any distance. So a failure whose year is mistyped
-  falls before the student's passes, and suspends nothing. The alternative is a limit, with old records
-  left to a manager.
 - **Who can shut out an owner?** Here nobody can, not even another owner, so one who leaves keeps their
   access. The alternative is to let owners shut each other out, or to allow only one.
 
@@ -22,6 +19,8 @@ These go by the school's present ranking and policy, and gaps by the machine's c
 5. The suggested assessment lifts as many restrictions as it says, and no other would lift more.
 6. What an instructor recorded is never lost or rewritten, even when a truck is refitted or sold.
 7. Students can't clear themselves, and can't see each other's records.
+8. No assessment is newly saved with a date over 30 days old, unless its instructor said that it's an
+   old record.
 
 ## Other rules
 - A name is 1 to 40 lower-case letters, digits or hyphens. A feature belongs to one respect, and can't

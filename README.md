@@ -57,7 +57,7 @@ may. A student can read only their own records.
 | `PUT`, `DELETE /vehicles/:name` | manager | `features` |
 | `PUT`, `DELETE /routes/:name` | manager | `ground` (`yard` or `public`), `features` |
 | `PUT /policy` | manager | `max_gap_days` |
-| `POST /students/:id/assessments` | instructor | `vehicle`, `route`, `conditions`, `level` (`yard`, `escorted` or `road`), `outcome` (`passed` or `failed`), and optionally `taken_at` (RFC 3339) and `was_as_described` |
+| `POST /students/:id/assessments` | instructor | `vehicle`, `route`, `conditions`, `level` (`yard`, `escorted` or `road`), `outcome` (`passed` or `failed`), and optionally `taken_at` (RFC 3339), `is_old_record` and `was_as_described` |
 | `POST /students/:id/assessments/:id/void` | manager | `reason` |
 | `POST /students/:id/key-requests` | instructor | `vehicle`, `route`, `conditions`, and optionally the id of an `escort`. **A refusal also gets 201, so read `is_granted`** |
 | `GET /students/:id/assessments`, `…/key-requests` | student | A page of them, last recorded first |
@@ -69,9 +69,15 @@ The last three take the conditions as `?condition=night&condition=wet`. A page h
 and takes `?from=NEXT&limit=50`. An error is `{"error":"code","message":"…"}`. Send an
 `Idempotency-Key` header to make a write safe to retry.
 
-An assessment gets 409 `changed_since` if its vehicle or its route has changed since its `taken_at`. If
-the description was only put right, send it again with `"was_as_described":true`. If the truck really
-was different, name one that's described as it was, which a manager can add and then delete.
+An assessment gets 400 `too_long_ago` if its `taken_at` is more than 30 days (720 hours) ago, which
+catches a mistyped year. If it really is that old, send it again with `"is_old_record":true`. A date
+before 1900 in UTC is refused even then. **A slip within the 30 days isn't caught,** so a failure that's
+wrongly dated before a pass may suspend nothing.
+
+After that check, an assessment gets 409 `changed_since` if its vehicle or its route has changed since
+its `taken_at`. If the description was only put right, send it again with `"was_as_described":true`. If
+the truck really was different, name one that's described as it was, which a manager can add and then
+delete. Neither flag stands in for the other.
 
 | A reason's `kind` | Its `features` | Its `assessment` |
 |-|-|-|
@@ -108,6 +114,9 @@ nothing.
   then is refused is only tested.
 - A record is dated now, and an assessment's `taken_at` is no later. No record is removed or changed,
   except that an assessment may be voided once. These are also checked on every write.
+- A new assessment is dated within the last 30 days, or else is saved as an old record and is from 1900
+  or later. This is also checked on every write. That it's only saved as an old record if the instructor
+  said so is only tested.
 - A feature that a vehicle, a route, an assessment or a granted request names is never dropped, so the
   ranking always has it (src/feature_rules.stet). The proof is that this is true of an empty store and
   that every change keeps it true. Each write is checked too, but saved data isn't checked at start-up.

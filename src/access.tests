@@ -77,7 +77,7 @@ test "no reply to one student depends on another's records" {
     // If they counted for the reader, the other's drive would keep a pass from lapsing,
     // and their pass would end a suspension.
     if has_records {
-      reader.assess("passed road rig town day", Clock.now() - 24h * 90 + 1h)
+      reader.add_old_record("passed road rig town day", Clock.now() - 24h * 90 + 1h)
       reader.assess("failed yard barge cones day")
       _ = reader.keys("rig town day")
     }

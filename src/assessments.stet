@@ -59,6 +59,9 @@ data NewAssessment is Json {
   // The instructor's word that the vehicle and the route were then as they're described now. It's
   // for when a description was only put right, which the service can't tell from a refit.
   was_as_described: Bool = false,
+
+  // The instructor's word that a `taken_at` from long ago isn't a slip.
+  is_old_record: Bool = false,
 }
 
 fn record(caller: Staff<Text>, request: Request, student_id: Str, new: NewAssessment) -> Response {
@@ -66,10 +69,7 @@ fn record(caller: Staff<Text>, request: Request, student_id: Str, new: NewAssess
   database.write(request, caller, (state, tx) => {
     outing = outings.describe(state, new.vehicle, new.route, new.level, new.conditions)
     taken_at = new.taken_at else tx.now
-    if taken_at > tx.now {
-      fail error.bad_request("taken_at is in the future", code: "in_the_future")
-    }
-
+    check_date(taken_at, tx.now, new.is_old_record)
     if new.taken_at is not none and not new.was_as_described {
       check_unchanged_since(state, outing, taken_at)
     }
@@ -81,12 +81,33 @@ fn record(caller: Staff<Text>, request: Request, student_id: Str, new: NewAssess
       instructor: tx.user_id,
       taken_at,
       recorded_at: tx.now,
+      is_old_record: new.is_old_record,
     }
 
     id = tx.new_id()
     state.assessments.insert((student.id, id), assessment)
     Created(view(id, assessment)).respond()
   })
+}
+
+const max_usual_age = 720h
+const start_of_1900 = Moment.from_seconds(-2_208_988_800)
+
+fn check_date(taken_at: Moment, now: Moment, is_old_record: Bool) {
+  if taken_at > now {
+    fail error.bad_request("taken_at is in the future", code: "in_the_future")
+  }
+
+  if now - taken_at > max_usual_age and not is_old_record {
+    fail error.bad_request(
+      `taken_at is over 30 days ago. If that's right, send it again with "is_old_record":true`,
+      code: "too_long_ago",
+    )
+  }
+
+  if taken_at < start_of_1900 {
+    fail error.bad_request("taken_at is before 1900", code: "too_long_ago")
+  }
 }
 
 // An outing has today's features, which an earlier assessment may not have been taken with.

@@ -1,6 +1,6 @@
 import tasks
 import server/scenarios { TestClient, day, kill, move_clock, start, wait }
-import ./scenes { assessment, enroll, with_school }
+import ./scenes { Cast, as_old_record, assessment, enroll, vouching, with_school }
 
 with scenarios
 
@@ -53,10 +53,68 @@ fn pass_dated(taken_at: Str) -> Text {
   assessment("passed road rig town day").replace("null", json.quote(taken_at))
 }
 
+// Has Ida send this assessment, and returns the status and any error's code.
+fn Cast.record(self, body: Str) -> Text {
+  reply = @ida.client.post(@path("assessments"), body)
+  if reply.status() == 201 { "201" } else { "{reply.status()} {reply.text_at("error")}" }
+}
+
 test "a date that RFC 3339 can't give in UTC is refused" {
   with_school(cast => {
-    reply = cast.ida.client.post(cast.path("assessments"), pass_dated("0000-01-01T00:00:00+01:00"))
-    expect reply.status() == 400 and reply.text_at("error") == "too_long_ago"
+    expect cast.record(pass_dated("0000-01-01T00:00:00+01:00")) == "400 too_long_ago"
+  })
+}
+
+test "a pass from over 30 days ago needs the instructor's word that it's an old record" {
+  with_school(cast => {
+    bob = Cast { ..cast, ann: enroll(cast.owner, "bob", "student") }
+    expect bob.record(assessment("passed road rig town day", Clock.now() - 719h)) == "201"
+
+    old_pass = assessment("passed road rig town day", Clock.now() - 721h)
+    expect cast.record(old_pass) == "400 too_long_ago"
+    expect cast.record(as_old_record(old_pass, false)) == "400 too_long_ago"
+    expect cast.keys("rig town day") == "not_passed: road manual long busy day"
+    expect cast.record(as_old_record(old_pass)) == "201"
+    expect cast.keys("rig town day") == "granted"
+  })
+}
+
+test "30 days ago is recent enough, and a moment before isn't" {
+  now = Moment.from_seconds(1_800_000_000)
+  check_date(now - day * 30, now, is_old_record: false)
+  expect check_date(now - day * 30 - 1us, now, is_old_record: false) fails error.Error {
+    status: 400,
+    ..,
+  }
+}
+
+test "even an old record is from 1900 or later, and not from the future" {
+  with_school(cast => {
+    for taken_at in [
+      "0000-01-01T00:00:00+01:00",
+      "1900-01-01T00:30:00+01:00",
+      "1899-12-31T23:59:59.999999999Z",
+    ] {
+      expect cast.record(as_old_record(pass_dated(taken_at))) == "400 too_long_ago"
+    }
+
+    expect cast.record(as_old_record(pass_dated("{Clock.now() + day}"))) == "400 in_the_future"
+    expect cast.record(as_old_record(pass_dated("1900-01-01T00:00:00Z"))) == "201"
+
+    listed = cast.ann.client.get(cast.path("assessments"))
+    expect listed.int_at("items.size") == 1
+    expect listed.text_at("items.0.taken_at") == "1900-01-01T00:00:00.000Z"
+  })
+}
+
+test "an old record from before a refit needs the instructor's word for both" {
+  with_school(cast => {
+    _ = cast.owner.put("/vehicles/pup", `{"features":["manual","short"]}`)
+    late = assessment("passed road pup town day", Clock.now() - day * 40)
+    expect cast.record(late) == "400 too_long_ago"
+    expect cast.record(vouching(late, true)) == "400 too_long_ago"
+    expect cast.record(as_old_record(late)) == "409 changed_since"
+    expect cast.record(as_old_record(vouching(late, true))) == "201"
   })
 }
 
@@ -67,7 +125,7 @@ test "a record from before a description was changed needs the instructor's word
     refusal = cast.ida.client.post(cast.path("assessments"), late)
     expect refusal.status() == 409 and refusal.text_at("error") == "changed_since"
 
-    vouched = scenes.vouching(late, true)
+    vouched = vouching(late, true)
     expect cast.ida.client.post(cast.path("assessments"), vouched).json_at("outing.features")
       == `["automatic","long","quiet","day"]`
   })

@@ -87,7 +87,8 @@ fn set_up_student(school: School, name: Str) -> Customer {
   cast.assess("passed escorted rig town {school.conditions}")
   late = assessment("passed yard pup cones {school.conditions}", Clock.now() - 1h)
   for word in [true, false] {
-    expect instructor.post(cast.path("assessments"), scenes.vouching(late, word)).status() == 201
+    body = scenes.as_old_record(scenes.vouching(late, word), word)
+    expect instructor.post(cast.path("assessments"), body).status() == 201
   }
 
   mistake = cast.assess("failed yard pup cones {school.conditions}")

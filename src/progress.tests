@@ -23,7 +23,7 @@ test "a student sees what they're cleared for in the conditions that they give" 
 
 test "a restriction is explained, and looking doesn't count as a drive" {
   with_school(cast => {
-    pass = cast.assess("passed road pup town day", Clock.now() - 24h * 91)
+    pass = cast.add_old_record("passed road pup town day", Clock.now() - 24h * 91)
     reply = cast.ann.client.get(cast.path("clearances/pup/town?condition=day"))
     lapse = Reason {
       kind: :lapsed,

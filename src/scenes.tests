@@ -78,12 +78,23 @@ pub fn vouching(assessment_body: Str, was_as_described: Bool) -> Text {
   assessment_body.replace("}", `,"was_as_described":` + "{was_as_described}}")
 }
 
+pub fn as_old_record(assessment_body: Str, is_old_record: Bool = true) -> Text {
+  assessment_body.replace("}", `,"is_old_record":` + "{is_old_record}}")
+}
+
 pub fn Cast.path(self, rest: Str) -> Text { "/students/{@ann.id}/{rest}" }
 
 // Has Ida assess Ann a moment from now, and returns the assessment's id.
 pub fn Cast.assess(self, description: Str, taken_at: Moment? = none) -> ignorable Text {
   scenarios.wait(1s)
   @ida.client.post(@path("assessments"), assessment(description, taken_at)).text_at("id")
+}
+
+// Like `assess`, for one that may have been taken over 30 days ago.
+pub fn Cast.add_old_record(self, description: Str, taken_at: Moment) -> ignorable Text {
+  scenarios.wait(1s)
+  body = as_old_record(assessment(description, taken_at))
+  @ida.client.post(@path("assessments"), body).text_at("id")
 }
 
 // Reads a vehicle, a route and conditions, as in "rig town day".
