@@ -38,7 +38,15 @@ fn is_easiest_first(variants: [Variant]) -> Bool {
 
 // One way in which driving can be easier or harder, such as the gearbox, with the features that are
 // its alternatives. Two of them needn't be comparable, as a tanker and a long trailer aren't.
-pub data Respect { describes: Subject, features: Variants }
+pub data Respect {
+  describes: Subject,
+  features: Variants,
+
+  // Whether each vehicle or route that it describes needs one of its features. Conditions always
+  // do.
+  is_required: Bool = false,
+}
+
 pub Respect is Json
 
 pub data Vehicle { features: List<Name> }

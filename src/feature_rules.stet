@@ -1,6 +1,7 @@
-// The store's rules about the names of features, which together keep `Ranking.feature` from meeting
-// one that has gone. They share no code with features.stet, which the routes use to follow them.
-import ./catalog { Respect }
+// The store's rules about the names of features, which keep `Ranking.feature` from meeting one that
+// has gone, and a description from leaving out one that's required. They share no code with
+// features.stet, which the routes use to follow them.
+import ./catalog { Respect, Subject }
 import ./state { State }
 
 pub spec fn exists(state: State, name: Text) -> Bool {
@@ -55,6 +56,32 @@ pub spec fn all_recorded(state: State, names: [Text]) -> Bool {
 }
 
 pub proof fn none_has_gone_at_first() { claim none_has_gone(State {}) }
+
+// Every vehicle and route has a feature in each required respect that describes it. Otherwise it
+// would count as easier than all of them, and slip past a missing pass or a suspension.
+pub spec fn none_is_forgotten(state: State) -> Bool {
+  every key: Text {
+    if state.respects.row(key) is some(respect) { is_met(state, respect) }
+  }
+}
+
+pub spec fn is_met(state: State, respect: Respect) -> Bool {
+  by_vehicles = every key: Text {
+    if state.vehicles.row(key) is some(vehicle) { meets(:vehicle, vehicle.features, respect) }
+  }
+
+  by_vehicles and every key: Text {
+    if state.routes.row(key) is some(route) { meets(:route, route.features, respect) }
+  }
+}
+
+pub spec fn meets(subject: Subject, names: [Text], respect: Respect) -> Bool {
+  if respect.is_required and respect.describes == subject {
+    any variant in respect.features { is_among(variant.name, names) }
+  }
+}
+
+pub proof fn none_is_forgotten_at_first() { claim none_is_forgotten(State {}) }
 
 fn is_listed(state: State, name: Str) -> Bool {
   claim result == exists(state, name)

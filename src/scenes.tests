@@ -25,9 +25,14 @@ pub fn enroll(manager: TestClient, name: Str, role: Str) -> Person {
   Person { id, client: log_in(name) }
 }
 
-pub fn two_step_respect(describes: Subject, easy: FeatureName, hard: FeatureName) -> Text {
+pub fn two_step_respect(
+  describes: Subject,
+  easy: FeatureName,
+  hard: FeatureName,
+  is_required: Bool = false,
+) -> Text {
   harder = Variant { name: hard, harder_than: [easy] }
-  json.encode(Respect { describes, features: [Variant { name: easy }, harder] })
+  json.encode(Respect { describes, features: [Variant { name: easy }, harder], is_required })
 }
 
 pub fn describe_school(manager: TestClient) {

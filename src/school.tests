@@ -76,8 +76,8 @@ test "a feature can't be dropped while it's in use" {
 
 test "a school that requires the gearbox can't forget a truck's, and so give it to anyone" {
   with_school(cast => {
-    optional = two_step_respect(:vehicle, "automatic", "manual")
-    _ = cast.owner.put("/respects/gearbox", `{"is_required":true,` + optional[1..])
+    required = two_step_respect(:vehicle, "automatic", "manual", is_required: true)
+    expect cast.owner.put("/respects/gearbox", required).status() == 200
     cast.assess("passed road pup town day")
     cast.assess("failed road pup town day")
     _ = cast.owner.put("/vehicles/mule", `{"features":["short"]}`)

@@ -195,6 +195,9 @@ pub State is saved_state.Stored {
       proved require outing_rules.new_ones_are_true(before, after)
       proved require if feature_rules.none_has_gone(before) { recorded_exist }
       proved require if feature_rules.none_has_gone(before) { feature_rules.none_has_gone(after) }
+      proved require if feature_rules.none_is_forgotten(before) {
+        feature_rules.none_is_forgotten(after)
+      }
     }
   }
 }
