@@ -1,9 +1,6 @@
 # Notes
 
 ## Open questions
-- **Must a vehicle or a route list every respect?** Here it needn't, and leaving one out counts as
-  easiest. So if a manager forgets a truck's trailer, it needs no pass with one, and a failure with one
-  doesn't suspend it. The alternative is to refuse such a description, as is done for conditions.
 - **Who can shut out an owner?** Here nobody can, not even another owner, so one who leaves keeps their
   access. The alternative is to let owners shut each other out, or to allow only one.
 
@@ -21,14 +18,18 @@ These go by the school's present ranking and policy, and gaps by the machine's c
 7. Students can't clear themselves, and can't see each other's records.
 8. No assessment is newly saved with a date over 30 days old, unless its instructor said that it's an
    old record.
+9. Every vehicle and route has a feature in each required respect that describes it.
 
 ## Other rules
 - A name is 1 to 40 lower-case letters, digits or hyphens. A feature belongs to one respect, and can't
   be called yard, escorted or road.
 - A feature is harder than those that it lists, and than all that they are harder than.
-- A vehicle or a route has at most one feature in a respect. Leaving a respect out counts as easier
-  than any of its features, so a failure with a trailer doesn't suspend a truck that lists none.
-- Conditions can't be left out: each respect of conditions needs exactly one feature.
+- A vehicle or a route has at most one feature in a respect. Leaving out one that isn't required counts
+  as easier than any of its features, so a failure with a trailer doesn't suspend a truck that lists none.
+- Conditions can't be left out: each respect of conditions needs exactly one feature, whatever its
+  `is_required` says.
+- Requiring a respect changes no record and no clearance, and isn't a change for `changed_since`.
+  Describing a vehicle or a route so that it can be required is one.
 - A yard route is driven at the yard level. A public one needs escorted if an escort is named, and
   otherwise road. An escort is an active member of staff.
 - The level is part of a combination: a road pass also clears escorted and yard driving, and a failed

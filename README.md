@@ -21,7 +21,7 @@ api() {
 }
 token=$(api POST /login '{"name":"olga","password":"a long password"}' | field token)
 
-api PUT /respects/gearbox '{"describes":"vehicle",
+api PUT /respects/gearbox '{"describes":"vehicle","is_required":true,
   "features":[{"name":"automatic"},{"name":"manual","harder_than":["automatic"]}]}'
 api PUT /respects/light '{"describes":"conditions",
   "features":[{"name":"day"},{"name":"night","harder_than":["day"]}]}'
@@ -53,7 +53,7 @@ may. A student can read only their own records.
 | `PUT /people/:id/status` | manager | `is_active` |
 | `PUT /people/:id/password` | manager | `password` |
 | `GET /school` | student | The respects, vehicles, routes and policy |
-| `PUT`, `DELETE /respects/:name` | manager | `describes` (`vehicle`, `route` or `conditions`), and `features`, easiest first |
+| `PUT`, `DELETE /respects/:name` | manager | `describes` (`vehicle`, `route` or `conditions`), `features`, easiest first, and optionally `is_required` |
 | `PUT`, `DELETE /vehicles/:name` | manager | `features` |
 | `PUT`, `DELETE /routes/:name` | manager | `ground` (`yard` or `public`), `features` |
 | `PUT /policy` | manager | `max_gap_days` |
@@ -68,6 +68,12 @@ may. A student can read only their own records.
 The last three take the conditions as `?condition=night&condition=wet`. A page has `items` and `next`,
 and takes `?from=NEXT&limit=50`. An error is `{"error":"code","message":"…"}`. Send an
 `Idempotency-Key` header to make a write safe to retry.
+
+A vehicle or a route that leaves a respect out counts as easier than all of its features, so require
+those that mustn't be forgotten. Leaving out a required one gets 400 `missing_respect`. Saving a respect
+as required gets 409 `not_described` while a vehicle or a route that it describes has none of its
+features. In that case save it as not required, describe them, and then require it. A PUT replaces the
+whole respect, so one without `is_required` makes it false again.
 
 An assessment gets 400 `too_long_ago` if its `taken_at` is more than 30 days (720 hours) ago, which
 catches a mistyped year. If it really is that old, send it again with `"is_old_record":true`. A date
@@ -121,6 +127,10 @@ nothing.
   ranking always has it (src/feature_rules.stet). The proof is that this is true of an empty store and
   that every change keeps it true. Each write is checked too, but saved data isn't checked at start-up.
   That `harder_than` lists only earlier features is checked when a respect is read.
+- Every vehicle and route has a feature in each required respect that describes it
+  (src/feature_rules.stet). This too is true of an empty store, and every change keeps it true. Data from
+  before respects could be required has none that is. That a respect is saved as required when the
+  manager asks, and that the others can be left out, are only tested.
 
 ### Proved of the decisions
 

@@ -75,7 +75,7 @@ pub spec fn is_met(state: State, respect: Respect) -> Bool {
   }
 }
 
-pub spec fn meets(subject: Subject, names: [Text], respect: Respect) -> Bool {
+spec fn meets(subject: Subject, names: [Text], respect: Respect) -> Bool {
   if respect.is_required and respect.describes == subject {
     any variant in respect.features { is_among(variant.name, names) }
   }

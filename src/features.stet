@@ -32,11 +32,47 @@ pub fn check_conditions(state: State, names: [Text]) {
 
   check_list(state, :conditions, names)
   for (respect_name, respect) in state.respects.all().to_list() {
-    is_given = respect.features.any(variant => names.has(variant.name))
-    if respect.describes is :conditions and not is_given {
+    if respect.describes is :conditions and not is_given(respect, names) {
       fail naming(400, "missing_condition", `give a condition for "{name}"`, respect_name)
     }
   }
+}
+
+// Fails with 400 unless a vehicle or a route can be described by just these features.
+pub fn check_description(state: State, subject: Subject, names: [Text]) {
+  check_list(state, subject, names)
+  for (respect_name, respect) in state.respects.all().to_list() {
+    if respect.is_required and respect.describes == subject and not is_given(respect, names) {
+      fail naming(400, "missing_respect", `give a feature for "{name}"`, respect_name)
+    }
+  }
+}
+
+// Fails with 409 if it's required, and something that it describes has none of its features.
+pub fn check_all_described(state: State, respect: Respect) {
+  claim succeeds == feature_rules.is_met(state, respect)
+
+  if not respect.is_required { return }
+
+  match respect.describes {
+    :vehicle => for (name, vehicle) in state.vehicles.all().to_list() {
+      if not is_given(respect, vehicle.features) {
+        prove state.vehicles.row(name) == vehicle
+        fail naming(409, "not_described", `the vehicle "{name}" has none of these features`, name)
+      }
+    }
+    :route => for (name, route) in state.routes.all().to_list() {
+      if not is_given(respect, route.features) {
+        prove state.routes.row(name) == route
+        fail naming(409, "not_described", `the route "{name}" has none of these features`, name)
+      }
+    }
+    :conditions => {}
+  }
+}
+
+fn is_given(respect: Respect, names: [Text]) -> Bool {
+  respect.features.any(variant => names.has(variant.name))
 }
 
 // Fails with 409 if the replacement drops a feature that is in use, or gives it another subject.

@@ -67,6 +67,8 @@ fn extend_school(manager: TestClient) {
     ],
   }
 
+  gearbox = two_step_respect(:vehicle, "automatic", "manual", is_required: true)
+  expect manager.put("/respects/gearbox", gearbox).status() == 200
   expect manager.put("/respects/slope", json.encode(slope)).status() == 200
   expect manager.put("/vehicles/tug", `{"features":["manual","short"]}`).status() == 200
   expect manager.put("/routes/ridge", `{"ground":"public","features":["quiet","steep"]}`).status()

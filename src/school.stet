@@ -53,6 +53,7 @@ fn put_respect(manager: Manager, request: Request, name: Name, respect: Respect)
       features.check_replacement(state, current, respect)
     }
 
+    features.check_all_described(state, respect)
     state.respects.put(name, respect)
     http.json_of(200, respect)
   })
@@ -68,7 +69,7 @@ fn delete_respect(manager: Manager, request: Request, name: Name) -> Response {
 
 fn put_vehicle(manager: Manager, request: Request, name: Name, vehicle: Vehicle) -> Response {
   database.write(request, manager.caller, (state, tx) => {
-    features.check_list(state, :vehicle, vehicle.features)
+    features.check_description(state, :vehicle, vehicle.features)
     if state.vehicles.get(name) is some(current) and current != vehicle {
       state.vehicles_changed.put(name, tx.now)
     }
@@ -89,7 +90,7 @@ fn delete_vehicle(manager: Manager, request: Request, name: Name) -> Response {
 
 fn put_route(manager: Manager, request: Request, name: Name, route: Route) -> Response {
   database.write(request, manager.caller, (state, tx) => {
-    features.check_list(state, :route, route.features)
+    features.check_description(state, :route, route.features)
     if state.routes.get(name) is some(current) and current != route {
       state.routes_changed.put(name, tx.now)
     }

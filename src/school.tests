@@ -1,5 +1,6 @@
-import server/scenarios
-import ./scenes { Cast, log_in, two_step_respect, with_school, with_server }
+import tasks
+import server/scenarios { Reply, day, kill, start }
+import ./scenes { Cast, assessment, log_in, two_step_respect, with_school, with_server }
 
 with scenarios
 
@@ -74,13 +75,107 @@ test "a feature can't be dropped while it's in use" {
   })
 }
 
+fn required_gearbox() -> Text {
+  two_step_respect(:vehicle, "automatic", "manual", is_required: true)
+}
+
+fn refusal(reply: Reply) -> Text {
+  "{reply.status()} {reply.text_at("error")}: {reply.text_at("message")}"
+}
+
 test "a school that requires the gearbox can't forget a truck's, and so give it to anyone" {
   with_school(cast => {
-    required = two_step_respect(:vehicle, "automatic", "manual", is_required: true)
-    expect cast.owner.put("/respects/gearbox", required).status() == 200
+    expect cast.owner.put("/respects/gearbox", required_gearbox()).status() == 200
     cast.assess("passed road pup town day")
     cast.assess("failed road pup town day")
     _ = cast.owner.put("/vehicles/mule", `{"features":["short"]}`)
     expect cast.keys("mule town day") != "granted"
+  })
+}
+
+test "a vehicle needs a feature in each required respect, and can leave out the others" {
+  with_school((Cast { owner, .. }) => {
+    expect owner.delete("/vehicles/mule").status() == 204
+    expect owner.put("/respects/gearbox", required_gearbox()).json_at("is_required") == "true"
+
+    missing = `400 missing_respect: give a feature for "gearbox"`
+    before = owner.get("/school").body
+    expect refusal(owner.put("/vehicles/mule", `{"features":["short"]}`)) == missing
+    expect refusal(owner.put("/vehicles/rig", `{"features":["long"]}`)) == missing
+    expect owner.get("/school").body == before
+    expect owner.put("/vehicles/mule", `{"features":["manual"]}`).status() == 200
+
+    kill()
+    start([])
+    school = owner.get("/school")
+    expect school.json_at("respects.gearbox.is_required") == "true"
+    expect school.json_at("respects.trailer.is_required") == "false"
+  })
+}
+
+test "a respect can't be required until every route has one of its features" {
+  with_school(cast => {
+    owner = cast.owner
+    bare_yard = `{"ground":"yard","features":[]}`
+    expect owner.put("/routes/cones", bare_yard).status() == 200
+    cast.assess("passed road rig town day")
+
+    traffic = two_step_respect(:route, "quiet", "busy", is_required: true)
+    expect refusal(owner.put("/respects/traffic", traffic))
+      == `409 not_described: the route "cones" has none of these features`
+    expect owner.get("/school").json_at("respects.traffic.is_required") == "false"
+
+    expect owner.put("/routes/cones", `{"ground":"yard","features":["quiet"]}`).status() == 200
+    expect owner.put("/respects/traffic", traffic).status() == 200
+    expect refusal(owner.put("/routes/dock", bare_yard))
+      == `400 missing_respect: give a feature for "traffic"`
+    expect cast.keys("rig town day") == "granted"
+  })
+}
+
+test "a new respect can't be required while there's a vehicle, and by default it isn't" {
+  with_school((Cast { owner, .. }) => {
+    for name in ["barge", "mule"] { expect owner.delete("/vehicles/{name}").status() == 204 }
+    load = two_step_respect(:vehicle, "empty", "laden", is_required: true)
+    expect refusal(owner.put("/respects/load", load))
+      == `409 not_described: the vehicle "pup" has none of these features`
+    expect not owner.get("/school").contains("load")
+
+    reply = owner.put("/respects/load", load.replace(`,"is_required":true`, ""))
+    expect reply.status() == 200 and reply.json_at("is_required") == "false"
+  })
+}
+
+test "requiring respects changes no record, clearance or condition, and isn't a refit" {
+  with_school(cast => {
+    cast.assess("passed road mule town day")
+    cast.assess("failed yard mule cones night")
+    pages = ["assessments", "clearances", "clearances?condition=day", "clearances?condition=night"]
+    before = pages.map(page => cast.owner.get(cast.path(page)).body)
+
+    respects: List<(Text, Text)> = [
+      ("gearbox", required_gearbox()),
+      ("traffic", two_step_respect(:route, "quiet", "busy", is_required: true)),
+      ("light", two_step_respect(:conditions, "day", "night", is_required: true)),
+    ]
+    for (name, body) in respects { expect cast.owner.put("/respects/{name}", body).body == body }
+    expect pages.map(page => cast.owner.get(cast.path(page)).body) == before
+
+    late = assessment("passed road rig town day", Clock.now() - day)
+    expect cast.ida.client.post(cast.path("assessments"), late).status() == 201
+    expect cast.owner.put("/vehicles/tug", `{"features":["manual"]}`).status() == 200
+    expect cast.owner.put("/routes/dock", `{"ground":"yard","features":["quiet"]}`).status() == 200
+  })
+}
+
+test "if a respect is required just as a truck is described without it, only one is saved" {
+  with_school((Cast { owner, .. }) => {
+    writes: List<(Text, Text)> = [
+      ("/respects/gearbox", required_gearbox()),
+      ("/vehicles/rig", `{"features":["long"]}`),
+    ]
+    statuses =
+      simulate(only: [], () => tasks.map(writes, ((path, body)) => owner.put(path, body).status()))
+    expect statuses == [200, 400] or statuses == [409, 200]
   })
 }
