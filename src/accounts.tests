@@ -1,4 +1,4 @@
-import server/scenarios { anonymous }
+import server/scenarios { TestClient, anonymous }
 import ./scenes { enroll, new_person, with_server }
 
 with scenarios
@@ -40,5 +40,32 @@ test "people change their passwords, and a manager resets those of a lower rank"
     expect max.put("/people/{ann.id}/password", reset).status() == 204
     expect scenes.log_in("ann").get("/me").text_at("id") == ann.id
     expect max.put("/people/{owner.get("/me").text_at("id")}/password", reset).status() == 403
+  })
+}
+
+fn set_active(by: TestClient, id: Str, is_active: Bool) -> Int {
+  by.put("/people/{id}/status", json.object().put("is_active", is_active).finish()).status()
+}
+
+fn login_status(name: Str) -> Int {
+  anonymous().post("/login", "name={name}&password={name}+password", :form).status()
+}
+
+test "an owner shuts out another who has left, and lets them back in" {
+  with_server(() => {
+    olga = scenes.log_in("owner")
+    (otto, max) = (enroll(olga, "otto", "owner"), enroll(olga, "max", "manager"))
+    expect set_active(max.client, otto.id, false) == 403
+    expect set_active(olga, olga.get("/me").text_at("id"), false) == 403
+    expect olga.put("/people/{otto.id}/password", `{"password":"olga's choice"}`).status() == 403
+
+    expect set_active(olga, otto.id, false) == 204
+    expect otto.client.get("/me").status() == 401
+    expect login_status("otto") == 403
+    expect olga.put("/people/{otto.id}/password", `{"password":"olga's choice"}`).status() == 403
+
+    expect set_active(olga, otto.id, true) == 204
+    expect otto.client.get("/me").status() == 401
+    expect login_status("otto") == 200
   })
 }
