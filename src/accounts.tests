@@ -1,4 +1,6 @@
+import tasks
 import server/scenarios { TestClient, anonymous }
+import ./roles { Role }
 import ./scenes { enroll, new_person, with_server }
 
 with scenarios
@@ -67,5 +69,69 @@ test "an owner shuts out another who has left, and lets them back in" {
     expect set_active(olga, otto.id, true) == 204
     expect otto.client.get("/me").status() == 401
     expect login_status("otto") == 200
+  })
+}
+
+table Someone | role: Role {
+  owner       | :owner
+  otto        | :owner
+  oona        | :owner
+  max         | :manager
+  mia         | :manager
+  ida         | :instructor
+  ann         | :student
+}
+
+// They're in the order of `Someone.all`, which begins with the first owner.
+fn enroll_everyone() -> List<scenes.Person> {
+  owner = scenes.log_in("owner")
+  [scenes.Person { id: owner.get("/me").text_at("id"), client: owner }]
+    + Someone.all[1..].map(who => enroll(owner, who.name, who.role.name))
+}
+
+table may_set_status(by: Role, of: Role) -> Bool {
+  :owner   | _                       => true
+  :manager | :student or :instructor => true
+  _        | _                       => false
+}
+
+test "who may shut out, let in or reset the password of whom" {
+  by = each(Someone.all)
+  with_server(() => {
+    people = enroll_everyone()
+    client = people[Int(by)].client
+    for who in Someone.all {
+      person = people[Int(who)]
+      may = who != by and may_set_status(by.role, who.role)
+      expect set_active(client, person.id, false) == if may { 204 } else { 403 }
+      expect person.client.get("/me").status() == if may { 401 } else { 200 }
+      expect login_status(who.name) == if may { 403 } else { 200 }
+      expect set_active(client, person.id, true) == if may { 204 } else { 403 }
+      expect login_status(who.name) == 200
+
+      reset = client.put("/people/{person.id}/password", `{"password":"a new password"}`)
+      expect reset.status() == if may and who.role is not :owner { 204 } else { 403 }
+    }
+  })
+}
+
+test "when owners shut each other out at once, one of them is still active" {
+  count = each(2, 3)
+  with_server(() => {
+    first = scenes.log_in("owner")
+    names: List<Text> = ["owner", "otto", "oona"]
+    owners = [scenes.Person { id: first.get("/me").text_at("id"), client: first }]
+      + names[1..count].map(name => enroll(first, name, "owner"))
+
+    // Each tries to shut out the next, in a ring.
+    statuses = simulate(only: [], () => tasks.map_index(count, at => {
+      set_active(owners[at].client, owners[(at + 1) % count].id, false)
+    }))
+
+    expect statuses.has(204)
+    expect names[..count].any(name => login_status(name) == 200)
+    for at, status in statuses {
+      expect login_status(names[(at + 1) % count]) == if status == 204 { 403 } else { 200 }
+    }
   })
 }
