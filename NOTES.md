@@ -1,8 +1,7 @@
 # Notes
 
 ## Open questions
-- **Who can shut out an owner?** Here nobody can, not even another owner, so one who leaves keeps their
-  access. The alternative is to let owners shut each other out, or to allow only one.
+None.
 
 ## Rules that must always hold
 These go by the school's present ranking and policy, and gaps by the machine's clock.
@@ -19,6 +18,7 @@ These go by the school's present ranking and policy, and gaps by the machine's c
 8. No assessment is newly saved with a date over 30 days old, unless its instructor said that it's an
    old record.
 9. Every vehicle and route has a feature in each required respect that describes it.
+10. The school always has an active owner, even if two owners try to shut each other out at once.
 
 ## Other rules
 - A name is 1 to 40 lower-case letters, digits or hyphens. A feature belongs to one respect, and can't
@@ -64,6 +64,8 @@ These go by the school's present ranking and policy, and gaps by the machine's c
   their clearances are still listed.
 - A manager gives roles up to their own, and can shut out or reset the password of anyone below them,
   which would also let them log in as that person.
+- An owner can also shut out another owner, and let them back in. Nobody can shut themselves out, or
+  reset an owner's password. If owners shut each other out at once, whoever is saved first wins.
 - The caller gives a suggestion's conditions, and only the restrictions in those are counted. No pass
   requires an earlier one, so a beginner may be sent straight to the hardest test.
 - A restriction is one vehicle on one route at one level. If suggestions tie, the lower level wins,

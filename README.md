@@ -41,7 +41,8 @@ api GET "/students/$ann/next-assessment?condition=day"
 ## The API
 
 The roles are `student`, `instructor`, `manager` and `owner`, and each may do what those before it
-may. A student can read only their own records.
+may. A student can read only their own records. A manager or an owner shuts out people of a lower rank,
+which ends their sessions, and an owner can also shut out another owner.
 
 | Request | Least role | Body or reply |
 |-|-|-|
@@ -151,6 +152,9 @@ nothing.
   means now, are only tested.
 - The check that opens a student's records lets in only that student and staff. That each route makes
   the check is only tested.
+- The permission to shut out an owner goes only to a different owner, who is active when the change is
+  made (src/access.stet). That the route uses it for just that person, and so leaves the school an
+  active owner, is only tested.
 
 ### Checked on every write, but not proved
 
@@ -168,4 +172,6 @@ quotas.
 - Each route keeps students apart and refuses too low a rank (src/main.tests). That test runs on a school
   with one respect of conditions and on one with two. Each run notes as "not tested" the number of
   conditions that only the other school accepts.
+- Each role can shut out, let in and reset the passwords of just those that NOTES.md says. When two or
+  three owners shut each other out at once, one stays active (src/accounts.tests).
 - What was acknowledged is kept through crashes and disk faults, and a retry isn't saved twice.

@@ -2,6 +2,7 @@
 import error
 import server/http { SignedIn, Staff }
 import server/members
+import server/saved_state { Tx }
 import server/verbs
 import ./roles { Role }
 import ./state { database }
@@ -13,6 +14,23 @@ pub type Manager = verbs.HasRole<Text, 2>
 pub fn to_manage_people(caller: Staff<Text>) -> members.Permission {
   if caller.role < Role.manager.rank { fail error.forbidden("only a manager may do this") }
   members.as_staff(caller)
+}
+
+// Returns the permission to shut out or let in this person, if they and the caller are two
+// different owners. The library can't limit it to that, so use it for nothing else. The caller is
+// looked up in the change, so that of two owners who shut each other out at once, one stays active.
+pub fn to_set_owner_status(tx: Tx, id: Str) -> members.Permission? {
+  claim if result is not none {
+    id != tx.user_id
+      and tx.members.get(tx.user_id) is some(staying)
+      and staying.role == Role.owner.rank
+      and not staying.disabled
+  }
+
+  (caller, other) = (try tx.members.get(tx.user_id), try tx.members.get(id))
+  are_owners = caller.role == Role.owner.rank and other.role == Role.owner.rank
+  if not are_owners or caller.disabled or id == tx.user_id { return none }
+  members.allowed_by_app()
 }
 
 // A student whose records the caller may see.

@@ -66,8 +66,9 @@ fn add_person(caller: Staff<Text>, request: Request, new: NewPerson) -> Response
 data Status is Json { is_active: Bool }
 
 fn set_status(caller: Staff<Text>, request: Request, id: Str, status: Status) -> Response {
-  permission = access.to_manage_people(caller)
+  over_lower_ranks = access.to_manage_people(caller)
   database.write(request, caller, (_, tx) => {
+    permission = access.to_set_owner_status(tx, id) else over_lower_ranks
     if status.is_active {
       members.enable(edit tx, id, permission, database)
     } else {

@@ -1,5 +1,5 @@
 import tasks
-import server/scenarios { TestClient, anonymous }
+import server/scenarios { TestClient, anonymous, kill, start }
 import ./roles { Role }
 import ./scenes { enroll, new_person, with_server }
 
@@ -133,5 +133,17 @@ test "when owners shut each other out at once, one of them is still active" {
     for at, status in statuses {
       expect login_status(names[(at + 1) % count]) == if status == 204 { 403 } else { 200 }
     }
+  })
+}
+
+test "the first owner stays shut out after a restart, though OWNER_NAME still names them" {
+  with_server(() => {
+    first = scenes.log_in("owner")
+    otto = enroll(first, "otto", "owner")
+    expect set_active(otto.client, first.get("/me").text_at("id"), false) == 204
+
+    kill()
+    start([])
+    expect first.get("/me").status() == 401 and login_status("owner") == 403
   })
 }
