@@ -50,7 +50,7 @@ fn put(api: web.Client, path: Url, body: Str) {
 
 // Two respects tell routes apart, and two tell vehicles apart. The rest are conditions, which every
 // option shares. Those come first, so that no comparison can stop early.
-fn describe_school(api: web.Client) {
+fn put_respects(api: web.Client, is_required: Bool) {
   for respect in 0..respect_count {
     describes = if respect < 28 { "conditions" } else if respect < 30 { "route" } else { "vehicle" }
     variants = List.filled_by(features_per_respect, step => Variant {
@@ -59,9 +59,12 @@ fn describe_school(api: web.Client) {
     })
 
     body = json.object().put("describes", describes).put("features", variants)
-    put(api, "/respects/{respect.zero_pad(2)}", body.finish())
+    put(api, "/respects/{respect.zero_pad(2)}", body.put("is_required", is_required).finish())
   }
+}
 
+fn describe_school(api: web.Client) {
+  put_respects(api, is_required: true)
   for route in 0..route_count {
     features: List<Text> = [feature(28, route / 10), feature(29, route % 10)]
     put(
@@ -134,6 +137,7 @@ fn check_progress(api: web.Client, student: Str) {
 
 // Ties are the hardest case for the search, since it can't rule any of them out.
 fn check_uniform_fleet(api: web.Client, student: Str) {
+  put_respects(api, is_required: false)
   for vehicle in 0..vehicle_count { put(api, "/vehicles/{vehicle}", `{"features":[]}`) }
   for route in 0..route_count {
     features: List<Text> = [feature(28 + route % 2, 1)]
@@ -156,6 +160,7 @@ fn main() {
   api.auth = web.bearer_from_secret(copy token, url)
 
   describe_school(api)
+  put_respects(api, is_required: true)  // This time there's a whole fleet to check.
   student = train_student(api)
 
   // It's all really on the disk.
