@@ -1,5 +1,5 @@
 import tasks
-import server/scenarios { TestClient, anonymous, kill, start }
+import server/scenarios { TestClient, anonymous, kill, set_disk_fault, start }
 import ./roles { Role }
 import ./scenes { enroll, new_person, with_server }
 
@@ -123,12 +123,14 @@ test "when owners shut each other out at once, one of them is still active" {
     owners = [scenes.Person { id: first.get("/me").text_at("id"), client: first }]
       + names[1..count].map(name => enroll(first, name, "owner"))
 
-    // Each tries to shut out the next, in a ring.
+    // Each tries to shut out the next, in a ring. On a slow disk, all get in before any is saved.
+    set_disk_fault(:slow(1s))
     statuses = simulate(only: [], () => tasks.map_index(count, at => {
       set_active(owners[at].client, owners[(at + 1) % count].id, false)
     }))
 
-    expect statuses.has(204)
+    set_disk_fault(:ok)
+    expect statuses.has(204) and statuses.all(status => status is 204 | 401)
     expect names[..count].any(name => login_status(name) == 200)
     for at, status in statuses {
       expect login_status(names[(at + 1) % count]) == if status == 204 { 403 } else { 200 }
