@@ -6,12 +6,13 @@ None.
 ## Rules that must always hold
 These go by the school's present ranking and policy, and gaps by the machine's clock.
 
-1. Nobody gets keys without one passed assessment that was at least as hard in every respect. Two
+1. No student gets keys without one passed assessment that was at least as hard in every respect. Two
    easier passes never add up.
-2. After a failed check, nobody gets keys for that combination or a harder one until they have made
-   it good with a later pass.
+2. After a failed check, a student gets no keys for that combination or a harder one until they have
+   made it good with a later pass.
 3. A clearance that a long gap has narrowed comes back only by passing again.
 4. Every refusal names the features that caused it, and nobody is refused who meets rules 1 to 3.
+   Having to wait for a vehicle, a student or an escort that's out isn't a refusal.
 5. The suggested assessment lifts as many restrictions as it says, and no other would lift more.
 6. What an instructor recorded is never lost or rewritten, even when a truck is refitted or sold.
 7. Students can't clear themselves, and can't see each other's records.
@@ -19,6 +20,10 @@ These go by the school's present ranking and policy, and gaps by the machine's c
    old record.
 9. Every vehicle and route has a feature in each required respect that describes it.
 10. The school always has an active owner, even if two owners try to shut each other out at once.
+11. No vehicle, student or escort is ever held by two handovers at once, even when requests arrive
+    together or the service crashes.
+12. Keys that come back undriven keep no clearance alive, and no return brings back one that has lapsed.
+13. A handover is never lost or altered, except to be returned once.
 
 ## Other rules
 - A name is 1 to 40 lower-case letters, digits or hyphens. A feature belongs to one respect, and can't
@@ -37,7 +42,7 @@ These go by the school's present ranking and policy, and gaps by the machine's c
 - A failed check suspends even what was never passed, and doesn't wear off.
 - A later pass that's at least as hard as the failed check ends the suspension. That also brings back
   the harder clearances that the student had before, without retaking each.
-- A gap is a time without being given keys for something at least as hard. The longest is 90 days by
+- A gap is a time without a drive in something at least as hard. The longest is 90 days by
   default, and each costs one level. So an unused road pass becomes escorted after 90 days, yard after
   180, and nothing after 270.
 - Gaps go by the machine's clock. So setting it back can end a lapse, and a pass from while it was fast
@@ -54,12 +59,21 @@ These go by the school's present ranking and policy, and gaps by the machine's c
 - Changing the ranking of features or the longest gap (1 to 36,500 days) applies to old records too,
   even where that ends a lapse or a suspension with no new pass.
 - A feature can't be dropped, or moved to another respect, while a vehicle or a route has it, or once
-  an assessment or a granted request has named it.
+  an assessment or a granted request has named it, even if those keys came back undriven.
 - A void assessment stays on the record, and counts for nothing.
-- Each granted request for keys counts as a drive, and nothing else does. The service doesn't track
-  who holds a key, or its return.
-- A request for keys that repeats an `Idempotency-Key` within a day gets the first answer, even if the
-  student has failed a check since. So each handover needs a new key.
+- Each granted request for keys counts as a drive at the time of its grant, until its keys come back
+  undriven. Nothing else is a drive. So keys that are still out count, in the board's reasons too.
+- A student's handover holds the vehicle and the student, and the escort if the route was public when it
+  was granted. An escort in a yard isn't held, but the keys should be recalled if they're inactive.
+- A member of staff's handover holds only the vehicle. So they can have several, and escort meanwhile.
+- Nothing but a return frees what's held. Keys that are out stop their vehicle being deleted, but never
+  stop an assessment, a void, shutting someone out or any other change to the school.
+- Clearances, suggestions and assessments ignore what's held.
+- Grants from before there were handovers count as drives, but hold nothing and can't be returned.
+- The log goes by a vehicle's name, so a new vehicle with an old one's name carries on its log.
+- A write that repeats an `Idempotency-Key` within a day gets the first answer, even if the student has
+  failed a check or the keys have come back since. So each handover needs a new key. An error such as
+  `vehicle_out` saves nothing, not even its key, so a repeat of that request is decided afresh.
 - Accounts are never removed. An inactive person can't log in. An inactive student gets no keys, though
   their clearances are still listed.
 - A manager gives roles up to their own, and can shut out or reset the password of anyone below them,
