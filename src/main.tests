@@ -104,6 +104,9 @@ fn set_up_student(school: School, name: Str) -> Customer {
     expect cast.ann.client.get(cast.path("{page}?{school.query}")).status() == 200
   }
 
+  repair = scenes.take_vehicle(instructor, "barge", "{name} dented it").text_at("id")
+  expect scenes.return_keys(instructor, repair).status() == 200
+
   expect owner.put("/respects/wind", two_step_respect(:conditions, "calm", "gusty")).status() == 200
   expect owner.delete("/respects/wind").status() == 204
 
@@ -117,12 +120,13 @@ fn set_up_student(school: School, name: Str) -> Customer {
       "/vehicles/*",
       "/routes/*",
       "/policy",
+      "/handovers/*",
       "POST /students/*",
     ],
     refused: [
       (instructor, "POST PUT /people/*"),
       (instructor, "/respects/*"),
-      (instructor, "/vehicles/*"),
+      (instructor, "/vehicles/* except /vehicles/:name/handovers"),
       (instructor, "/routes/*"),
       (instructor, "/policy"),
       (instructor, "/students/:student_id/assessments/:id/void"),

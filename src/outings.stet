@@ -9,6 +9,11 @@ import ./records { Outing }
 import ./rejections { naming }
 import ./state { State }
 
+pub fn vehicle_named(state: State, name: Str) -> Vehicle {
+  state.vehicles.get(name)
+    else fail naming(404, "unknown_vehicle", `there is no vehicle "{name}"`, name)
+}
+
 pub fn route_named(state: State, name: Str) -> Route {
   state.routes.get(name) else fail naming(404, "unknown_route", `there is no route "{name}"`, name)
 }
@@ -32,8 +37,7 @@ pub fn describe(
 
   claim if succeeds and none_has_gone(state) { all_exist(state, result.features) }
 
-  vehicle = state.vehicles.get(vehicle_name)
-    else fail naming(404, "unknown_vehicle", `there is no vehicle "{name}"`, vehicle_name)
+  vehicle = vehicle_named(state, vehicle_name)
   route = route_named(state, route_name)
   if not route.ground.levels().has(level) {
     fail error.bad_request(

@@ -1,4 +1,4 @@
-// What is kept about each student.
+// What is kept about each student, and about who has had each vehicle.
 import json { Json }
 import ./catalog { Name }
 import ./clearance { Reason }
@@ -38,3 +38,16 @@ pub data KeyRequest {
 }
 
 pub fn KeyRequest.is_granted(self) -> Bool { @reasons.is_empty() }
+
+pub data Return { at: Moment, by: Text, was_driven: Bool }
+pub Return is Json
+
+// A student's has the outing and the escort that were granted. A member of staff's has a purpose.
+pub data Handover {
+  vehicle: Name,
+  at: Moment,
+  outing: Outing? = none,
+  escort: Text? = none,
+  purpose: Remark? = none,
+  returned: Return? = none,
+}

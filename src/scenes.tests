@@ -123,3 +123,17 @@ pub fn Cast.keys(self, description: Str, escort: Text? = none) -> Text {
     json.try_decode<List<Reason>>(reply.json_at("reasons")) else panic("a refusal has reasons")
   reasons.map(reason => "{reason.kind.name}: {reason.features.join(" ")}").join(", ")
 }
+
+pub fn take_vehicle(staff: TestClient, vehicle: Str, purpose: Str = "brakes") -> Reply {
+  staff.post("/vehicles/{vehicle}/handovers", json.object().put("purpose", purpose).finish())
+}
+
+pub fn return_keys(staff: TestClient, id: Str, was_driven: Bool = true) -> Reply {
+  staff.post("/handovers/{id}/return", json.object().put("was_driven", was_driven).finish())
+}
+
+// A reply's status, and its code if it's an error, as in "409 vehicle_out".
+pub fn outcome(reply: Reply) -> Text {
+  if reply.status() < 400 { return "{reply.status()}" }
+  "{reply.status()} {reply.text_at("error")}"
+}

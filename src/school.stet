@@ -6,6 +6,7 @@ import server/verbs { Verbs }
 import ./access { Manager }
 import ./catalog { Name, Policy, Respect, Route, Vehicle }
 import ./features
+import ./holds
 import ./state { database }
 
 pub fn add_routes(edit router: http.Router<Text>) {
@@ -82,6 +83,7 @@ fn put_vehicle(manager: Manager, request: Request, name: Name, vehicle: Vehicle)
 fn delete_vehicle(manager: Manager, request: Request, name: Name) -> Response {
   database.write(request, manager.caller, (state, tx) => {
     if not state.vehicles.has(name) { fail error.not_found() }
+    holds.check_is_in(state, name)
     state.vehicles_changed.put(name, tx.now)
     state.vehicles.remove(name)
     http.empty(204)

@@ -5,7 +5,7 @@ import ./catalog { Policy, Ranking, Respect, Route, Variant, Vehicle }
 import ./feature_rules
 import ./key_rules
 import ./outing_rules
-import ./records { Assessment, KeyRequest }
+import ./records { Assessment, Handover, KeyRequest }
 import ./roles { Role }
 
 pub data RespectIndexes { feature: store.Index<Text> }
@@ -18,6 +18,24 @@ pub RespectIndexes is store.Indexes<Text, Respect> {
     }
 
     for variant in respect.features { @feature.add_unique(variant.name) }
+  }
+}
+
+pub data HandoverIndexes {
+  id: store.Index<Text>,
+  log: store.Index<(Text, Text)>,
+
+  // What the open handovers hold. These are unique, so the store itself refuses a second hold.
+  held_vehicle: store.Index<Text>,
+}
+
+pub HandoverIndexes is store.Indexes<(Text, Text), Handover> {
+  fn add_keys(edit self, key: (Text, Text), handover: Handover) {
+    @id.add_unique(key.1)
+    @log.add((handover.vehicle, key.1))
+    if handover.returned is not none { return }
+
+    @held_vehicle.add_unique(handover.vehicle)
   }
 }
 
@@ -35,6 +53,10 @@ pub type State {
   // A student's records are kept by the student's id, and then their own.
   pub assessments: store.Table<(Text, Text), Assessment> = store.Table(),
   pub key_requests: store.Table<(Text, Text), KeyRequest> = store.Table(),
+
+  // These are kept by the holder's id, and then their own.
+  pub handovers: store.Table<(Text, Text), Handover, store.InMemory, HandoverIndexes> =
+    store.Table(),
 }
 
 pub State is store.Tables
@@ -67,6 +89,7 @@ pub State is saved_state.Stored {
       routes_changed,
       assessments,
       key_requests,
+      handovers,
     } = after
 
     // A proof doesn't know the caller's role, so the rules about roles are only guarded.
@@ -111,6 +134,16 @@ pub State is saved_state.Stored {
     )
     tx.guard_rule("only staff ask for keys, in their own names", asked_by_staff)
 
+    handled_by_staff = handovers.all_changes(before.handovers, ((holder, _), _, now) => {
+      handover = now else return true
+      is_staff and match handover.returned {
+        some(returned) => returned.by == tx.user_id
+        none => handover.outing is not none or holder == tx.user_id
+      }
+    })
+
+    tx.guard_rule("only staff take vehicles and return keys, in their own names", handled_by_staff)
+
     only_voided = assessments.all_changes(before.assessments, (_, was, now) => match (was, now) {
       (none, _) => true
       (some(_), none) => false
@@ -124,6 +157,24 @@ pub State is saved_state.Stored {
     only_added = key_requests.all_old_rows(before.key_requests, _ => false)
     kept_only_added = tx.keeps_rule("an answer never changes", only_added)
     proved require kept_only_added
+
+    only_returned = handovers.all_changes(before.handovers, (_, was, now) => match (was, now) {
+      (_, none) => false
+      (none, some(added)) => added.returned is none
+      (some(original), some(edited)) => original == Handover { ..edited, returned: none }
+    })
+
+    kept_only_returned =
+      tx.keeps_rule("a handover never changes, except to be returned once", only_returned)
+    proved require kept_only_returned
+
+    handled_now = handovers.all_changes(before.handovers, (_, _, now) => {
+      handover = now else return true
+      (handover.returned?.at else handover.at) == tx.now
+    })
+
+    kept_handled_now = tx.keeps_rule("a handover or a return is dated now", handled_now)
+    proved require kept_handled_now
 
     // A false date would hide a gap, or let a pass make good a failure that came after it.
     asked_now =

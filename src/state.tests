@@ -2,7 +2,7 @@
 // would notice if a rule were weakened or removed.
 import time
 import ./catalog { FeatureName, Name, Subject }
-import ./records { Outcome, Outing, Remark, Voiding }
+import ./records { Outcome, Outing, Remark, Return, Voiding }
 
 // Returns whether the rules let someone in this role make this edit to a small school.
 fn is_allowed(role: Role, make_edit: fn(edit State)) -> Bool {
@@ -11,6 +11,8 @@ fn is_allowed(role: Role, make_edit: fn(edit State)) -> Bool {
   before.assessments.put(("ann", "failed"), failure_by("ida"))
   before.assessments.put(("ann", "void"), voided(failure_by("ida")))
   ask_for_keys(edit before, "old", "max")
+  before.handovers.put(("max", "open"), repair("mule"))
+  before.handovers.put(("max", "closed"), returned(repair("mule")))
   broken_rule(before, role, make_edit) is none
 }
 
@@ -50,6 +52,16 @@ fn voided(assessment: Assessment, manager: Str = "ida", reason: Remark = "slip")
 fn ask_for_keys(edit state: State, id: Str, asked_by: Str, at: Moment = Moment.epoch()) {
   asked = KeyRequest { outing: outing(), escort: none, asked_by, at, reasons: [] }
   state.key_requests.put(("ann", id), asked)
+}
+
+fn repair(vehicle: Name) -> Handover { Handover { vehicle, at: Moment.epoch(), purpose: "brakes" } }
+
+fn returned(handover: Handover, by: Str = "ida", at: Moment = Moment.epoch()) -> Handover {
+  Handover { ..handover, returned: Return { at, by, was_driven: true } }
+}
+
+fn may_hand_over(role: Role, holder: Str, id: Str, handover: Handover) -> Bool {
+  is_allowed(role, state => state.handovers.put((holder, id), handover))
 }
 
 fn may_save(role: Role, id: Str, assessment: Assessment) -> Bool {
@@ -101,6 +113,33 @@ test "only staff ask for keys, and an answer never changes" {
   expect not is_allowed(:instructor, state => ask_for_keys(edit state, "new", "max"))
   expect not is_allowed(:owner, state => ask_for_keys(edit state, "old", "ida"))
   expect not is_allowed(:owner, state => state.key_requests.remove(("ann", "old")))
+}
+
+test "only staff take vehicles and return keys, in their own names" {
+  role = each(Role.all)
+  expect may_hand_over(role, "ida", "new", repair("pup")) == (role is not :student)
+  expect may_hand_over(role, "max", "open", returned(repair("mule"))) == (role is not :student)
+  expect not may_hand_over(role, "max", "new", repair("pup"))
+  expect not may_hand_over(role, "max", "open", returned(repair("mule"), by: "max"))
+}
+
+test "a handover never changes, except to be returned once" {
+  undriven = Return { at: Moment.epoch(), by: "ida", was_driven: false }
+  expect not may_hand_over(:owner, "max", "closed", Handover {
+    ..repair("mule"),
+    returned: undriven,
+  })
+
+  expect not may_hand_over(:owner, "max", "open", returned(repair("pup")))
+  expect not may_hand_over(:owner, "ida", "new", returned(repair("pup")))
+  expect not is_allowed(:owner, state => state.handovers.remove(("max", each("open", "closed"))))
+}
+
+test "a handover or a return is dated now" {
+  seconds = each(-1, 0, 1)
+  at = Moment.epoch() + 1s * seconds
+  expect may_hand_over(:owner, "ida", "new", Handover { ..repair("pup"), at }) == (seconds == 0)
+  expect may_hand_over(:owner, "max", "open", returned(repair("mule"), at: at)) == (seconds == 0)
 }
 
 test "a record is dated now, and an assessment was taken no later" {
