@@ -1,4 +1,4 @@
-// Keeps a vehicle from going out twice.
+// Keeps a vehicle, a student or an escort from going out twice.
 import error
 import ./records { Handover }
 import ./state { State }
@@ -16,5 +16,14 @@ pub fn check_is_in(state: State, vehicle: Str) {
 // Fails with 409 if it needs something that's held.
 pub fn hand_over(edit state: State, holder: Str, id: Str, handover: Handover) {
   check_is_in(state, handover.vehicle)
+  if handover.outing is not none and state.handovers.count_by(it => it.held_student, holder) > 0 {
+    fail error.conflict("this student already has keys", code: "student_out")
+  }
+
+  if handover.held_escort() is some(escort)
+      and state.handovers.count_by(it => it.held_escort, escort) > 0 {
+    fail error.conflict("this escort is out with another student", code: "escort_out")
+  }
+
   state.handovers.insert((holder, id), handover)
 }

@@ -10,9 +10,10 @@ import ./catalog { Ground, Name }
 import ./clearance { Reason }
 import ./difficulty { Level }
 import ./features
+import ./holds
 import ./outings
 import ./pages { Page, PageWanted }
-import ./records { KeyRequest, Outing }
+import ./records { Handover, KeyRequest, Outing, Return }
 import ./roles { Role }
 import ./standings
 import ./state { database }
@@ -30,11 +31,25 @@ data Answer is Json {
   escort: Text?,
   asked_by: Text,
   at: Moment,
+  is_out: Bool,
+  returned: Return??,  // This is always sent, even as null, while a missing escort is left out.
 }
 
-fn answer_to(id: Str, asked: KeyRequest) -> Answer {
+// A refusal has no handover, and nor does a grant from before handovers were kept.
+fn answer_to(id: Str, asked: KeyRequest, handover: Handover?) -> Answer {
   KeyRequest { outing, escort, asked_by, at, reasons } = asked
-  Answer { id, is_granted: asked.is_granted(), reasons, outing, escort, asked_by, at }
+  returned = handover?.returned
+  Answer {
+    id,
+    is_granted: asked.is_granted(),
+    reasons,
+    outing,
+    escort,
+    asked_by,
+    at,
+    is_out: handover is not none and returned is none,
+    returned: some(returned),
+  }
 }
 
 fn list(
@@ -46,7 +61,11 @@ fn list(
   student = access.student(caller, student_id)
   database.read(request, state => {
     rows = state.key_requests.all().under(student.id).reversed()
-    page = rows.page(wanted.from, wanted.limit, ((_, id), asked) => answer_to(id, asked))
+    page = rows.page(
+      wanted.from,
+      wanted.limit,
+      (key, asked) => answer_to(key.1, asked, state.handovers.get(key)),
+    )
     Page { items: page.items, next: page.next }
   })
 }
@@ -71,9 +90,14 @@ fn ask(caller: Staff<Text>, request: Request, student_id: Str, wanted: KeysWante
 
     id = tx.new_id()
     asked = KeyRequest { outing, escort: wanted.escort, asked_by: tx.user_id, at: tx.now, reasons }
-    if asked.is_granted() { features.keep_for_good(edit state, outing.features) }
+    if asked.is_granted() {
+      handover = Handover { vehicle: outing.vehicle, at: tx.now, outing, escort: wanted.escort }
+      holds.hand_over(edit state, student.id, id, handover)
+      features.keep_for_good(edit state, outing.features)
+    }
+
     state.key_requests.insert((student.id, id), asked)
-    Created(answer_to(id, asked)).respond()
+    Created(answer_to(id, asked, state.handovers.get((student.id, id)))).respond()
   })
 }
 

@@ -1,6 +1,9 @@
 import tasks
 import server/scenarios { day, move_clock, wait }
-import ./scenes { assessment, enroll, two_step_respect, with_school }
+import ./scenes {
+  Cast, assessment, enroll, outcome, return_keys, two_step_respect, verdict, with_drivers,
+  with_school,
+}
 
 with scenarios
 
@@ -156,7 +159,11 @@ test "when desks ask while a failure is recorded, no keys go out once one has be
         expect cast.owner.post(cast.path("assessments"), failure).status() == 201
       }
 
-      cast.keys("rig town day")
+      // Each desk waits its turn if another has the truck out.
+      loop {
+        answer = cast.keys("rig town day")
+        if answer != "vehicle_out" { return answer }
+      }
     }))
 
     expect answers[0] == "suspended: yard automatic short quiet day"
@@ -164,5 +171,98 @@ test "when desks ask while a failure is recorded, no keys go out once one has be
     listed = cast.owner.get(cast.path("key-requests"))
     newest_first = List.filled_by(3, i => listed.json_at("items.{i}.is_granted") == "true")
     expect newest_first.is_sorted()
+  })
+}
+
+test "a grant holds its vehicle and its student, and clearance is decided first" {
+  with_drivers((ann, bob) => {
+    clearances = bob.owner.get(bob.path("clearances?condition=day"))
+    granted = ann.ask("rig town day")
+    expect verdict(granted) == "granted" and granted.json_at("is_out") == "true"
+    expect granted.json_at("returned") == "null" and not granted.contains("escort")
+
+    expect outcome(bob.ask("rig town day")) == "409 vehicle_out"
+    expect bob.ann.client.get(bob.path("key-requests")).int_at("items.size") == 0
+    expect bob.owner.get(bob.path("clearances?condition=day")).body == clearances.body
+    expect clearances.json_at("cleared").contains(`{"vehicle":"rig","route":"town","level":"road"}`)
+
+    refused = ann.with_student("cat").ask("rig town day")
+    expect verdict(refused) == "not_passed: road manual long busy day"
+    expect refused.json_at("is_out") == "false" and refused.json_at("returned") == "null"
+    expect outcome(return_keys(ann.ida.client, refused.text_at("id"))) == "404 not_found"
+
+    expect outcome(ann.ask("pup town day")) == "409 student_out"
+    expect outcome(ann.ask("rig town day")) == "409 vehicle_out"
+    expect verdict(ann.ask("pup town night")) == "not_passed: night"
+    expect outcome(scenes.take_vehicle(ann.ida.client, "rig")) == "409 vehicle_out"
+    expect outcome(ann.owner.delete("/vehicles/rig")) == "409 vehicle_out"
+  })
+}
+
+test "a return frees a student's keys once, and a retry of the request takes nothing out again" {
+  with_drivers((ann, bob) => {
+    ida = ann.ida.client
+    desk = ida.with_header("idempotency-key", "first")
+    granted = desk.post(ann.path("key-requests"), scenes.keys_wanted("rig town day"))
+    id = granted.text_at("id")
+    expect ida.post("/handovers/{id}/return", `{}`).status() == 400
+    expect ann.ann.client.get(ann.path("key-requests")).json_at("items.0") == granted.body
+
+    returned = return_keys(ida, id)
+    expect returned.status() == 200 and returned.text_at("holder_name") == "ann"
+    expect returned.text_at("holder") == ann.ann.id and returned.json_at("purpose") == "null"
+    for field in ["id", "at", "outing"] { expect returned.json_at(field) == granted.json_at(field) }
+
+    listed = ann.ann.client.get(ann.path("key-requests"))
+    expect listed.json_at("items.0.is_out") == "false"
+    expect listed.text_at("items.0.returned.by") == ann.ida.id
+
+    expect desk.post(ann.path("key-requests"), scenes.keys_wanted("rig town day")).body
+      == granted.body
+    bobs = bob.ask("rig town day")
+    expect verdict(bobs) == "granted"
+    expect outcome(return_keys(ida, id)) == "409 already_returned"
+    expect outcome(ann.ask("rig town day")) == "409 vehicle_out"
+
+    log = ida.get("/vehicles/rig/handovers")
+    expect log.int_at("items.size") == 2 and log.json_at("items.1") == returned.body
+    expect log.text_at("items.0.id") == bobs.text_at("id")
+      and log.json_at("items.0.returned") == "null"
+  })
+}
+
+test "an escort is held on a public route, and neither held nor needed in a yard" {
+  with_drivers((ann, bob) => {
+    ida = ann.ida
+    first = ann.ask("rig town day", ida.id)
+    expect outcome(bob.ask("pup town day", ida.id)) == "409 escort_out"
+    expect outcome(ann.ask("pup town day", ida.id)) == "409 student_out"
+    expect verdict(bob.ask("pup cones day", ida.id)) == "granted"
+    expect return_keys(ida.client, first.text_at("id")).text_at("escort") == ida.id
+    expect verdict(ann.ask("mule town day", ida.id)) == "granted"
+  })
+}
+
+test "a member of staff who has a vehicle can escort, and one who is escorting can take another" {
+  with_drivers((ann, _) => {
+    ida = ann.ida
+    expect outcome(scenes.take_vehicle(ida.client, "rig")) == "201"
+    expect outcome(ann.ask("rig town day")) == "409 vehicle_out"
+    expect verdict(ann.ask("pup town day", ida.id)) == "granted"
+    expect outcome(scenes.take_vehicle(ida.client, "mule")) == "201"
+  })
+}
+
+test "a handover keeps its outing and its escort when its vehicle and its route are changed" {
+  with_drivers((ann, bob) => {
+    Cast { owner, ida, .. } = ann
+    granted = ann.ask("rig town day", ida.id)
+    expect owner.put("/vehicles/rig", `{"features":["automatic"]}`).status() == 200
+    expect owner.put("/routes/town", `{"ground":"yard","features":[]}`).status() == 200
+    expect owner.delete("/routes/town").status() == 204
+    expect owner.put("/routes/lane", `{"ground":"public","features":[]}`).status() == 200
+
+    expect outcome(bob.ask("pup lane day", ida.id)) == "409 escort_out"
+    expect return_keys(owner, granted.text_at("id")).json_at("outing") == granted.json_at("outing")
   })
 }

@@ -51,3 +51,8 @@ pub data Handover {
   purpose: Remark? = none,
   returned: Return? = none,
 }
+
+// One instructor watches several trucks in a yard, so only a public route holds its escort.
+pub fn Handover.held_escort(self) -> Text? {
+  if @outing?.level == Level.escorted { @escort } else { none }
+}

@@ -66,6 +66,28 @@ pub fn with_school(scene: fn(Cast)) {
   })
 }
 
+// The same cast, with another student in Ann's place.
+pub fn Cast.with_student(self, name: Str) -> Cast {
+  Cast { ..self, ann: enroll(@owner, name, "student") }
+}
+
+// Like `with_student`, for one who has just passed on the road in the hardest truck.
+pub fn Cast.with_driver(self, name: Str) -> Cast {
+  cast = @with_student(name)
+  cast.assess("passed road rig town day")
+  cast
+}
+
+// The school has no barge and a bare yard, and both Ann and Bob are cleared for all of it by day.
+pub fn with_drivers(scene: fn(Cast, Cast)) {
+  with_school(ann => {
+    expect ann.owner.delete("/vehicles/barge").status() == 204
+    expect ann.owner.put("/routes/cones", `{"ground":"yard","features":[]}`).status() == 200
+    ann.assess("passed road rig town day")
+    scene(ann, ann.with_driver("bob"))
+  })
+}
+
 // Reads an outcome, a level, a vehicle, a route and conditions, as in "passed road rig town day".
 pub fn assessment(description: Str, taken_at: Moment? = none) -> Text {
   words = description.words().map(word => "{word}")
@@ -113,14 +135,30 @@ pub fn keys_wanted(description: Str, escort: Text? = none) -> Text {
     .finish()
 }
 
-// Has Ida ask for keys for Ann, and returns "granted", the reasons, or the error's code.
+// Has Ida ask for keys for Ann. If they're granted, they stay out.
+pub fn Cast.ask(self, description: Str, escort: Text? = none) -> Reply {
+  @ida.client.post(@path("key-requests"), keys_wanted(description, escort))
+}
+
+// Like `ask`, but any keys come straight back as driven. Returns the `verdict`.
 pub fn Cast.keys(self, description: Str, escort: Text? = none) -> Text {
-  reply = @ida.client.post(@path("key-requests"), keys_wanted(description, escort))
+  reply = @ask(description, escort)
+  if verdict(reply) == "granted" {
+    expect return_keys(@ida.client, reply.text_at("id")).status() == 200
+  }
+
+  verdict(reply)
+}
+
+// Returns "granted", the reasons, or the error's code.
+pub fn verdict(reply: Reply) -> Text {
   if reply.status() != 201 { return reply.text_at("error") }
   if reply.json_at("is_granted") == "true" { return "granted" }
+  in_words(reply.json_at("reasons"))
+}
 
-  reasons =
-    json.try_decode<List<Reason>>(reply.json_at("reasons")) else panic("a refusal has reasons")
+pub fn in_words(reasons_json: Str) -> Text {
+  reasons = json.try_decode<List<Reason>>(reasons_json) else panic("that's a list of reasons")
   reasons.map(reason => "{reason.kind.name}: {reason.features.join(" ")}").join(", ")
 }
 

@@ -27,6 +27,8 @@ pub data HandoverIndexes {
 
   // What the open handovers hold. These are unique, so the store itself refuses a second hold.
   held_vehicle: store.Index<Text>,
+  held_student: store.Index<Text>,
+  held_escort: store.Index<Text>,
 }
 
 pub HandoverIndexes is store.Indexes<(Text, Text), Handover> {
@@ -36,6 +38,8 @@ pub HandoverIndexes is store.Indexes<(Text, Text), Handover> {
     if handover.returned is not none { return }
 
     @held_vehicle.add_unique(handover.vehicle)
+    if handover.outing is not none { @held_student.add_unique(key.0) }
+    if handover.held_escort() is some(escort) { @held_escort.add_unique(escort) }
   }
 }
 
@@ -54,7 +58,7 @@ pub type State {
   pub assessments: store.Table<(Text, Text), Assessment> = store.Table(),
   pub key_requests: store.Table<(Text, Text), KeyRequest> = store.Table(),
 
-  // These are kept by the holder's id, and then their own.
+  // These are kept by the holder's id, and then their own, so a student's has its request's key.
   pub handovers: store.Table<(Text, Text), Handover, store.InMemory, HandoverIndexes> =
     store.Table(),
 }

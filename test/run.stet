@@ -13,7 +13,7 @@ data Person is Json { id: Text }
 data Clearance is Json { vehicle: Text, route: Text, level: Text }
 data Clearances is Json { cleared: List<Clearance>, restricted: List<Clearance> }
 data Suggestion is Json { assessment: Clearance, lifts: List<Clearance> }
-data Answer is Json { is_granted: Bool }
+data Answer is Json { id: Text, is_granted: Bool }
 data Variant is Json { name: Text, harder_than: List<Text> }
 
 // The largest school that the quotas allow, and a student with years of records.
@@ -93,8 +93,12 @@ fn outing(vehicle: Int, route: Int) -> Outing {
   Outing { vehicle: "{vehicle}", route: "{route}", conditions }
 }
 
-fn is_granted(api: web.Client, student: Str, wanted: Outing) -> Bool {
-  api.post_json<Answer>("/students/{student}/key-requests", json.encode(wanted)).is_granted
+fn ask(api: web.Client, student: Str, wanted: Outing) -> Answer {
+  api.post_json<Answer>("/students/{student}/key-requests", json.encode(wanted))
+}
+
+fn return_keys(api: web.Client, id: Str) {
+  _ = api.post("/handovers/{id}/return", :json(`{"was_driven":true}`))
 }
 
 // Leaves the student cleared for just the easiest vehicle on the easiest route.
@@ -108,7 +112,9 @@ fn train_student(api: web.Client) -> Text {
   }
 
   for _ in 0..drive_count {
-    if not is_granted(api, student, outing(0, 0)) { panic("the keys were refused") }
+    answer = ask(api, student, outing(0, 0))
+    if not answer.is_granted { panic("the keys were refused") }
+    return_keys(api, answer.id)
   }
 
   student
@@ -169,7 +175,7 @@ fn main() {
   _ = api.get("/school")
   _ = api.get("/students/{student}/assessments?limit=200")
   _ = api.get("/students/{student}/key-requests?limit=200")
-  if is_granted(api, student, outing(1, 0)) { panic("the keys to a harder truck were granted") }
+  if ask(api, student, outing(1, 0)).is_granted { panic("the keys to a harder truck were granted") }
   check_progress(api, student)
   check_uniform_fleet(api, student)
 
