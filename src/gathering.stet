@@ -3,7 +3,7 @@
 import ./catalog { Ranking }
 import ./difficulty { Difficulty }
 import ./history { Check, Drive, History }
-import ./key_rules { counts_as, is_as_hard }
+import ./key_rules { counts_as, is_as_hard, is_drive }
 import ./records { KeyRequest, Outcome, Outing }
 import ./state { State }
 
@@ -46,11 +46,11 @@ pub spec fn are_saved_checks(
   }
 }
 
-// These are all of the student's granted requests, and nobody else's.
+// These are all of the student's requests that count as drives, and nobody else's.
 pub spec fn are_drives_of(drives: [Drive], state: State, ranking: Ranking, student: Text) -> Bool {
   are_saved = every drive in drives { is_saved_drive(drive, state, ranking, student) }
   are_saved and every id: Text {
-    if state.key_requests.row((student, id)) is some(asked) and asked.reasons.is_empty() {
+    if state.key_requests.row((student, id)) is some(asked) and is_drive(state, student, id) {
       any drive in drives { is_drive_of(drive, asked, ranking) }
     }
   }
@@ -58,14 +58,14 @@ pub spec fn are_drives_of(drives: [Drive], state: State, ranking: Ranking, stude
 
 pub spec fn is_saved_drive(drive: Drive, state: State, ranking: Ranking, student: Text) -> Bool {
   any id: Text {
-    state.key_requests.row((student, id)) is some(asked) and is_drive_of(drive, asked, ranking)
+    state.key_requests.row((student, id)) is some(asked)
+      and is_drive(state, student, id)
+      and is_drive_of(drive, asked, ranking)
   }
 }
 
 pub spec fn is_drive_of(drive: Drive, asked: KeyRequest, ranking: Ranking) -> Bool {
-  asked.reasons.is_empty()
-    and drive.at == asked.at
-    and measures(ranking, drive.difficulty, asked.outing)
+  drive.at == asked.at and measures(ranking, drive.difficulty, asked.outing)
 }
 
 spec fn measures(ranking: Ranking, difficulty: Difficulty, outing: Outing) -> Bool {
@@ -143,7 +143,7 @@ proof fn supports_the_same(
 
   covers_the_same(state, ranking, wanted, outing)
 
-  // The drives are the granted requests, so the gaps between them are the same.
+  // The drives are the saved ones, so the gaps between them are the same.
   prove every moment: Moment {
     every period: Duration {
       history.drove_before(moment, period, wanted)

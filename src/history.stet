@@ -5,7 +5,7 @@ import ./difficulty { Combination, Difficulty, Level }
 // Ids are in the order that checks were recorded, whatever the clock said.
 pub data Check { id: Text, at: Moment, recorded_at: Moment, combination: Combination }
 
-// A time when the student was given keys.
+// A time when the student was given keys that haven't come back undriven.
 pub data Drive { at: Moment, difficulty: Difficulty }
 
 pub data History {

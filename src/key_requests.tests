@@ -266,3 +266,48 @@ test "a handover keeps its outing and its escort when its vehicle and its route 
     expect return_keys(owner, granted.text_at("id")).json_at("outing") == granted.json_at("outing")
   })
 }
+
+test "keys that come back undriven keep no clearance alive" {
+  with_drivers((ann, _) => {
+    (dan, eve) = (ann.with_student("dan"), ann.with_student("eve"))
+    taken_at = Clock.now() - day * 90 + 5s
+    for cast in [dan, eve] { cast.add_old_record("passed road rig town day", taken_at) }
+    expect dan.keys("rig town day") == "granted"
+    granted = eve.ask("rig town day")
+    expect verdict(granted) == "granted"
+
+    wait(10s)
+    road = eve.path("clearances/rig/town?condition=day")
+    next = eve.path("next-assessment?condition=day")
+    expect eve.ann.client.get(road).json_at("levels.1.is_cleared") == "true"
+    expect eve.ann.client.get(next).json_at("assessment") == "null"
+
+    expect return_keys(eve.ida.client, granted.text_at("id"), was_driven: false).status() == 200
+    expect eve.keys("rig town day") == "lapsed: road manual long busy day"
+    expect eve.ann.client.get(road).json_at("levels.1.is_cleared") == "false"
+    expect eve.ann.client.get(next).int_at("lifts.size") == 3
+    expect dan.keys("rig town day") == "granted"
+  })
+}
+
+test "a drive dates from its grant, so a late return brings back nothing that has lapsed" {
+  with_drivers((ann, _) => {
+    expect ann.owner.put("/policy", `{"max_gap_days":1}`).status() == 200
+    id = ann.ask("rig town day").text_at("id")
+    move_clock(day + 1m)
+    expect return_keys(ann.ida.client, id).status() == 200
+    expect ann.keys("rig town day") == "lapsed: road manual long busy day"
+  })
+}
+
+test "keys that came back undriven aren't the closest drive in a gap" {
+  (was_driven, lacking) = each((true, "manual long"), (false, "road manual long busy day"))
+  with_drivers((ann, _) => {
+    expect ann.owner.put("/policy", `{"max_gap_days":1}`).status() == 200
+    move_clock(12h)
+    expect return_keys(ann.ida.client, ann.ask("pup town day").text_at("id"), was_driven).status()
+      == 200
+    move_clock(13h)
+    expect ann.keys("rig town day") == "lapsed: {lacking}"
+  })
+}

@@ -51,6 +51,15 @@ pub spec fn suspends(state: State, student: Text, wanted: Outing) -> Bool {
   }
 }
 
+// A granted request is a drive unless its keys came back undriven. Older grants have no handover.
+pub spec fn is_drive(state: State, student: Text, id: Text) -> Bool {
+  asked = state.key_requests.row((student, id)) else return false
+  asked.reasons.is_empty() and match state.handovers.row((student, id))?.returned {
+    some(returned) => returned.was_driven
+    none => true
+  }
+}
+
 pub spec fn drove_before(
   state: State,
   student: Text,
@@ -60,7 +69,7 @@ pub spec fn drove_before(
 ) -> Bool {
   any id: Text {
     state.key_requests.row((student, id)) is some(drive)
-      and drive.reasons.is_empty()
+      and is_drive(state, student, id)
       and drive.at < moment
       and moment - drive.at <= period
       and is_as_hard(state, drive.outing, wanted)
@@ -141,6 +150,10 @@ pub proof fn others_make_no_difference(
 
   require every id: Text {
     identical(other.key_requests.row((student, id)), state.key_requests.row((student, id)))
+  }
+
+  require every id: Text {
+    identical(other.handovers.row((student, id)), state.handovers.row((student, id)))
   }
 
   claim clears(other, student, wanted, now) == clears(state, student, wanted, now)

@@ -71,14 +71,14 @@ fn drives_of(state: State, ranking: Ranking, student: Student) -> List<Drive> {
     invariant every drive in drives { gathering.is_saved_drive(drive, state, ranking, student.id) }
     invariant every id: Text {
       if state.key_requests.row((student.id, id)) is some(saved)
-          and saved.reasons.is_empty()
+          and key_rules.is_drive(state, student.id, id)
           and not _rest.rows_left().has((student.id, id)) {
         any drive in drives { gathering.is_drive_of(drive, saved, ranking) }
       }
     }
 
     asked = row.value()
-    if not asked.is_granted() { continue }
+    if not asked.is_granted() or came_back_undriven(state, row.key()) { continue }
 
     difficulty = ranking.combination(asked.outing.level, asked.outing.features).difficulty
     drive = Drive { at: asked.at, difficulty }
@@ -89,4 +89,8 @@ fn drives_of(state: State, ranking: Ranking, student: Student) -> List<Drive> {
 
   drives.sort_by(drive => drive.at)  // They're out of order if the clock was ever set back.
   drives
+}
+
+fn came_back_undriven(state: State, key: (Text, Text)) -> Bool {
+  state.handovers.read(key, handover => handover.returned?.was_driven == false) == true
 }

@@ -39,7 +39,13 @@ fn trips_in(light: Light) -> List<Trip> {
 }
 
 data Event { id: Text = "", trip: Trip, at: Moment }
-data Model { passes: List<Event> = [], failures: List<Event> = [], drives: List<Event> = [] }
+
+data Model {
+  passes: List<Event> = [],
+  failures: List<Event> = [],
+  drives: List<Event> = [],
+  out: Event? = none,  // The keys that the student has. They're among the drives too.
+}
 
 fn Model.is_kept_up(self, pass: Event, trip: Trip) -> Bool {
   allowed = period * (1 + Int(pass.trip.stage) - Int(trip.stage))
@@ -103,7 +109,24 @@ fn compare_progress(cast: Cast, model: Model, light: Light) {
   expect trips.all(test => model.lifted_by(test).size <= suggestion.lifts.size)
 }
 
-fn ask_for_keys(cast: Cast, edit model: Model, trip: Trip) {
+// What a student who is cleared for this trip is told. The same instructor escorts both students.
+fn expected_answer(own: Trip?, others: Trip?, trip: Trip) -> Str {
+  if own?.truck == trip.truck or others?.truck == trip.truck { return "vehicle_out" }
+  if own is not none { return "student_out" }
+  if trip.stage is :escorted and others?.stage == trip.stage { return "escort_out" }
+  "granted"
+}
+
+fn give_back(cast: Cast, edit model: Model, was_driven: Bool) {
+  out = model.out.take() else return
+  expect scenes.return_keys(cast.owner, out.id, was_driven).status() == 200
+  if not was_driven { model.drives.retain(drive => drive.id != out.id) }
+}
+
+// What becomes of the keys if they're granted.
+type Ending = driven | undriven | kept
+
+fn ask_for_keys(cast: Cast, edit model: Model, others: Trip?, trip: Trip, ending: Ending) {
   Trip { truck, stage, light } = trip
   kinds = model.objections(trip)
   reply =
@@ -113,13 +136,20 @@ fn ask_for_keys(cast: Cast, edit model: Model, trip: Trip) {
     .has(Verdict { level: stage.name, is_cleared: kinds.is_empty(), reasons })
 
   escort = if stage is :escorted { some(cast.ida.id) } else { none }
-  answer = cast.keys("{truck.name} {stage.route} {light.name}", escort)
+  asked = cast.ask("{truck.name} {stage.route} {light.name}", escort)
+  answer = scenes.verdict(asked)
   if kinds.is_empty() {
-    expect answer == "granted"
-    model.drives.push(Event { trip, at: Clock.now() })
+    expect answer == expected_answer(model.out?.trip, others, trip)
   } else {
     expect answer.split_text(", ").map(reason => "{reason.cut(':').0}") == kinds
   }
+
+  if answer != "granted" { return }
+
+  drive = Event { id: asked.text_at("id"), trip, at: Clock.now() }
+  model.drives.push(drive)
+  model.out = drive
+  if ending is not :kept { give_back(cast, edit model, ending is :driven) }
 }
 
 type Small = Int where 0 <= it <= 2
@@ -145,8 +175,9 @@ type Step =
   | failed(Trip, Small)
   | void_pass(Small)
   | void_failure(Small)
-  | ask(Trip)
-  | practise(Small)
+  | ask(Trip, Ending)
+  | practise(Small, Ending)
+  | give_back(Bool)
   | wait
   | crash
 
@@ -159,19 +190,21 @@ fn play(steps: [(Who, Step)]) {
     var models = [Model {}, Model {}]
     for (who, step) in steps {
       cast = casts[Int(who)]
+      others = models[1 - Int(who)].out?.trip
       edit model = models[Int(who)]
       match step {
         :passed(trip, ticks_ago) => model.passes.push(assess(cast, "passed", trip, ticks_ago))
         :failed(trip, ticks_ago) => model.failures.push(assess(cast, "failed", trip, ticks_ago))
         :void_pass(position) => void(cast, edit model.passes, position)
         :void_failure(position) => void(cast, edit model.failures, position)
-        :ask(trip) => ask_for_keys(cast, edit model, trip)
+        :ask(trip, ending) => ask_for_keys(cast, edit model, others, trip, ending)
 
         // Few trips that are drawn at random are granted, so this repeats one that was passed.
-        :practise(position) => if model.passes.get(position)?.trip is some(trip) {
+        :practise(position, ending) => if model.passes.get(position)?.trip is some(trip) {
           move_clock(tick)
-          ask_for_keys(cast, edit model, trip)
+          ask_for_keys(cast, edit model, others, trip, ending)
         }
+        :give_back(was_driven) => give_back(cast, edit model, was_driven)
         :wait => move_clock(tick)
         :crash => {
           kill()
@@ -200,7 +233,29 @@ test "the server agrees with the model while one student practises and the other
     (:ann, :failed(easy, 0)),
     (:ann, :passed(easy, 0)),
   ]
-  for _ in 0..6 { steps.push((:ann, :practise(1))) }
-  steps.append([(:ann, :ask(hard)), (:bo, :ask(easy))])
+  for _ in 0..6 { steps.push((:ann, :practise(1, :driven))) }
+  steps.append([(:ann, :ask(hard, :driven)), (:bo, :ask(easy, :driven))])
   play(steps)
+}
+
+test "the server agrees with the model while keys stay out, and as they come back" {
+  was_driven = each(true, false)
+  rig = Trip { truck: :rig, stage: :escorted, light: :day }
+  pup = Trip { ..rig, truck: :pup }
+  play([
+    (:ann, :passed(rig, 0)),
+    (:ann, :practise(0, :kept)),
+    (:bo, :passed(rig, 0)),
+    (:bo, :ask(rig, :kept)),
+    (:bo, :ask(pup, :kept)),
+    (:ann, :ask(pup, :kept)),
+    (:bo, :ask(Trip { ..pup, stage: :yard }, :kept)),
+    (:bo, :failed(Trip { ..pup, stage: :yard }, 0)),
+    (:ann, :wait),
+    (:ann, :crash),
+    (:ann, :give_back(was_driven)),
+    (:ann, :ask(rig, :kept)),
+    (:ann, :wait),
+    (:ann, :wait),
+  ])
 }
