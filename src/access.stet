@@ -47,3 +47,6 @@ pub fn student(caller: SignedIn<Text>, id: Str) -> Student {
   if not (is_visible and is_student) { fail error.not_found() }
   Student { id }
 }
+
+// For the holder of a handover that has an outing, who is always a student. Only staff can ask.
+pub fn student_with_keys(_caller: Staff<Text>, holder: Str) -> Student { Student { id: holder } }

@@ -31,7 +31,8 @@ fn replies_to(
   known_assessment: Str,
   more_pages: [Text],
 ) -> List<Text> {
-  var replies = ["/me", "/people", "/school"].map(path => shown(client.get(path)))
+  paths = ["/me", "/people", "/school", "/keys", "/vehicles/mule/handovers"]
+  var replies = paths.map(path => shown(client.get(path)))
   for student in students {
     for page in pages + more_pages { replies.push(shown(client.get(student.path(page)))) }
     writes: List<(Text, Text)> = [
@@ -45,12 +46,13 @@ fn replies_to(
   replies
 }
 
-type Secret = drive | refusal | pass | failure | voiding
+type Secret = drive | refusal | keys_out | pass | failure | voiding
 
 fn Cast.make(self, secret: Secret, first_pass: Str) {
   match secret {
     :drive => expect @keys("mule town day") == "granted"
     :refusal => expect @keys("rig town night") == "not_passed: long night"
+    :keys_out => expect scenes.verdict(@ask("mule town day")) == "granted"
     :pass => @assess("passed road rig town night")
     :failure => @assess("failed yard pup cones day")
     :voiding => expect @owner.post(@path("assessments/{first_pass}/void"), `{"reason":"slip"}`)

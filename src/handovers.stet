@@ -17,7 +17,7 @@ pub fn add_routes(edit router: http.Router<Text>) {
   router.write("POST /handovers/:id/return", return_keys)
 }
 
-data HandoverView {
+pub data HandoverView {
   id: Text,
   vehicle: Text,
   holder: Text,
@@ -29,13 +29,13 @@ data HandoverView {
   returned: Return?,
 }
 
-HandoverView is Json { writes_null = true }
+pub HandoverView is Json { writes_null = true }
 
-fn account(people: Members, id: Str) -> Member {
+pub fn account(people: Members, id: Str) -> Member {
   people.get(id) else panic("an account is never removed")
 }
 
-fn view(people: Members, holder: Str, id: Str, handover: Handover) -> HandoverView {
+pub fn view(people: Members, holder: Str, id: Str, handover: Handover) -> HandoverView {
   Handover { vehicle, at, outing, escort, purpose, returned } = handover
   holder_name = account(people, holder).name
   HandoverView { id, vehicle, holder, holder_name, at, outing, escort, purpose, returned }

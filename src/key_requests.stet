@@ -86,7 +86,7 @@ fn ask(caller: Staff<Text>, request: Request, student_id: Str, wanted: KeysWante
     ground = outings.route_named(state, wanted.route).ground
     level = level_needed(ground, wanted.escort is not none)
     outing = outings.describe(state, wanted.vehicle, wanted.route, level, wanted.conditions)
-    reasons = standings.reasons_against(state, student, outing, tx.now)
+    reasons = standings.reasons_against(state, state.ranking(), student, outing, tx.now)
 
     id = tx.new_id()
     asked = KeyRequest { outing, escort: wanted.escort, asked_by: tx.user_id, at: tx.now, reasons }

@@ -11,6 +11,7 @@ import server/members
 import server/saved_state
 import ./accounts
 import ./assessments
+import ./board
 import ./handovers
 import ./key_requests
 import ./progress
@@ -25,6 +26,7 @@ fn add_routes(edit router: http.Router<Text>) {
   assessments.add_routes(edit router)
   key_requests.add_routes(edit router)
   handovers.add_routes(edit router)
+  board.add_routes(edit router)
   progress.add_routes(edit router)
   router.health("/healthz", () => true)
 }

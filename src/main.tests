@@ -121,6 +121,7 @@ fn set_up_student(school: School, name: Str) -> Customer {
       "/routes/*",
       "/policy",
       "/handovers/*",
+      "/keys",
       "POST /students/*",
     ],
     refused: [

@@ -11,14 +11,15 @@ import ./state { State }
 // Every reason to refuse the student the keys for this outing.
 pub fn reasons_against(
   state: State,
+  ranking: Ranking,
   student: Student,
   outing: Outing,
   now: Moment,
 ) -> List<Reason> {
+  proved require ranking.variants == state.variants()
   claim result.is_empty() == key_rules.clears(state, student.id, outing, now)
   claim key_rules.explain(result, state, student.id, outing, now)
 
-  ranking = state.ranking()
   standing = of(state, ranking, student, now)
   wanted = ranking.combination(outing.level, outing.features)
   proof gathering.clears_the_same(

@@ -109,6 +109,29 @@ fn compare_progress(cast: Cast, model: Model, light: Light) {
   expect trips.all(test => model.lifted_by(test).size <= suggestion.lifts.size)
 }
 
+data Out is Json { id: Text, vehicle: Text, reasons: List<Objection>, should_recall: Bool }
+data KeyBoard is Json { free: List<Text>, out: List<Out> }
+
+fn compare_board(cast: Cast, models: [Model]) {
+  var expected = KeyBoard { free: [], out: [] }
+  for truck in Truck.all {
+    if models.first_where(model => model.out?.trip.truck == truck) is some(model)
+        and model.out is some(out) {
+      reasons = model.objections(out.trip).map(kind => Objection { kind })
+      expected.out.push(Out {
+        id: out.id,
+        vehicle: truck.name,
+        reasons,
+        should_recall: not model.clears(out.trip),
+      })
+    } else {
+      expected.free.push(truck.name)
+    }
+  }
+
+  expect json.decode<KeyBoard>(cast.ida.client.get("/keys").body) == expected
+}
+
 // What a student who is cleared for this trip is told. The same instructor escorts both students.
 fn expected_answer(own: Trip?, others: Trip?, trip: Trip) -> Str {
   if own?.truck == trip.truck or others?.truck == trip.truck { return "vehicle_out" }
@@ -212,6 +235,7 @@ fn play(steps: [(Who, Step)]) {
         }
       }
 
+      compare_board(for_ann, models)
       for student in 0..2 {
         for light in Light.all { compare_progress(casts[student], models[student], light) }
       }

@@ -1,0 +1,112 @@
+import server/scenarios { day, kill, move_clock, start }
+import ./scenes {
+  Cast, enroll, in_words, outcome, return_keys, take_vehicle, verdict, with_drivers,
+}
+
+with scenarios
+
+// A line for each open handover, as in "rig ann recall suspended: yard day".
+fn out(cast: Cast) -> List<Text> {
+  board = cast.ida.client.get("/keys")
+  List.filled_by(board.int_at("out.size"), i => {
+    (vehicle, holder) = (board.text_at("out.{i}.vehicle"), board.text_at("out.{i}.holder_name"))
+    advice = if board.json_at("out.{i}.should_recall") == "true" { "recall" } else { "fine" }
+    "{vehicle} {holder} {advice} {in_words(board.json_at("out.{i}.reasons"))}".trim()
+  })
+}
+
+fn set_active(cast: Cast, id: Str, is_active: Bool) {
+  body = json.object().put("is_active", is_active).finish()
+  expect cast.owner.put("/people/{id}/status", body).status() == 204
+}
+
+test "the board shows what's free and who has the rest, in order, even after a restart" {
+  with_drivers((ann, bob) => {
+    ida = ann.ida.client
+    expect ida.get("/keys").body == `{"free":["mule","pup","rig"],"out":[]}`
+
+    _ = ann.ask("rig town day")
+    handover = ida.get("/vehicles/rig/handovers").json_at("items.0")
+    entry = handover[..handover.size - 1] + `,"reasons":[],"should_recall":false}`
+    board = `{"free":["mule","pup"],"out":[` + entry + "]}"
+    expect ida.get("/keys").body == board and out(ann) == ["rig ann fine"]
+
+    kill()
+    start([])
+    expect ida.get("/keys").body == board
+
+    _ = take_vehicle(ida, "mule")
+    _ = bob.ask("pup cones day")
+    expect out(ann) == ["mule ida fine", "pup bob fine", "rig ann fine"]
+    expect ida.get("/keys").json_at("free") == "[]"
+  })
+}
+
+test "a failure or being shut out calls a student back, and only a return frees the truck" {
+  with_drivers((ann, bob) => {
+    id = ann.ask("rig town day").text_at("id")
+    failure = ann.assess("failed yard pup cones day")
+    expect out(ann) == ["rig ann recall suspended: yard automatic short day"]
+
+    _ = ann.owner.post(ann.path("assessments/{failure}/void"), `{"reason":"slip"}`)
+    expect out(ann) == ["rig ann fine"]
+
+    set_active(ann, ann.ann.id, false)
+    expect out(ann) == ["rig ann recall"]
+    expect outcome(bob.ask("rig town day")) == "409 vehicle_out"
+    expect outcome(return_keys(ann.ida.client, id)) == "200"
+    expect out(ann).is_empty() and verdict(bob.ask("rig town day")) == "granted"
+  })
+}
+
+test "an inactive escort or member of staff calls their keys back, even from a yard" {
+  with_drivers((ann, bob) => {
+    eve = enroll(ann.owner, "eve", "instructor")
+    _ = take_vehicle(eve.client, "mule")
+    _ = bob.ask("pup cones day", eve.id)
+    _ = ann.ask("rig town day", eve.id)
+    set_active(ann, eve.id, false)
+    expect out(ann) == ["mule eve recall", "pup bob recall", "rig ann recall"]
+    set_active(ann, eve.id, true)
+    expect out(ann) == ["mule eve fine", "pup bob fine", "rig ann fine"]
+  })
+}
+
+test "the reasons go by the features that were granted, whatever has been described since" {
+  with_drivers((ann, _) => {
+    (owner, cat) = (ann.owner, ann.with_student("cat"))
+    pass = cat.assess("passed road pup town day")
+    _ = cat.ask("pup town day")
+    expect owner.put("/vehicles/pup", `{"features":["manual","long"]}`).status() == 200
+    expect owner.delete("/routes/town").status() == 204
+    expect owner.put("/respects/grip", scenes.two_step_respect(:conditions, "dry", "icy")).status()
+      == 200
+    expect out(ann) == ["pup cat fine"]
+
+    expect owner.post(cat.path("assessments/{pass}/void"), `{"reason":"slip"}`).status() == 200
+    expect out(ann) == ["pup cat recall not_passed: road automatic short busy day"]
+  })
+}
+
+test "keys that stay out for longer than the longest gap are called back" {
+  with_drivers((ann, _) => {
+    expect ann.owner.put("/policy", `{"max_gap_days":1}`).status() == 200
+    move_clock(12h)
+    _ = ann.ask("rig town day")
+    move_clock(day - 1m)
+    expect out(ann) == ["rig ann fine"]
+    move_clock(2m)
+    expect out(ann) == ["rig ann recall lapsed: road manual long busy day"]
+  })
+}
+
+test "a student can't read the board or a log, take a vehicle or return even their own keys" {
+  with_drivers((ann, _) => {
+    (id, student) = (ann.ask("rig town day").text_at("id"), ann.ann.client)
+    expect student.get("/keys").status() == 403
+    expect student.get("/vehicles/rig/handovers").status() == 403
+    expect take_vehicle(student, "pup").status() == 403
+    expect return_keys(student, id).status() == 403
+    expect out(ann) == ["rig ann fine"]
+  })
+}
