@@ -1,5 +1,6 @@
+import tasks
 import server/scenarios { move_clock }
-import ./scenes { Cast, enroll, outcome, with_school }
+import ./scenes { Cast, enroll, outcome, with_drivers, with_school }
 
 with scenarios
 
@@ -98,5 +99,72 @@ test "the log has just that vehicle's handovers, newest first whatever the clock
     for name in ["pup", "tram"] {
       expect cast.owner.get("/vehicles/{name}/handovers").body == `{"items":[],"next":null}`
     }
+  })
+}
+
+test "when ten students ask for one truck at once, one gets it" {
+  set_time_limit(2m)
+  with_drivers((ann, bob) => {
+    casts = [ann, bob] + List.filled_by(8, number => ann.with_driver("student-{number}"))
+    answers =
+      simulate(only: [], () => tasks.map(casts, cast => scenes.verdict(cast.ask("rig town day"))))
+    expect answers.sorted() == ["granted"] + List<Text>.filled(9, "vehicle_out")
+    expect ann.owner.get("/vehicles/rig/handovers").int_at("items.size") == 1
+  })
+}
+
+type Race = for_student | for_escort | take_and_ask | take_and_delete | two_returns
+
+test "of two requests at once that can't both succeed, just one does" {
+  set_time_limit(2m)
+  race = each(Race.all)
+  with_drivers((ann, bob) => {
+    Cast { owner, ida, .. } = ann
+    id = scenes.take_vehicle(owner, "mule").text_at("id")
+    replies = simulate(only: [], () => tasks.map_index(2, desk => match (race, desk) {
+      (:for_student, _) => ann.ask(["rig town day", "pup town day"][desk])
+      (:for_escort, 0) | (:take_and_ask, 0) => ann.ask("rig town day", ida.id)
+      (:for_escort, _) => bob.ask("pup town day", ida.id)
+      (:take_and_delete, 0) => owner.delete("/vehicles/rig")
+      (:take_and_ask, _) | (:take_and_delete, _) => scenes.take_vehicle(ida.client, "rig")
+      (:two_returns, _) => scenes.return_keys(ida.client, id, was_driven: desk == 0)
+    }))
+
+    outcomes = replies.map(outcome).sorted()
+    expect outcomes == match race {
+      :for_student => ["201", "409 student_out"]
+      :for_escort => ["201", "409 escort_out"]
+      :take_and_delete if replies[0].status() == 204 => ["204", "404 unknown_vehicle"]
+      :take_and_ask | :take_and_delete => ["201", "409 vehicle_out"]
+      :two_returns => ["200", "409 already_returned"]
+    }
+  })
+}
+
+// Ann and Bob each want the rig, while the mule's keys come back.
+fn at_desk(desk: Int, casts: [Cast], mule_id: Str) -> scenarios.Reply {
+  ida = casts[0].ida.client.with_header("idempotency-key", "desk-{desk}")
+  cast = casts.get(desk) else return scenes.return_keys(ida, mule_id)
+  ida.post(cast.path("key-requests"), scenes.keys_wanted("rig town day"))
+}
+
+test "whatever fails, a truck goes out once, and an acknowledged handover or return is kept" {
+  set_time_limit(5m)
+  with_drivers((ann, bob) => {
+    (casts, owner) = ([ann, bob], ann.owner)
+    mule_id = scenes.take_vehicle(owner, "mule").text_at("id")
+    replies = simulate(() => tasks.map_index(3, desk => at_desk(desk, casts, mule_id)))
+
+    saved = ["rig", "mule"].map(name => owner.get("/vehicles/{name}/handovers"))
+    for reply in replies {
+      if reply.end is :status(201) { expect saved[0].text_at("items.0.id") == reply.text_at("id") }
+      if reply.end is :status(200) { expect saved[1].json_at("items.0") == reply.body }
+    }
+
+    retries = List.filled_by(3, desk => at_desk(desk, casts, mule_id))
+    expect retries.map(outcome).sorted() == ["200", "201", "409 vehicle_out"]
+    expect owner.get("/vehicles/rig/handovers").int_at("items.size") == 1
+    expect owner.get("/keys").json_at("free") == `["mule","pup"]`
+    expect casts.sum(cast => owner.get(cast.path("key-requests")).int_at("items.size")) == 1
   })
 }
