@@ -14,6 +14,9 @@ data Clearance is Json { vehicle: Text, route: Text, level: Text }
 data Clearances is Json { cleared: List<Clearance>, restricted: List<Clearance> }
 data Suggestion is Json { assessment: Clearance, lifts: List<Clearance> }
 data Answer is Json { id: Text, is_granted: Bool }
+data Handover is Json { id: Text, should_recall: Bool = false }
+data Board is Json { free: List<Text>, out: List<Handover> }
+data Handovers is Json { items: List<Handover> }
 data Variant is Json { name: Text, harder_than: List<Text> }
 
 // The largest school that the quotas allow, and a student with years of records.
@@ -101,14 +104,21 @@ fn return_keys(api: web.Client, id: Str) {
   _ = api.post("/handovers/{id}/return", :json(`{"was_driven":true}`))
 }
 
+fn enroll(api: web.Client, name: Str) -> Text {
+  new = NewPerson { name, password: "a long password", role: "student" }
+  api.post_json<Person>("/people", json.encode(new)).id
+}
+
+fn assess(api: web.Client, student: Str, vehicle: Int, outcome: Str) {
+  body = json.encode(Outing { ..outing(vehicle, 0), level: "road", outcome: copy outcome })
+  _ = api.post("/students/{student}/assessments", :json(body))
+}
+
 // Leaves the student cleared for just the easiest vehicle on the easiest route.
 fn train_student(api: web.Client) -> Text {
-  new = NewPerson { name: "ann", password: "a long password", role: "student" }
-  student = api.post_json<Person>("/people", json.encode(new)).id
+  student = enroll(api, "ann")
   for attempt in 0..assessment_count {
-    outcome = if attempt % 2 == 0 { "failed" } else { "passed" }
-    body = json.encode(Outing { ..outing(0, 0), level: "road", outcome })
-    _ = api.post("/students/{student}/assessments", :json(body))
+    assess(api, student, 0, if attempt % 2 == 0 { "failed" } else { "passed" })
   }
 
   for _ in 0..drive_count {
@@ -118,6 +128,32 @@ fn train_student(api: web.Client) -> Text {
   }
 
   student
+}
+
+// Staff take the last vehicle, and students the rest. All but Ann then fail a check.
+fn send_out_fleet(api: web.Client, ann: Str) {
+  errand = json.object().put("purpose", "x".repeat(2_000)).finish()
+  _ = api.post("/vehicles/{vehicle_count - 1}/handovers", :json(errand))
+  _ = ask(api, ann, outing(0, 0))
+  for vehicle in 1..vehicle_count - 1 {
+    student = enroll(api, "student-{vehicle}")
+    assess(api, student, vehicle, "passed")
+    _ = ask(api, student, outing(vehicle, 0))
+    assess(api, student, vehicle, "failed")
+  }
+}
+
+fn check_board(api: web.Client) {
+  began = Clock.monotonic()
+  board = api.get_json<Board>("/keys")
+  Console.print("the board after {Clock.monotonic() - began}")
+  if not board.free.is_empty() or board.out.size != vehicle_count { panic("every truck is out") }
+  if board.out.count(open => open.should_recall) != vehicle_count - 2 {
+    panic("the recalls are wrong")
+  }
+
+  log = api.get_json<Handovers>("/vehicles/0/handovers?limit=200")
+  if log.items.size != 200 or log.items[0].id != board.out[0].id { panic("the log is wrong") }
 }
 
 fn in_conditions(take path: Url) -> Url {
@@ -168,6 +204,7 @@ fn main() {
   describe_school(api)
   put_respects(api, is_required: true)  // This time there's a whole fleet to check.
   student = train_student(api)
+  send_out_fleet(api, student)
 
   // It's all really on the disk.
   _ = exec.stop(server, :kill, 0s)
@@ -176,6 +213,7 @@ fn main() {
   _ = api.get("/students/{student}/assessments?limit=200")
   _ = api.get("/students/{student}/key-requests?limit=200")
   if ask(api, student, outing(1, 0)).is_granted { panic("the keys to a harder truck were granted") }
+  check_board(api)
   check_progress(api, student)
   check_uniform_fleet(api, student)
 
