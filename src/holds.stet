@@ -1,5 +1,6 @@
 // Keeps a vehicle, a student or an escort from going out twice.
 import error
+import ./handover_rules
 import ./records { Handover }
 import ./state { State }
 
@@ -15,6 +16,9 @@ pub fn check_is_in(state: State, vehicle: Str) {
 
 // Fails with 409 if it needs something that's held.
 pub fn hand_over(edit state: State, holder: Str, id: Str, handover: Handover) {
+  require handover.returned is none
+  claim fails == handover_rules.has_to_wait(old state, holder, handover)
+
   check_is_in(state, handover.vehicle)
   if handover.outing is not none and state.handovers.count_by(it => it.held_student, holder) > 0 {
     fail error.conflict("this student already has keys", code: "student_out")

@@ -3,6 +3,7 @@ import server/saved_state { Tx }
 import server/store
 import ./catalog { Policy, Ranking, Respect, Route, Variant, Vehicle }
 import ./feature_rules
+import ./handover_rules
 import ./key_rules
 import ./outing_rules
 import ./records { Assessment, Handover, KeyRequest }
@@ -247,6 +248,15 @@ pub State is saved_state.Stored {
     // These never run. Only the tests that break a rule on purpose skip their proofs.
     if not tx.skips_proof {
       proved require key_rules.answers_rightly(before, after)
+      proved require handover_rules.match_grants(before, after)
+      proved require if handover_rules.holds_nothing_twice(before) {
+        handover_rules.holds_nothing_twice(after)
+      }
+
+      proved require if handover_rules.has_all_that_are_out(before) {
+        handover_rules.has_all_that_are_out(after)
+      }
+
       proved require outing_rules.new_ones_are_true(before, after)
       proved require if feature_rules.none_has_gone(before) { recorded_exist }
       proved require if feature_rules.none_has_gone(before) { feature_rules.none_has_gone(after) }
