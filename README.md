@@ -3,7 +3,8 @@
 An HTTP service for a truck driving school. It works out which trucks and routes each student may
 use, in the yard, with an escort or alone on the road, from the equipment and conditions in which they
 passed their assessments. Failed checks and long gaps narrow those clearances. It answers requests for
-keys, and suggests the assessment that would lift the most restrictions. NOTES.md has the rules.
+keys, tracks who has them, and suggests the assessment that would lift the most restrictions. NOTES.md
+has the rules.
 
 ## Running it
 
@@ -36,6 +37,13 @@ api POST /students/$ann/key-requests '{"vehicle":"rig","route":"cones","conditio
 # {…,"is_granted":false,"reasons":[{"kind":"not_passed","features":["manual"],…}],…}
 api GET "/students/$ann/next-assessment?condition=day"
 # {"assessment":{"vehicle":"rig","route":"cones","level":"yard"},"lifts":[…]}
+
+keys=$(api POST /students/$ann/key-requests \
+  '{"vehicle":"pup","route":"cones","conditions":["day"]}' | field id)
+api GET /keys
+# {"free":["rig"],"out":[{…,"vehicle":"pup",…,"holder_name":"ann",…,"should_recall":false}]}
+api POST /handovers/$keys/return '{"was_driven":true}'
+# {…,"returned":{"at":"…","by":"…","was_driven":true}}
 ```
 
 ## The API
@@ -55,12 +63,16 @@ which ends their sessions, and an owner can also shut out another owner.
 | `PUT /people/:id/password` | manager | `password` |
 | `GET /school` | student | The respects, vehicles, routes and policy |
 | `PUT`, `DELETE /respects/:name` | manager | `describes` (`vehicle`, `route` or `conditions`), `features`, easiest first, and optionally `is_required` |
-| `PUT`, `DELETE /vehicles/:name` | manager | `features` |
+| `PUT`, `DELETE /vehicles/:name` | manager | `features`. Deleting one that's out gets 409 `vehicle_out` |
 | `PUT`, `DELETE /routes/:name` | manager | `ground` (`yard` or `public`), `features` |
 | `PUT /policy` | manager | `max_gap_days` |
 | `POST /students/:id/assessments` | instructor | `vehicle`, `route`, `conditions`, `level` (`yard`, `escorted` or `road`), `outcome` (`passed` or `failed`), and optionally `taken_at` (RFC 3339), `is_old_record` and `was_as_described` |
 | `POST /students/:id/assessments/:id/void` | manager | `reason` |
 | `POST /students/:id/key-requests` | instructor | `vehicle`, `route`, `conditions`, and optionally the id of an `escort`. **A refusal also gets 201, so read `is_granted`** |
+| `POST /vehicles/:name/handovers` | instructor | `purpose`, of 1 to 2,000 bytes. Returns a handover to the caller |
+| `POST /handovers/:id/return` | instructor | `was_driven`. Returns the handover |
+| `GET /vehicles/:name/handovers` | instructor | A page of its handovers, newest first, even once it's deleted |
+| `GET /keys` | instructor | The names of the vehicles that are `free`, and the handovers that are `out`, by vehicle |
 | `GET /students/:id/assessments`, `…/key-requests` | student | A page of them, last recorded first |
 | `GET /students/:id/clearances` | student | What's `cleared` and what's `restricted` |
 | `GET /students/:id/clearances/:vehicle/:route` | student | The reasons against each level |
@@ -94,6 +106,24 @@ delete. Neither flag stands in for the other.
 
 The level is named among the features when it's a cause.
 
+### Handovers
+
+A granted request is a handover with the same `id`. Until it's returned, it holds the vehicle, the
+student and, on a public route, the escort. A request that would be granted but needs one of those gets
+409 and saves nothing. Its code is the first that applies of `vehicle_out`, `student_out` and
+`escort_out`. A member of staff who takes a vehicle holds only that.
+
+A handover has `id`, `vehicle`, `holder`, `holder_name`, `at`, `outing`, `escort`, `purpose` and
+`returned`, with null for what doesn't apply. `returned` has `at`, `by` and `was_driven`. The holder, the
+escort and `by` are ids. A request for keys also shows `returned` and `is_out`.
+
+Any member of staff may return anyone's keys, but only once: a second return gets 409
+`already_returned`. A student's handover counts as a drive at the time of its grant, unless it comes back
+with `was_driven` false. **That can't be undone,** and may let a clearance lapse.
+
+On the board, each handover also has the `reasons` for which its student would now be refused what they
+were granted. Its `should_recall` is true if there are any, or if its holder or its escort is inactive.
+
 ## What's proved, and what's tested
 
 The proofs take the store's own code on trust, and say nothing of a request that panics, which saves
@@ -102,9 +132,10 @@ nothing.
 ### Proved of what any route saves
 
 - A request for keys is saved as granted exactly when that student's saved, unvoided assessments have
-  one pass that's at least as hard in every respect, no gap in their granted requests since has been
-  too long for it, and every failed check at that combination or an easier one has been made good.
-  Nobody else's records make a difference (src/key_rules.stet).
+  one pass that's at least as hard in every respect, no gap in their drives since has been too long for
+  it, and every failed check at that combination or an easier one has been made good. A drive is a
+  granted request whose keys haven't come back undriven. Nobody else's records make a difference, though
+  keys that are out can stop a grant from being saved at all (src/key_rules.stet).
 - "At least as hard" means that the level is as high, and that each wanted feature was there, or is
   reached from one that was by the school's `harder_than` lists (src/hardness.stet).
 - A pass survives one longest gap at its own level, two at the level below and three below that
@@ -121,6 +152,14 @@ nothing.
   then is refused is only tested.
 - A record is dated now, and an assessment's `taken_at` is no later. No record is removed or changed,
   except that an assessment may be voided once. These are also checked on every write.
+- No vehicle, student or escort is held by two open handovers, and a vehicle that's out is never removed
+  (src/handover_rules.stet). Both are true where there are no handovers, and every change keeps them true.
+  The first is also checked on every write.
+- Each new grant is saved together with a handover of the same id, vehicle, outing and escort, and no other
+  handover has an outing. That the others go to staff is checked on every write.
+- A handover starts out open, and is never removed or changed, except to be returned once. It and its
+  return are each dated when they're saved. These are also checked on every write. That a staff handover's
+  vehicle and `purpose`, and a return's `was_driven`, are the ones that were sent is only tested.
 - A new assessment is dated within the last 30 days, or else is saved as an old record and is from 1900
   or later. This is also checked on every write. That it's only saved as an old record if the instructor
   said so is only tested.
@@ -143,6 +182,10 @@ nothing.
 - Whoever is cleared for something is cleared for all that's easier.
 - Neither waiting nor more driving brings back a clearance that has lapsed, so long as the policy and
   the ranking of features stay the same, and the clock isn't set back.
+- Keys that came back undriven leave a student cleared for just what they would be if they had never
+  asked for them, and no return clears anyone for more than before.
+- A handover has to wait only when an open one holds something that it needs (src/holds.stet). Which code
+  it then gets is only tested.
 - Passing the suggested assessment now lifts just what it's said to, if the pass is recorded as it
   happens, or is dated after every failed check. No other that was considered would lift more, and
   there's a suggestion whenever something is restricted. Choosing the easiest in a tie is only tested.
@@ -151,21 +194,26 @@ nothing.
   records' ids. That those go on rising when the clock is set back, and that leaving out `taken_at`
   means now, are only tested.
 - The check that opens a student's records lets in only that student and staff. That each route makes
-  the check is only tested.
+  the check, or is for staff alone, is only tested.
 - The permission to shut out an owner goes only to a different owner, who is active when the change is
   made (src/access.stet). That the route uses it for just that person, and so leaves the school an
   active owner, is only tested.
 
 ### Checked on every write, but not proved
 
-Only managers describe the school and void assessments. Only staff record assessments and ask for keys.
-Each record is in its author's own name, nobody assesses themselves, and the school stays within its
-quotas.
+Only managers describe the school and void assessments. Only staff record assessments, ask for keys, take
+vehicles and return keys. Each record is in its author's own name, nobody assesses themselves, and the
+school stays within its quotas.
 
 ### Only tested
 
-- Valid requests are accepted, and the answers about keys, clearances and suggestions agree with a plain
-  model of two students (src/standings.tests).
+- Valid requests are accepted, and the answers about keys, clearances, suggestions and the board agree
+  with a plain model of two students (src/standings.tests).
+- What the board and the log show, including `should_recall`, and that keys which are out stop no failure,
+  void or shutting out. The board's reasons come from the same proved function as a refusal's.
+- Of requests that race for a vehicle, a student, an escort or a return, just one succeeds.
+- Data that was saved before handovers opens, and its grants count as drives and hold nothing
+  (src/upgrade.tests).
 - The status and body of a reply to one student don't change with another's passes, failures, voided
   assessments or requests for keys. That covers the requests listed in src/access.tests, and not how
   long a reply takes.
