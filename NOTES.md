@@ -1,7 +1,13 @@
 # Notes
 
 ## Open questions
-None.
+- The ticket for changing an escort doesn't say what happens if the student isn't cleared for the new
+  handover, or the new escort is out. Rules 1 to 4, 11 and 12 outrank it, so the change gets 409
+  `not_cleared` with its `reasons`, or 409 `escort_out`. So a student who has failed a check since
+  setting out can't even swap one escort for another. Is that wanted?
+- If a respect of conditions is added while keys are out, "the same conditions" leave it out. The
+  change then gets 400 `missing_condition`, and the keys have to be returned and asked for again.
+  Should a change be able to give conditions?
 
 ## Rules that must always hold
 These go by the school's present ranking and policy, and gaps by the machine's clock.
@@ -24,6 +30,9 @@ These go by the school's present ranking and policy, and gaps by the machine's c
     together or the service crashes.
 12. Keys that come back undriven keep no clearance alive, and no return brings back one that has lapsed.
 13. A handover is never lost or altered, except to be returned once.
+14. A truck is never free between the two handovers of a change of escort, even when another request
+    arrives at that moment or the service crashes. If the change isn't made, the old one stays open.
+15. The log shows who the escort was at each moment of an outing.
 
 ## Other rules
 - A name is 1 to 40 lower-case letters, digits or hyphens. A feature belongs to one respect, and can't
@@ -68,6 +77,11 @@ These go by the school's present ranking and policy, and gaps by the machine's c
 - A member of staff's handover holds only the vehicle. So they can have several, and escort meanwhile.
 - Nothing but a return frees what's held. Keys that are out stop their vehicle being deleted, but never
   stop an assessment, a void, shutting someone out or any other change to the school.
+- A change of escort is a return and a new request for keys, made together. The request is decided as
+  if the old keys were already back, so if they weren't driven, they don't keep the student cleared for it.
+  The new handover counts as a drive of its own.
+- A change of escort that's refused isn't listed among the student's requests. Like any error, it saves
+  nothing.
 - Clearances, suggestions and assessments ignore what's held.
 - Grants from before there were handovers count as drives, but hold nothing and can't be returned.
 - The log goes by a vehicle's name, so a new vehicle with an old one's name carries on its log.
