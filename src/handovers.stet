@@ -3,13 +3,14 @@ import error
 import json { Json }
 import server/http { Created, Reply, Request, Response, Staff }
 import server/members { Member, Members }
+import server/saved_state { Tx }
 import server/verbs { Verbs }
 import ./catalog { Name }
 import ./holds
 import ./outings
 import ./pages { Page, PageWanted }
 import ./records { Handover, Outing, Remark, Return }
-import ./state { database }
+import ./state { database, State }
 
 pub fn add_routes(edit router: http.Router<Text>) {
   router.read("GET /vehicles/:name/handovers", list)
@@ -68,14 +69,30 @@ data KeysBack is Json { was_driven: Bool }
 
 fn return_keys(caller: Staff<Text>, request: Request, id: Str, back: KeysBack) -> Response {
   database.write(request, caller, (state, tx) => {
-    (key, handover) = error.found(state.handovers.find(it => it.id, id))
-    if handover.returned is not none {
-      fail error.conflict("these keys have already been returned", code: "already_returned")
-    }
-
-    returned = Return { at: tx.now, by: tx.user_id, was_driven: back.was_driven }
-    closed = Handover { ..handover, returned }
-    state.handovers.put(key, closed)
+    (key, handover) = find_open(state, id)
+    closed = close(edit state, tx, key, handover, back.was_driven)
     http.json_of(200, view(tx.members, key.0, id, closed))
   })
+}
+
+// Returns the handover with its key, which is its holder's id and then its own.
+pub fn find_open(state: State, id: Str) -> ((Text, Text), Handover) {
+  (key, handover) = error.found(state.handovers.find(it => it.id, id))
+  if handover.returned is not none {
+    fail error.conflict("these keys have already been returned", code: "already_returned")
+  }
+
+  (key, handover)
+}
+
+pub fn close(
+  edit state: State,
+  tx: Tx,
+  key: (Text, Text),
+  open: Handover,
+  was_driven: Bool,
+) -> ignorable Handover {
+  closed = Handover { ..open, returned: Return { at: tx.now, by: tx.user_id, was_driven } }
+  state.handovers.put(key, closed)
+  closed
 }

@@ -4,6 +4,7 @@ import error
 import json { Json }
 import server/http { Created, Reply, Request, Response, SignedIn, Staff }
 import server/members { Members }
+import server/saved_state { Tx }
 import server/verbs { Verbs }
 import ./access { Student }
 import ./catalog { Ground, Name }
@@ -16,7 +17,7 @@ import ./pages { Page, PageWanted }
 import ./records { Handover, KeyRequest, Outing, Return }
 import ./roles { Role }
 import ./standings
-import ./state { database }
+import ./state { database, State }
 
 pub fn add_routes(edit router: http.Router<Text>) {
   router.read("GET /students/:student_id/key-requests", list)
@@ -70,7 +71,12 @@ fn list(
   })
 }
 
-data KeysWanted is Json { vehicle: Name, route: Name, conditions: List<Name> = [], escort: Text? }
+pub data KeysWanted is Json {
+  vehicle: Name,
+  route: Name,
+  conditions: List<Name> = [],
+  escort: Text?,
+}
 
 table level_needed(ground: Ground, has_escort: Bool) -> Level {
   :yard   | _     => :yard
@@ -82,30 +88,48 @@ table level_needed(ground: Ground, has_escort: Bool) -> Level {
 fn ask(caller: Staff<Text>, request: Request, student_id: Str, wanted: KeysWanted) -> Response {
   student = access.student(http.caller_of_staff(caller), student_id)
   database.write(request, caller, (state, tx) => {
-    check_people(tx.members, student, wanted.escort)
-    ground = outings.route_named(state, wanted.route).ground
-    level = level_needed(ground, wanted.escort is not none)
-    outing = outings.describe(state, wanted.vehicle, wanted.route, level, wanted.conditions)
-    reasons = standings.reasons_against(state, state.ranking(), student, outing, tx.now)
-
+    check_student(tx.members, student)
+    check_escort(tx.members, wanted.escort)
+    asked = decide(state, tx, student, wanted)
     id = tx.new_id()
-    asked = KeyRequest { outing, escort: wanted.escort, asked_by: tx.user_id, at: tx.now, reasons }
-    if asked.is_granted() {
-      handover = Handover { vehicle: outing.vehicle, at: tx.now, outing, escort: wanted.escort }
-      holds.hand_over(edit state, student.id, id, handover)
-      features.keep_for_good(edit state, outing.features)
-    }
-
-    state.key_requests.insert((student.id, id), asked)
+    save(edit state, student, id, asked)
     Created(answer_to(id, asked, state.handovers.get((student.id, id)))).respond()
   })
 }
 
-fn check_people(people: Members, student: Student, escort_id: Text?) {
+// Grants or refuses the request, going by the student's records and not by what's held.
+pub fn decide(state: State, tx: Tx, student: Student, wanted: KeysWanted) -> KeyRequest {
+  ground = outings.route_named(state, wanted.route).ground
+  level = level_needed(ground, wanted.escort is not none)
+  outing = outings.describe(state, wanted.vehicle, wanted.route, level, wanted.conditions)
+  reasons = standings.reasons_against(state, state.ranking(), student, outing, tx.now)
+  KeyRequest { outing, escort: wanted.escort, asked_by: tx.user_id, at: tx.now, reasons }
+}
+
+// A grant is saved with its handover, so this fails with 409 if that needs something that's held.
+pub fn save(edit state: State, student: Student, id: Str, asked: KeyRequest) {
+  KeyRequest { outing, escort, at, .. } = asked
+  if asked.is_granted() {
+    holds.hand_over(edit state, student.id, id, Handover {
+      vehicle: outing.vehicle,
+      at,
+      outing,
+      escort,
+    })
+
+    features.keep_for_good(edit state, outing.features)
+  }
+
+  state.key_requests.insert((student.id, id), asked)
+}
+
+pub fn check_student(people: Members, student: Student) {
   if error.found(people.get(student.id)).disabled {
     fail error.conflict("this student has left the school", code: "inactive_student")
   }
+}
 
+pub fn check_escort(people: Members, escort_id: Text?) {
   id = escort_id else return
   can_escort =
     people.get(id) is some(escort) and escort.role >= Role.instructor.rank and not escort.disabled
