@@ -15,11 +15,6 @@ fn out(cast: Cast) -> List<Text> {
   })
 }
 
-fn set_active(cast: Cast, id: Str, is_active: Bool) {
-  body = json.object().put("is_active", is_active).finish()
-  expect cast.owner.put("/people/{id}/status", body).status() == 204
-}
-
 test "the board shows what's free and who has the rest, in order, even after a restart" {
   with_drivers((ann, bob) => {
     ida = ann.ida.client
@@ -51,7 +46,7 @@ test "a failure or being shut out calls a student back, and only a return frees 
     _ = ann.owner.post(ann.path("assessments/{failure}/void"), `{"reason":"slip"}`)
     expect out(ann) == ["rig ann fine"]
 
-    set_active(ann, ann.ann.id, false)
+    ann.set_active(ann.ann.id, false)
     expect out(ann) == ["rig ann recall"]
     expect outcome(bob.ask("rig town day")) == "409 vehicle_out"
     expect outcome(return_keys(ann.ida.client, id)) == "200"
@@ -65,9 +60,9 @@ test "an inactive escort or member of staff calls their keys back, even from a y
     _ = take_vehicle(eve.client, "mule")
     _ = bob.ask("pup cones day", eve.id)
     _ = ann.ask("rig town day", eve.id)
-    set_active(ann, eve.id, false)
+    ann.set_active(eve.id, false)
     expect out(ann) == ["mule eve recall", "pup bob recall", "rig ann recall"]
-    set_active(ann, eve.id, true)
+    ann.set_active(eve.id, true)
     expect out(ann) == ["mule eve fine", "pup bob fine", "rig ann fine"]
   })
 }

@@ -12,6 +12,7 @@ import server/saved_state
 import ./accounts
 import ./assessments
 import ./board
+import ./escorts
 import ./handovers
 import ./key_requests
 import ./progress
@@ -26,6 +27,7 @@ fn add_routes(edit router: http.Router<Text>) {
   assessments.add_routes(edit router)
   key_requests.add_routes(edit router)
   handovers.add_routes(edit router)
+  escorts.add_routes(edit router)
   board.add_routes(edit router)
   progress.add_routes(edit router)
   router.health("/healthz", () => true)

@@ -100,6 +100,9 @@ fn set_up_student(school: School, name: Str) -> Customer {
     json.object().put("reason", "not {name}").finish(),
   )
   expect cast.keys("mule town {school.conditions}", ida.id) == "granted"
+  alone = cast.set_out("mule town {school.conditions}")
+  escorted = scenes.change_escort(instructor, alone, ida.id).text_at("id")
+  expect scenes.return_keys(instructor, escorted).status() == 200
   for page in ["clearances", "clearances/rig/town", "next-assessment"] {
     expect cast.ann.client.get(cast.path("{page}?{school.query}")).status() == 200
   }

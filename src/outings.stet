@@ -22,6 +22,15 @@ pub fn features_of(vehicle: Vehicle, route: Route, conditions: [Name]) -> List<N
   vehicle.features + route.features + conditions
 }
 
+// A feature that an outing was granted with never comes to describe something else.
+pub fn conditions_of(state: State, outing: Outing) -> List<Name> {
+  outing.features.filter(name => {
+    (_, respect) = state.respects.find(it => it.feature, name)
+      else panic("a feature that is in use is never removed")
+    respect.describes is :conditions
+  })
+}
+
 pub fn describe(
   state: State,
   vehicle_name: Name,

@@ -109,6 +109,11 @@ pub fn as_old_record(assessment_body: Str, is_old_record: Bool = true) -> Text {
   assessment_body.replace("}", `,"is_old_record":` + "{is_old_record}}")
 }
 
+pub fn Cast.set_active(self, id: Str, is_active: Bool) {
+  body = json.object().put("is_active", is_active).finish()
+  expect @owner.put("/people/{id}/status", body).status() == 204
+}
+
 pub fn Cast.path(self, rest: Str) -> Text { "/students/{@ann.id}/{rest}" }
 
 // Has Ida assess Ann a moment from now, and returns the assessment's id.
@@ -140,6 +145,13 @@ pub fn Cast.ask(self, description: Str, escort: Text? = none) -> Reply {
   @ida.client.post(@path("key-requests"), keys_wanted(description, escort))
 }
 
+// Like `ask`, for keys that have to be granted. Returns the handover's id.
+pub fn Cast.set_out(self, description: Str, escort: Text? = none) -> Text {
+  reply = @ask(description, escort)
+  expect verdict(reply) == "granted"
+  reply.text_at("id")
+}
+
 // Like `ask`, but any keys come straight back as driven. Returns the `verdict`.
 pub fn Cast.keys(self, description: Str, escort: Text? = none) -> Text {
   reply = @ask(description, escort)
@@ -168,6 +180,11 @@ pub fn take_vehicle(staff: TestClient, vehicle: Str, purpose: Str = "brakes") ->
 
 pub fn return_keys(staff: TestClient, id: Str, was_driven: Bool = true) -> Reply {
   staff.post("/handovers/{id}/return", json.object().put("was_driven", was_driven).finish())
+}
+
+pub fn change_escort(staff: TestClient, id: Str, escort: Text?, was_driven: Bool = true) -> Reply {
+  body = json.object().put("escort", escort).put("was_driven", was_driven)
+  staff.post("/handovers/{id}/change-escort", body.finish())
 }
 
 // A reply's status, and its code if it's an error, as in "409 vehicle_out".
