@@ -1,4 +1,4 @@
-import server/scenarios { kill, start }
+import server/scenarios { day, kill, start, wait }
 import ./scenes { Cast, Person, change_escort, enroll, outcome, return_keys, verdict, with_drivers }
 
 with scenarios
@@ -147,5 +147,107 @@ test "replacing an escort who was shut out ends the recall, and a retry changes 
     expect repeated.status() == 201 and repeated.body == changed.body
     expect outcome(change_escort(ivo.client, changed.text_at("id"), ann.ida.id)) == "400 bad_escort"
     expect rig_log(ann).int_at("items.size") == 2
+  })
+}
+
+// Has Ida ask for a change that's refused, and returns the reasons.
+fn reasons_against(cast: Cast, id: Str, escort: Text?, was_driven: Bool = true) -> Text {
+  before = records_of(cast)
+  refused = change_escort(cast.ida.client, id, escort, was_driven)
+  expect outcome(refused) == "409 not_cleared" and records_of(cast) == before
+  scenes.in_words(refused.json_at("reasons"))
+}
+
+test "a student who needs an escort can swap them, but can't carry on alone" {
+  with_ivo((ann, _, ivo) => {
+    cat = ann.with_student("cat")
+    cat.assess("passed escorted rig town day")
+    id = cat.set_out("rig town day", cat.ida.id)
+    expect reasons_against(cat, id, none, was_driven: each(true, false)) == "not_passed: road"
+
+    kill()
+    start([])
+    expect outcome(change_escort(ivo.client, id, ivo.id)) == "201"
+  })
+}
+
+test "a check that was failed since setting out stops the changes that it suspends" {
+  with_ivo((ann, _, ivo) => {
+    id = ann.set_out("rig town day", ann.ida.id)
+    ann.assess("failed road pup town day")
+    expect reasons_against(ann, id, none) == "suspended: road automatic short busy day"
+
+    next = change_escort(ivo.client, id, ivo.id).text_at("id")
+    ann.assess("failed yard pup cones day")
+    expect reasons_against(ann, next, ann.ida.id) == "suspended: yard automatic short day"
+  })
+}
+
+test "keys that weren't driven don't keep a student cleared for the next handover" {
+  with_ivo((ann, _, ivo) => {
+    dan = ann.with_student("dan")
+    dan.add_old_record("passed escorted rig town day", Clock.now() - day * 90 + 5s)
+    id = dan.set_out("rig town day", dan.ida.id)
+    wait(10s)
+    expect reasons_against(dan, id, ivo.id, was_driven: false)
+      == "lapsed: escorted manual long busy day"
+    expect outcome(change_escort(ivo.client, id, ivo.id, was_driven: true)) == "201"
+  })
+}
+
+test "an escort who is out can't take over, and a student who has left gets no new handover" {
+  with_ivo((ann, bob, ivo) => {
+    id = ann.set_out("rig town day", ann.ida.id)
+    bobs = bob.set_out("pup town day", ivo.id)
+    before = records_of(ann)
+    desk = ivo.client.with_header("idempotency-key", "shift")
+    expect outcome(change_escort(desk, id, ivo.id)) == "409 escort_out"
+
+    ann.set_active(ann.ann.id, false)
+    expect outcome(change_escort(ivo.client, id, bob.ann.id)) == "400 bad_escort"
+    expect outcome(change_escort(ivo.client, id, none)) == "409 inactive_student"
+    expect records_of(ann) == before
+
+    ann.set_active(ann.ann.id, true)
+    expect outcome(change_escort(ivo.client, bobs, none)) == "201"
+    expect outcome(change_escort(desk, id, ivo.id)) == "201"
+  })
+}
+
+test "the vehicle and the route count as they're described now, in the same conditions" {
+  with_ivo((ann, bob, ivo) => {
+    owner = ann.owner
+    ann.assess("passed road mule town night")
+    id = ann.set_out("pup cones night", ann.ida.id)
+    expect owner.put("/vehicles/pup", `{"features":["long"]}`).status() == 200
+    expect owner.put("/routes/cones", `{"ground":"public","features":["quiet"]}`).status() == 200
+    expect reasons_against(ann, id, ivo.id) == "not_passed: night"
+
+    expect owner.put("/vehicles/pup", `{"features":["manual"]}`).status() == 200
+    changed = change_escort(ivo.client, id, ivo.id)
+    expect changed.json_at("outing")
+      == `{"vehicle":"pup","route":"cones","level":"escorted","features":["manual","quiet","night"]}`
+    expect outcome(bob.ask("rig town day", ivo.id)) == "409 escort_out"
+
+    // These features are new to the records, and have to outlast the route that has them.
+    expect owner.put("/routes/cones", `{"ground":"yard","features":[]}`).status() == 200
+    expect owner.delete("/routes/town").status() == 204
+    without_quiet = scenes.two_step_respect(:route, "empty", "busy")
+    expect outcome(owner.put("/respects/traffic", without_quiet)) == "409 feature_in_use"
+
+    next = change_escort(ivo.client, changed.text_at("id"), none)
+    expect next.json_at("outing")
+      == `{"vehicle":"pup","route":"cones","level":"yard","features":["manual","night"]}`
+  })
+}
+
+test "a change can't leave out a respect of conditions that was added since setting out" {
+  with_ivo((ann, _, ivo) => {
+    id = ann.set_out("rig town day", ann.ida.id)
+    before = records_of(ann)
+    grip = scenes.two_step_respect(:conditions, "dry", "icy")
+    expect ann.owner.put("/respects/grip", grip).status() == 200
+    expect outcome(change_escort(ivo.client, id, ivo.id)) == "400 missing_condition"
+    expect records_of(ann) == before
   })
 }

@@ -44,7 +44,8 @@ data Model {
   passes: List<Event> = [],
   failures: List<Event> = [],
   drives: List<Event> = [],
-  out: Event? = none,  // The keys that the student has. They're among the drives too.
+  out: Event? = none,        // The keys that the student has. They're among the drives too.
+  has_escort: Bool = false,  // Whether those keys went out with one.
 }
 
 fn Model.is_kept_up(self, pass: Event, trip: Trip) -> Bool {
@@ -172,7 +173,33 @@ fn ask_for_keys(cast: Cast, edit model: Model, others: Trip?, trip: Trip, ending
   drive = Event { id: asked.text_at("id"), trip, at: Clock.now() }
   model.drives.push(drive)
   model.out = drive
+  model.has_escort = escort is not none
   if ending is not :kept { give_back(cast, edit model, ending is :driven) }
+}
+
+// The escort steps off if the student has one, and otherwise joins them.
+fn switch_escort(cast: Cast, edit model: Model, others: Trip?, was_driven: Bool) {
+  out = model.out else return
+  var next = Model { ..model, has_escort: not model.has_escort }, trip = out.trip
+  if not was_driven { next.drives.retain(drive => drive.id != out.id) }
+  if trip.stage is not :yard {
+    trip.stage = if next.has_escort { :escorted } else { :road }
+  }
+
+  escort = if next.has_escort { some(cast.ida.id) } else { none }
+  reply = scenes.change_escort(cast.owner, out.id, escort, was_driven)
+  if not next.clears(trip) {
+    expect scenes.outcome(reply) == "409 not_cleared"
+    expect json.decode<List<Objection>>(reply.json_at("reasons")).map(reason => reason.kind)
+      == next.objections(trip)
+  } else if trip.stage is :escorted and others?.stage == trip.stage {
+    expect scenes.outcome(reply) == "409 escort_out"
+  } else {
+    expect reply.status() == 201 and reply.text_at("outing.level") == trip.stage.name
+    drive = Event { id: reply.text_at("id"), trip, at: Clock.now() }
+    next.drives.push(drive)
+    model = Model { ..next, out: drive }
+  }
 }
 
 type Small = Int where 0 <= it <= 2
@@ -201,6 +228,7 @@ type Step =
   | ask(Trip, Ending)
   | practise(Small, Ending)
   | give_back(Bool)
+  | switch_escort(Bool)
   | wait
   | crash
 
@@ -228,6 +256,7 @@ fn play(steps: [(Who, Step)]) {
           ask_for_keys(cast, edit model, others, trip, ending)
         }
         :give_back(was_driven) => give_back(cast, edit model, was_driven)
+        :switch_escort(was_driven) => switch_escort(cast, edit model, others, was_driven)
         :wait => move_clock(tick)
         :crash => {
           kill()
@@ -281,5 +310,25 @@ test "the server agrees with the model while keys stay out, and as they come bac
     (:ann, :ask(rig, :kept)),
     (:ann, :wait),
     (:ann, :wait),
+  ])
+}
+
+test "the server agrees with the model as the escort comes and goes" {
+  (stage, was_driven) = (each(Stage.all), each(true, false))
+  rig = Trip { truck: :rig, stage, light: :day }
+  pup = Trip { truck: :pup, stage: :road, light: :night }
+  play([
+    (:bo, :passed(pup, 0)),
+    (:bo, :ask(pup, :kept)),
+    (:ann, :passed(rig, 0)),
+    (:ann, :practise(0, :kept)),
+    (:bo, :switch_escort(true)),
+    (:ann, :switch_escort(was_driven)),
+    (:ann, :wait),
+    (:ann, :switch_escort(was_driven)),
+    (:ann, :crash),
+    (:ann, :wait),
+    (:ann, :switch_escort(was_driven)),
+    (:bo, :switch_escort(was_driven)),
   ])
 }
