@@ -29,10 +29,12 @@ fn replies_to(
   client: TestClient,
   students: [Cast],
   known_assessment: Str,
+  known_handover: Str,
   more_pages: [Text],
 ) -> List<Text> {
   paths = ["/me", "/people", "/school", "/keys", "/vehicles/mule/handovers"]
   var replies = paths.map(path => shown(client.get(path)))
+  replies.push(shown(scenes.change_escort(client, known_handover, none)))
   for student in students {
     for page in pages + more_pages { replies.push(shown(client.get(student.path(page)))) }
     writes: List<(Text, Text)> = [
@@ -70,6 +72,7 @@ test "no reply to one student depends on another's records" {
     first_pass = other.assess("passed road mule town day")
     other.assess("passed yard pup cones day")
     for _ in 0..2 { _ = other.keys("pup cones day") }
+    handover = other.owner.get(other.path("key-requests")).text_at("items.0.id")
 
     // The reader has even got hold of the other's cursors.
     stolen = ["assessments", "key-requests"].map(list => {
@@ -89,11 +92,13 @@ test "no reply to one student depends on another's records" {
     clients = [other.ann.client, reader.ann.client, anonymous()]
     for secret in Secret.all {
       move_clock(2h)
-      before = clients.map(client => replies_to(client, [reader, other], first_pass, stolen))
+      before =
+        clients.map(client => replies_to(client, [reader, other], first_pass, handover, stolen))
       move_clock(-2h)
       other.make(secret, first_pass)
       move_clock(2h)
-      after = clients.map(client => replies_to(client, [reader, other], first_pass, stolen))
+      after =
+        clients.map(client => replies_to(client, [reader, other], first_pass, handover, stolen))
       move_clock(-2h)
 
       expect after[0] != before[0]

@@ -1,3 +1,4 @@
+import tasks
 import server/scenarios { day, kill, start, wait }
 import ./scenes { Cast, Person, change_escort, enroll, outcome, return_keys, verdict, with_drivers }
 
@@ -249,5 +250,63 @@ test "a change can't leave out a respect of conditions that was added since sett
     expect ann.owner.put("/respects/grip", grip).status() == 200
     expect outcome(change_escort(ivo.client, id, ivo.id)) == "400 missing_condition"
     expect records_of(ann) == before
+  })
+}
+
+type Rival = asks_for_truck | takes_truck | deletes_truck | asks_for_escort | returns | changes
+
+test "whatever arrives at the same moment, the truck is never free and nothing goes out twice" {
+  set_time_limit(2m)
+  rival = each(Rival.all)
+  with_ivo((ann, bob, ivo) => {
+    Cast { owner, ida, .. } = ann
+    id = ann.set_out("rig town day", ida.id)
+    replies = simulate(only: [], () => tasks.map_index(2, desk => match (desk, rival) {
+      (0, _) => change_escort(ivo.client, id, ivo.id)
+      (_, :asks_for_truck) => bob.ask("rig town day")
+      (_, :takes_truck) => scenes.take_vehicle(ida.client, "rig")
+      (_, :deletes_truck) => owner.delete("/vehicles/rig")
+      (_, :asks_for_escort) => bob.ask("pup town day", ivo.id)
+      (_, :returns) => return_keys(ida.client, id)
+      (_, :changes) => change_escort(ida.client, id, none)
+    }))
+
+    is_changed = replies[0].status() == 201
+    expect replies.map(outcome) == match (rival, is_changed) {
+      (:asks_for_truck | :takes_truck | :deletes_truck, _) => ["201", "409 vehicle_out"]
+      (:asks_for_escort, true) => ["201", "409 escort_out"]
+      (:asks_for_escort, false) => ["409 escort_out", "201"]
+      (:returns | :changes, true) => ["201", "409 already_returned"]
+      (:returns, false) => ["409 already_returned", "200"]
+      (:changes, false) => ["409 already_returned", "201"]
+    }
+
+    expect rig_log(ann).int_at("items.size") == if is_changed or rival is :changes { 2 } else { 1 }
+    expect owner.get("/keys").json_at("free").contains("rig")
+      == (rival is :returns and not is_changed)
+  })
+}
+
+test "whatever fails, a change is saved whole or not at all, and a retry saves it once" {
+  set_time_limit(5m)
+  with_ivo((ann, bob, ivo) => {
+    id = ann.set_out("rig town day", ann.ida.id)
+    before = records_of(ann)
+    desk = ivo.client.with_header("idempotency-key", "shift")
+    replies = simulate(() => tasks.map_index(2, turn => {
+      if turn == 0 { change_escort(desk, id, ivo.id) } else { bob.ask("rig town day") }
+    }))
+
+    saved = records_of(ann)
+    expect replies[1].end is not :status(201)
+    expect outcome(bob.ask("rig town day")) == "409 vehicle_out"
+
+    retried = change_escort(desk, id, ivo.id)
+    log = rig_log(ann)
+    expect retried.status() == 201 and log.json_at("items.0") == retried.body
+    expect log.int_at("items.size") == 2
+      and log.text_at("items.1.returned.at") == retried.text_at("at")
+    expect saved == before or saved == records_of(ann)
+    if replies[0].end is :status(201) { expect replies[0].body == retried.body and saved != before }
   })
 }

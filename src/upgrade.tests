@@ -33,6 +33,7 @@ test "grants from before handovers still count as drives, and hold nothing" {
         expect listed.json_at("items.0.returned") == "null"
         id = listed.text_at("items.0.id")
         expect outcome(return_keys(owner, id, was_driven: false)) == "404 not_found"
+        expect outcome(scenes.change_escort(owner, id, none)) == "404 not_found"
 
         clearances = owner.get("/students/{student}/clearances?condition=day")
         expect clearances.int_at("cleared.size") == 9 and clearances.json_at("restricted") == "[]"
