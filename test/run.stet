@@ -143,6 +143,18 @@ fn send_out_fleet(api: web.Client, ann: Str) {
   }
 }
 
+// Ann has the longest history, and her outing has a feature in every respect.
+fn check_escort_change(api: web.Client) {
+  id = api.get_json<Handovers>("/vehicles/0/handovers?limit=1").items[0].id
+  body = json.object().put("escort", api.get_json<Person>("/me").id).put("was_driven", true)
+
+  began = Clock.monotonic()
+  next = api.post_json<Handover>("/handovers/{id}/change-escort", body.finish())
+  Console.print("a change of escort after {Clock.monotonic() - began}")
+  log = api.get_json<Handovers>("/vehicles/0/handovers?limit=2")
+  if log.items.map(handover => handover.id) != [next.id, id] { panic("the escort wasn't changed") }
+}
+
 fn check_board(api: web.Client) {
   began = Clock.monotonic()
   board = api.get_json<Board>("/keys")
@@ -213,6 +225,7 @@ fn main() {
   _ = api.get("/students/{student}/assessments?limit=200")
   _ = api.get("/students/{student}/key-requests?limit=200")
   if ask(api, student, outing(1, 0)).is_granted { panic("the keys to a harder truck were granted") }
+  check_escort_change(api)
   check_board(api)
   check_progress(api, student)
   check_uniform_fleet(api, student)
