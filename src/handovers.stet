@@ -6,6 +6,7 @@ import server/members { Member, Members }
 import server/saved_state { Tx }
 import server/verbs { Verbs }
 import ./catalog { Name }
+import ./feature_rules { none_has_gone }
 import ./holds
 import ./outings
 import ./pages { Page, PageWanted }
@@ -92,6 +93,8 @@ pub fn close(
   open: Handover,
   was_driven: Bool,
 ) -> ignorable Handover {
+  claim if none_has_gone(old state) { none_has_gone(state) }
+
   closed = Handover { ..open, returned: Return { at: tx.now, by: tx.user_id, was_driven } }
   state.handovers.put(key, closed)
   closed

@@ -10,8 +10,10 @@ import ./access { Student }
 import ./catalog { Ground, Name }
 import ./clearance { Reason }
 import ./difficulty { Level }
+import ./feature_rules { all_exist, none_has_gone }
 import ./features
 import ./holds
+import ./key_rules
 import ./outings
 import ./pages { Page, PageWanted }
 import ./records { Handover, KeyRequest, Outing, Return }
@@ -99,6 +101,9 @@ fn ask(caller: Staff<Text>, request: Request, student_id: Str, wanted: KeysWante
 
 // Grants or refuses the request, going by the student's records and not by what's held.
 pub fn decide(state: State, tx: Tx, student: Student, wanted: KeysWanted) -> KeyRequest {
+  claim if succeeds { key_rules.is_right(result, state, student.id) }
+  claim if succeeds and none_has_gone(state) { all_exist(state, result.outing.features) }
+
   ground = outings.route_named(state, wanted.route).ground
   level = level_needed(ground, wanted.escort is not none)
   outing = outings.describe(state, wanted.vehicle, wanted.route, level, wanted.conditions)
@@ -108,6 +113,15 @@ pub fn decide(state: State, tx: Tx, student: Student, wanted: KeysWanted) -> Key
 
 // A grant is saved with its handover, so this fails with 409 if that needs something that's held.
 pub fn save(edit state: State, student: Student, id: Str, asked: KeyRequest) {
+  claim if succeeds and key_rules.is_right(asked, old state, student.id) {
+    key_rules.is_right(asked, State { ..old state, handovers: state.handovers }, student.id)
+  }
+
+  claim if succeeds and none_has_gone(old state) and all_exist(old state, asked.outing.features) {
+    none_has_gone(state)
+  }
+
+  spec before = state
   KeyRequest { outing, escort, at, .. } = asked
   if asked.is_granted() {
     holds.hand_over(edit state, student.id, id, Handover {
@@ -121,6 +135,13 @@ pub fn save(edit state: State, student: Student, id: Str, asked: KeyRequest) {
   }
 
   state.key_requests.insert((student.id, id), asked)
+  proof key_rules.new_handover_changes_no_answer(
+    before,
+    State { ..before, handovers: state.handovers },
+    student.id,
+    id,
+    asked,
+  )
 }
 
 pub fn check_student(people: Members, student: Student) {

@@ -6,7 +6,7 @@ import ./difficulty { Combination }
 import ./gathering
 import ./hardness
 import ./history { History, longest_gap }
-import ./records { Assessment, Outcome, Outing }
+import ./records { Assessment, KeyRequest, Outcome, Outing }
 import ./refusals
 import ./state { State }
 
@@ -125,12 +125,46 @@ pub spec fn explain(
 }
 
 // A new request is saved as granted exactly when that student's saved records clear them for it,
-// and otherwise with the right reasons.
+// and otherwise with the right reasons. Keys that come back in the same change count as returned.
 pub spec fn answers_rightly(before: State, after: State) -> Bool {
+  records = State { ..before, handovers: after.handovers }
   every key: (Text, Text) {
     if before.key_requests.row(key) is none and after.key_requests.row(key) is some(asked) {
-      asked.reasons.is_empty() == clears(before, key.0, asked.outing, asked.at)
-        and explain(asked.reasons, before, key.0, asked.outing, asked.at)
+      is_right(asked, records, key.0)
+    }
+  }
+}
+
+pub spec fn is_right(asked: KeyRequest, state: State, student: Text) -> Bool {
+  asked.reasons.is_empty() == clears(state, student, asked.outing, asked.at)
+    and explain(asked.reasons, state, student, asked.outing, asked.at)
+}
+
+// A handover makes no difference to an answer until its request is among the records.
+pub proof fn new_handover_changes_no_answer(
+  before: State,
+  after: State,
+  student: Text,
+  id: Text,
+  asked: KeyRequest,
+) {
+  require identical(after, State { ..before, handovers: after.handovers })
+  require after.handovers.differs_only_at(before.handovers, (student, id))
+  require before.key_requests.row((student, id)) is none
+
+  claim if is_right(asked, before, student) { is_right(asked, after, student) }
+
+  prove every other: Text {
+    is_drive(after, student, other) == is_drive(before, student, other)
+  }
+
+  prove clears(after, student, asked.outing, asked.at)
+    == clears(before, student, asked.outing, asked.at)
+  prove every ranking: Ranking {
+    every history: History {
+      if gathering.is_history_of(history, before, ranking, student) {
+        gathering.is_history_of(history, after, ranking, student)
+      }
     }
   }
 }
