@@ -64,6 +64,15 @@ pub spec fn match_grants(before: State, after: State) -> Bool {
   }
 }
 
+// Whether `next` has the same vehicle out on the same route, from the very moment that `last`
+// ended.
+pub spec fn carries_on(last: Handover, next: Handover) -> Bool {
+  last.returned?.at == next.at
+    and next.returned is none
+    and next.vehicle == last.vehicle
+    and next.outing?.route == last.outing?.route
+}
+
 // Whatever keys come back, and however, nobody is cleared for more than they were.
 pub proof fn no_return_restores(
   before: State,

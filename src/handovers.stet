@@ -78,6 +78,10 @@ fn return_keys(caller: Staff<Text>, request: Request, id: Str, back: KeysBack) -
 
 // Returns the handover with its key, which is its holder's id and then its own.
 pub fn find_open(state: State, id: Str) -> ((Text, Text), Handover) {
+  claim if succeeds {
+    result.0.1 == id and identical(state.handovers.row(result.0), some(result.1))
+  }
+
   (key, handover) = error.found(state.handovers.find(it => it.id, id))
   if handover.returned is not none {
     fail error.conflict("these keys have already been returned", code: "already_returned")

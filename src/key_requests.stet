@@ -102,6 +102,12 @@ fn ask(caller: Staff<Text>, request: Request, student_id: Str, wanted: KeysWante
 // Grants or refuses the request, going by the student's records and not by what's held.
 pub fn decide(state: State, tx: Tx, student: Student, wanted: KeysWanted) -> KeyRequest {
   claim if succeeds { key_rules.is_right(result, state, student.id) }
+  claim if succeeds {
+    (result.outing.vehicle, result.outing.route) == (wanted.vehicle, wanted.route)
+      and result.escort == wanted.escort
+      and result.at == tx.now
+  }
+
   claim if succeeds and none_has_gone(state) { all_exist(state, result.outing.features) }
 
   ground = outings.route_named(state, wanted.route).ground
@@ -113,6 +119,15 @@ pub fn decide(state: State, tx: Tx, student: Student, wanted: KeysWanted) -> Key
 
 // A grant is saved with its handover, so this fails with 409 if that needs something that's held.
 pub fn save(edit state: State, student: Student, id: Str, asked: KeyRequest) {
+  claim if succeeds and asked.is_granted() {
+    (old state).handovers.row((student.id, id)) is none
+      and state.handovers.differs_only_at((old state).handovers, (student.id, id))
+      and state.handovers.row((student.id, id)) is some(added)
+      and added.returned is none
+      and (added.vehicle, added.at, added.escort) == (asked.outing.vehicle, asked.at, asked.escort)
+      and added.outing == asked.outing
+  }
+
   claim if succeeds and key_rules.is_right(asked, old state, student.id) {
     key_rules.is_right(asked, State { ..old state, handovers: state.handovers }, student.id)
   }
