@@ -154,6 +154,7 @@ pub proof fn new_handover_changes_no_answer(
 
   claim if is_right(asked, before, student) { is_right(asked, after, student) }
 
+  // The student has the same drives, and so the same clearances and the same history.
   prove every other: Text {
     is_drive(after, student, other) == is_drive(before, student, other)
   }
