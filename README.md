@@ -71,6 +71,7 @@ which ends their sessions, and an owner can also shut out another owner.
 | `POST /students/:id/key-requests` | instructor | `vehicle`, `route`, `conditions`, and optionally the id of an `escort`. **A refusal also gets 201, so read `is_granted`** |
 | `POST /vehicles/:name/handovers` | instructor | `purpose`, of 1 to 2,000 bytes. Returns a handover to the caller |
 | `POST /handovers/:id/return` | instructor | `was_driven`. Returns the handover |
+| `POST /handovers/:id/change-escort` | instructor | `escort` (an id, or null for none) and `was_driven`. Returns the new handover |
 | `GET /vehicles/:name/handovers` | instructor | A page of its handovers, newest first, even once it's deleted |
 | `GET /keys` | instructor | The names of the vehicles that are `free`, and the handovers that are `out`, by vehicle |
 | `GET /students/:id/assessments`, `…/key-requests` | student | A page of them, last recorded first |
@@ -124,6 +125,28 @@ with `was_driven` false. **That can't be undone,** and may let a clearance lapse
 On the board, each handover also has the `reasons` for which its student would now be refused what they
 were granted. Its `should_recall` is true if there are any, or if its holder or its escort is inactive.
 
+### Changing the escort
+
+A change of escort returns a student's handover and begins a new one at the same moment, so the truck is
+never free. The new one has a new id, the new escort, and the same student, vehicle, route and conditions.
+It's decided like any request for keys, with the vehicle and the route as they're described now, and with
+the old keys counted as `was_driven` says. So **carrying on alone on a public route needs a road clearance.**
+
+Leaving out either field gets 400, and an id that isn't a handover's gets 404. After that, the first of
+these that applies is given. Each saves nothing, and leaves the old handover open.
+
+| Error | When |
+|-|-|
+| 409 `already_returned` | The handover has been returned, or its escort has been changed |
+| 409 `no_student` | It's a handover to a member of staff |
+| 409 `same_escort` | It already has that escort, or has none and null was sent |
+| 400 `bad_escort` | The new escort isn't an active member of staff |
+| 409 `inactive_student` | The student has been shut out |
+| 404 `unknown_route` | The route has been deleted |
+| 400 `missing_condition` | A respect of conditions has been added since. Return the keys, and ask again |
+| 409 `not_cleared` | The student would be refused the new handover. The body also has the `reasons` |
+| 409 `escort_out` | The route is public, and another handover holds the new escort |
+
 ## What's proved, and what's tested
 
 The proofs take the store's own code on trust, and say nothing of a request that panics, which saves
@@ -135,7 +158,8 @@ nothing.
   one pass that's at least as hard in every respect, no gap in their drives since has been too long for
   it, and every failed check at that combination or an easier one has been made good. A drive is a
   granted request whose keys haven't come back undriven. Nobody else's records make a difference, though
-  keys that are out can stop a grant from being saved at all (src/key_rules.stet).
+  keys that are out can stop a grant from being saved at all (src/key_rules.stet). This covers the
+  request that a change of escort saves, for which the old keys count as already returned.
 - "At least as hard" means that the level is as high, and that each wanted feature was there, or is
   reached from one that was by the school's `harder_than` lists (src/hardness.stet).
 - A pass survives one longest gap at its own level, two at the level below and three below that
@@ -186,6 +210,10 @@ nothing.
   asked for them, and no return clears anyone for more than before.
 - A handover has to wait only when an open one holds something that it needs (src/holds.stet). Which code
   it then gets is only tested.
+- When an escort is changed, the old handover is returned by the caller with the `was_driven` that was
+  given, and at that same moment an open one begins with the new escort, for the same student, vehicle
+  and route (src/escorts.stet). That it has the same conditions, that a valid change is accepted, and
+  that one which isn't made saves nothing, are only tested.
 - Passing the suggested assessment now lifts just what it's said to, if the pass is recorded as it
   happens, or is dated after every failed check. No other that was considered would lift more, and
   there's a suggestion whenever something is restricted. Choosing the easiest in a tie is only tested.
@@ -207,11 +235,13 @@ school stays within its quotas.
 
 ### Only tested
 
-- Valid requests are accepted, and the answers about keys, clearances, suggestions and the board agree
-  with a plain model of two students (src/standings.tests).
+- Valid requests are accepted, and the answers about keys, changes of escort, clearances, suggestions and
+  the board agree with a plain model of two students (src/standings.tests).
 - What the board and the log show, including `should_recall`, and that keys which are out stop no failure,
   void or shutting out. The board's reasons come from the same proved function as a refusal's.
 - Of requests that race for a vehicle, a student, an escort or a return, just one succeeds.
+- No request gets the truck during a change of escort, and a crash leaves the whole change or none of it.
+  Which error a change gets, and its `reasons`, agree with the table above (src/escorts.tests).
 - Data that was saved before handovers opens, and its grants count as drives and hold nothing
   (src/upgrade.tests).
 - The status and body of a reply to one student don't change with another's passes, failures, voided
