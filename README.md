@@ -150,88 +150,98 @@ these that applies is given. Each saves nothing, and leaves the old handover ope
 ## What's proved, and what's tested
 
 The proofs take the store's own code on trust, and say nothing of a request that panics, which saves
-nothing.
+nothing. They cover what's decided and saved, so these are only tested, for every rule below:
+
+- That what's saved is what the caller sent: the student, vehicle, route, conditions, escort, outcome,
+  date, flags, `purpose` and `was_driven`.
+- That a valid request is accepted, and which error any other gets.
+- That a reply shows what was decided or saved.
+
+A *drive* is a granted request for keys, even if they're still out, unless they came back undriven.
 
 ### Proved of what any route saves
 
-- A request for keys is saved as granted exactly when that student's saved, unvoided assessments have
-  one pass that's at least as hard in every respect, no gap in their drives since has been too long for
-  it, and every failed check at that combination or an easier one has been made good. A drive is a
-  granted request whose keys haven't come back undriven. Nobody else's records make a difference, though
-  keys that are out can stop a grant from being saved at all (src/key_rules.stet). This covers the
-  request that a change of escort saves, for which the old keys count as already returned.
-- "At least as hard" means that the level is as high, and that each wanted feature was there, or is
-  reached from one that was by the school's `harder_than` lists (src/hardness.stet).
-- A pass survives one longest gap at its own level, two at the level below and three below that
-  (src/history.stet).
+Clearance:
+
+- A request for keys, including the one that a change of escort makes, is saved as granted exactly when
+  all of these are true of that student's own records. Void assessments don't count (src/key_rules.stet).
+  - One pass was at least as hard in every respect.
+  - No gap in their drives since that pass has been too long.
+  - Every failed check at that combination or an easier one has been made good, by a later pass that's at
+    least as hard as the check.
+- "At least as hard" means that the level is as high, and that each wanted feature was there, or a harder
+  version of it by the school's `harder_than` lists (src/hardness.stet).
+- A pass survives a gap of up to `max_gap_days` at its own level, twice that at the level below, and three
+  times that at the level below that (src/history.stet).
 - A refusal has a reason for each check that suspends the student, and one more if no pass supports
-  them. Each has the kind, the features and the assessment in the table above, and names at least one
-  feature or the level. "Closest" means lacking the fewest, and a tie may go either way
-  (src/refusals.stet). That no check is named twice is only tested.
-- A new record has its vehicle's and its route's features, a feature for each respect of conditions,
-  and a level that suits the route. A request at the escorted level names an escort
-  (src/outing_rules.stet). That it's the student, outing and outcome that the caller sent, with no
-  other features, is only tested, and so is that the student and the escort are eligible.
-- The time is saved whenever a vehicle or a route is altered or removed. That an assessment from before
-  then is refused is only tested.
-- A record is dated now, and an assessment's `taken_at` is no later. No record is removed or changed,
-  except that an assessment may be voided once. These are also checked on every write.
-- No vehicle, student or escort is held by two open handovers, and a vehicle that's out is never removed
-  (src/handover_rules.stet). Both are true where there are no handovers, and every change keeps them true.
-  The first is also checked on every write.
+  them. Each is as the table of reasons says, and names at least one feature or the level. "Closest" means
+  lacking the fewest, and a tie may go either way (src/refusals.stet). That no check is named twice is
+  only tested.
+
+Records:
+
+- A new record has its vehicle's and its route's features, and a feature for each respect of conditions.
+  Its level is yard just when its route is a yard, and a request at the escorted level names an escort
+  (src/outing_rules.stet). That it has no other features, that the student is active, and that the escort
+  is an active member of staff, are only tested.
+- A record is dated when it's saved, and an assessment's `taken_at` is no later. No record is removed or
+  changed, except that an assessment may be voided once. These are also checked on every write.
+- A new assessment is dated within the last 30 days, or else is saved as an old record and is from 1900
+  or later. This is also checked on every write.
+
+Handovers (src/handover_rules.stet):
+
+- No vehicle or student is held by two open handovers, and nobody escorts two at the escorted level. This
+  is also checked on every write. That a request with an escort on a public route gets that level, and so
+  holds its escort, is only tested.
+- A vehicle that's out is never removed.
 - Each new grant is saved together with a handover of the same id, vehicle, outing and escort, and no other
   handover has an outing. That the others go to staff is checked on every write.
 - A handover starts out open, and is never removed or changed, except to be returned once. It and its
-  return are each dated when they're saved. These are also checked on every write. That a staff handover's
-  vehicle and `purpose`, and a return's `was_driven`, are the ones that were sent is only tested.
-- A new assessment is dated within the last 30 days, or else is saved as an old record and is from 1900
-  or later. This is also checked on every write. That it's only saved as an old record if the instructor
-  said so is only tested.
-- A feature that a vehicle, a route, an assessment or a granted request names is never dropped, so the
-  ranking always has it (src/feature_rules.stet). The proof is that this is true of an empty store and
-  that every change keeps it true. Each write is checked too, but saved data isn't checked at start-up.
-  That `harder_than` lists only earlier features is checked when a respect is read.
+  return are each dated when they're saved. These are also checked on every write.
+
+The school's description:
+
+- The time is saved whenever a vehicle or a route is altered or removed. That an assessment from before
+  then is refused is only tested.
+- A feature that a vehicle, a route, an assessment or a granted request names is never dropped
+  (src/feature_rules.stet). Each write is checked too, but saved data isn't checked at start-up.
 - Every vehicle and route has a feature in each required respect that describes it
-  (src/feature_rules.stet). This too is true of an empty store, and every change keeps it true. Data from
-  before respects could be required has none that is. That a respect is saved as required when the
-  manager asks, and that the others can be left out, are only tested.
+  (src/feature_rules.stet).
 
 ### Proved of the decisions
 
-- The decision and the reasons that the GET routes work from follow the same rules, and come from just
-  that student's records. Listing the vehicles and routes to decide on, and building the replies, are
-  only tested.
-- Nobody is cleared to drive alone on the road who hasn't passed or driven something as hard within the
-  longest gap, going by the records' dates. A pass that's dated ahead of the clock counts as recent.
+- The clearances and reasons that a student can look up are decided by the same rules as a request for
+  keys, from just that student's records. Listing the vehicles and routes to decide on is only tested.
+- Nobody is cleared to drive alone on the road who hasn't passed or driven something as hard within
+  `max_gap_days`, going by the records' dates. A pass that's dated ahead of the clock counts as recent.
 - Whoever is cleared for something is cleared for all that's easier.
 - Neither waiting nor more driving brings back a clearance that has lapsed, so long as the policy and
   the ranking of features stay the same, and the clock isn't set back.
 - Keys that came back undriven leave a student cleared for just what they would be if they had never
   asked for them, and no return clears anyone for more than before.
-- A handover has to wait only when an open one holds something that it needs (src/holds.stet). Which code
-  it then gets is only tested.
-- When an escort is changed, the old handover is returned by the caller with the `was_driven` that was
-  given, and at that same moment an open one begins with the new escort, for the same student, vehicle
-  and route (src/escorts.stet). That it has the same conditions, that a valid change is accepted, and
-  that one which isn't made saves nothing, are only tested.
-- Passing the suggested assessment now lifts just what it's said to, if the pass is recorded as it
-  happens, or is dated after every failed check. No other that was considered would lift more, and
-  there's a suggestion whenever something is restricted. Choosing the easiest in a tie is only tested.
-- A pass that's already on the record never makes good a failure that is recorded within a minute of its
-  `taken_at`, or while the pass is dated ahead of the clock. The order of recording comes from the
-  records' ids. That those go on rising when the clock is set back, and that leaving out `taken_at`
-  means now, are only tested.
+- A handover has to wait only when an open one holds something that it needs (src/holds.stet).
+- When an escort is changed, the old handover is returned in the caller's name, and at that same moment
+  one begins with the new escort, for the same student, vehicle and route (src/escorts.stet). That it has
+  the same conditions, and that a refused change leaves the old one open, are only tested.
+- Passing the suggested assessment now, with no `taken_at`, lifts just what it's said to. No other vehicle,
+  route and level would lift more in the given conditions, and there's a suggestion whenever something is
+  restricted. Choosing the easiest in a tie is only tested.
+- A failure that's recorded within a minute of when it was taken is never made good by a pass that was
+  recorded before it. Nor is any failure made good by a pass that was on the record, and dated ahead of the
+  clock, when the failure was recorded. That records stay in order when the clock is set back, and that
+  leaving out `taken_at` means now, are only tested.
 - The check that opens a student's records lets in only that student and staff. That each route makes
   the check, or is for staff alone, is only tested.
-- The permission to shut out an owner goes only to a different owner, who is active when the change is
-  made (src/access.stet). That the route uses it for just that person, and so leaves the school an
-  active owner, is only tested.
+- The check that lets one owner shut out another passes only an active owner, and never for themselves
+  (src/access.stet). That there's no other way to shut out an owner, and so that the school always has an
+  active one, is only tested.
 
 ### Checked on every write, but not proved
 
 Only managers describe the school and void assessments. Only staff record assessments, ask for keys, take
 vehicles and return keys. Each record is in its author's own name, nobody assesses themselves, and the
-school stays within its quotas.
+school stays within its quotas. A feature's `harder_than` lists only earlier features.
 
 ### Only tested
 
