@@ -63,3 +63,57 @@ someone. The worst come first.
 11. **Setting the clock back misdates the log, and can end a lapse.** After a step back of two hours, a change
     of escort left a handover that began at 09:00 and was returned at 07:00. After a step back of five days,
     a student who had been refused as `lapsed` was granted keys, which counts as a drive.
+
+## 2027-01-08, a second review, of 03c7bb9
+
+I found no new bug. The code hasn't changed since the review above, and its bug is still there.
+
+### What I tried
+
+I looked where that review didn't, all on the built server.
+
+- A school that changes while keys are out. In 40 random runs, with kills, I reranked, moved, dropped and
+  required features, redescribed and deleted trucks and routes, voided assessments and shut people out. All
+  22,729 answers, and the board after each, matched my own model. Those runs had no lapses or backdating.
+- Data from four earlier builds, opened directly and through each in turn, after a kill and after a clean
+  stop. Every record and clearance was kept, and the oldest build refused data that it would have had to drop.
+- Each data file missing, cut short or with a byte changed, a linked data folder, and a limit on file size
+  in place of a full disk. Only item 7 below lost a record.
+- Writes whose caller was shut out, or had their password reset, while the body was still arriving. Each got
+  401. Also changing a password, and restarting with a student's name as `OWNER_NAME`, which promotes nobody.
+- Mistyped and repeated JSON fields, other spellings of an escort's id, page sizes, the quotas of respects
+  and routes, and a longest gap of 1 day and of 36,500.
+- Long histories on 200 vehicles and 100 routes, with up to 4,000 drives or 400 assessments. Clearances and
+  suggestions took under 1 s. While a student asked for 60 suggestions at once, keys took at most 0.03 s.
+  After 48,000 handovers and a kill, it started in 0.3 s, and every page of every log was in order.
+
+### For the owner to decide
+
+These add to the list above. I saw each, and neither README.md nor NOTES.md rules any out. The worst come first.
+
+1. **Editing a respect can end a suspension, with no warning.** Ann has passed in rig, and is suspended from
+   it by a failure in mule. A manager adds a trailer by sending short, long and double, easiest first, but
+   leaves out `harder_than`. That gets 200, and Ann gets rig. Likewise a PUT that leaves out `is_required`
+   lets trucks be described with no gearbox again.
+2. **Failing a reversing test can leave the road clearance whole.** If a yard has a feature that town lacks,
+   such as reversing, a student who fails there in the easiest truck still gets rig alone in town.
+3. **An owner who is shut out can come back through a spare account.** Oz adds another owner, and Olga shuts
+   Oz out. With the spare he lets himself in and shuts her out, and a restart with her `OWNER_NAME` doesn't
+   let her back. `GET /people` doesn't say who added an account.
+4. **A respect of conditions that's added by mistake can't be taken back once it's used.** After one
+   assessment names dry, deleting weather gets 409 `feature_in_use`, even if that assessment is voided. So
+   every earlier pass in the school stays useless, where item 8 above could otherwise be undone.
+5. **An assessment goes around the clearances and the board.** A student with no record is advised to take the
+   road test in rig at night, and a pass in it is accepted. The truck's log shows nothing of it.
+6. **A slip in the policy ends lapses at once.** With 900 for 90, a student whose only pass is 400 days old
+   gets rig alone on the road. Putting it right brings the lapse back.
+7. **A journal that's cut short after a crash loses its last records, and the server still starts.** With 20
+   bytes cut off, a failed check was gone and the student got keys. Only the server's log says so. After a
+   clean stop, it refuses to start instead. This is the store's way, and matters if data is copied carelessly.
+8. **A wrong `was_driven: false` can't be corrected.** Keys that were granted just inside 90 days and came back
+   just outside left the student `lapsed` for the road. A second return gets 409, so it takes another test.
+9. **A student who has been shut out still shows as cleared.** Looking up a clearance says `is_cleared` is
+   true, though a request for keys gets 409 `inactive_student`.
+10. **A manager can let back in an instructor whom an owner shut out.**
+11. **Two people can have names that look the same,** such as ann with a Latin and with a Cyrillic a. NOTES.md's
+    rule for a name isn't applied to people, who can also be called "Ann Smith".
