@@ -1,14 +1,5 @@
 # Notes
 
-## Open questions
-- The ticket for changing an escort doesn't say what happens if the student isn't cleared for the new
-  handover, or the new escort is out. Rules 1 to 4, 11 and 12 outrank it, so the change gets 409
-  `not_cleared` with its `reasons`, or 409 `escort_out`. So a student who has failed a check since
-  setting out can't even swap one escort for another. Is that wanted?
-- If a respect of conditions is added while keys are out, "the same conditions" leave it out. The
-  change then gets 400 `missing_condition`, and the keys have to be returned and asked for again.
-  Should a change be able to give conditions?
-
 ## Rules that must always hold
 These go by the school's present ranking and policy, and gaps by the machine's clock.
 
@@ -79,7 +70,8 @@ These go by the school's present ranking and policy, and gaps by the machine's c
   stop an assessment, a void, shutting someone out or any other change to the school.
 - A change of escort is a return and a new request for keys, made together. The request is decided as
   if the old keys were already back, so if they weren't driven, they don't keep the student cleared for it.
-  The new handover counts as a drive of its own.
+  The new handover counts as a drive of its own. So a student who has failed a check since setting out
+  can't even swap one escort for another.
 - A change of escort that's refused isn't listed among the student's requests. Like any error, it saves
   nothing.
 - Clearances, suggestions and assessments ignore what's held.
@@ -88,6 +80,8 @@ These go by the school's present ranking and policy, and gaps by the machine's c
 - A write that repeats an `Idempotency-Key` within a day gets the first answer, even if the student has
   failed a check or the keys have come back since. So each handover needs a new key. An error such as
   `vehicle_out` saves nothing, not even its key, so a repeat of that request is decided afresh.
+- The exception is a write with a password, such as adding a person. Its repeat gets 409 `already_done`,
+  and isn't made again.
 - Accounts are never removed. An inactive person can't log in. An inactive student gets no keys, though
   their clearances are still listed.
 - A manager gives roles up to their own, and can shut out or reset the password of anyone below them,

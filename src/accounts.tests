@@ -149,3 +149,18 @@ test "the first owner stays shut out after a restart, though OWNER_NAME still na
     expect first.get("/me").status() == 401 and login_status("owner") == 403
   })
 }
+
+test "a retried write with a password is told that it's already done" {
+  with_server(() => {
+    owner = scenes.log_in("owner")
+    adder = owner.with_header("idempotency-key", "add")
+    id = adder.post("/people", new_person("zed", "student")).text_at("id")
+    expect scenes.outcome(adder.post("/people", new_person("zed", "student"))) == "409 already_done"
+
+    resetter = owner.with_header("idempotency-key", "reset")
+    for answer in ["204", "409 already_done"] {
+      reply = resetter.put("/people/{id}/password", `{"password":"another password"}`)
+      expect scenes.outcome(reply) == answer
+    }
+  })
+}
