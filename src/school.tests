@@ -1,6 +1,9 @@
+import json
 import tasks
 import server/scenarios { Reply, day, kill, start }
-import ./scenes { Cast, assessment, log_in, two_step_respect, with_school, with_server }
+import ./scenes {
+  Cast, assessment, log_in, outcome, two_step_respect, with_drivers, with_school, with_server,
+}
 
 with scenarios
 
@@ -177,5 +180,36 @@ test "if a respect is required just as a truck is described without it, only one
     statuses =
       simulate(only: [], () => tasks.map(writes, ((path, body)) => owner.put(path, body).status()))
     expect statuses == [200, 400] or statuses == [409, 200]
+  })
+}
+
+// Reads each feature and then those that it's harder than, as in "short, long short".
+fn trailers(ranking: Str) -> Text {
+  features = ranking.split(',').map(part => {
+    words = part.words().map(word => "{word}")
+    json.object().put("name", words[0]).put("harder_than", copy words[1..]).finish()
+  })
+
+  `{"describes":"vehicle","features":[` + features.join(",") + "]}"
+}
+
+test "forgetting which trailer is harder doesn't end a suspension" {
+  with_drivers((ann, _) => {
+    ann.assess("failed road mule town day")
+    _ = ann.owner.put("/respects/trailer", trailers("short, long, double"))
+    expect ann.keys("rig town day") == "suspended: road manual short busy day"
+  })
+}
+
+test "a respect stays required until it's saved as not required" {
+  with_school((Cast { owner, .. }) => {
+    expect owner.put("/respects/gearbox", required_gearbox()).status() == 200
+    unsaid = required_gearbox().replace(`,"is_required":true`, "")
+    expect owner.put("/respects/gearbox", unsaid).json_at("is_required") == "true"
+    expect outcome(owner.put("/vehicles/tug", `{"features":["long"]}`)) == "400 missing_respect"
+
+    not_required = two_step_respect(:vehicle, "automatic", "manual", is_required: false)
+    expect owner.put("/respects/gearbox", not_required).json_at("is_required") == "false"
+    expect owner.put("/vehicles/tug", `{"features":["long"]}`).status() == 200
   })
 }
