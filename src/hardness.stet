@@ -20,6 +20,15 @@ pub spec fn shows(variants: [Variant], features: [Text], wanted: Text) -> Bool {
   any feature in features { leads_to(variants, feature, wanted) }
 }
 
+// Of the features that are in both lists, whichever was harder than another still is.
+pub spec fn keeps_ranking(before: [Variant], after: [Variant]) -> Bool {
+  every hard in after {
+    every easy in after {
+      if leads_to(before, hard.name, easy.name) { leads_to(after, hard.name, easy.name) }
+    }
+  }
+}
+
 pub spec fn is_as_high(level: Level, other: Level) -> Bool {
   level == other or level is :road or other is :yard
 }

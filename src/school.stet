@@ -4,10 +4,11 @@ import json { Json }
 import server/http { Request, Response, SignedIn }
 import server/verbs { Verbs }
 import ./access { Manager }
-import ./catalog { Name, Policy, Respect, Route, Vehicle }
+import ./catalog { Name, Policy, Respect, Route, Subject, Variants, Vehicle }
 import ./features
+import ./hardness
 import ./holds
-import ./state { database }
+import ./state { database, State }
 
 pub fn add_routes(edit router: http.Router<Text>) {
   router.read("GET /school", show_school)
@@ -44,20 +45,44 @@ fn show_school(_: SignedIn<Text>, request: Request) -> School {
   })
 }
 
-fn put_respect(manager: Manager, request: Request, name: Name, respect: Respect) -> Response {
+data RespectSent { describes: Subject, features: Variants, is_required: Bool? }
+RespectSent is Json { null_is_none = false }
+
+fn put_respect(manager: Manager, request: Request, name: Name, sent: RespectSent) -> Response {
   database.write(request, manager.caller, (state, _) => {
-    if state.respects.has_conflict(name, respect) {
-      fail error.conflict("another respect has one of these features", code: "feature_taken")
-    }
-
-    if state.respects.get(name) is some(current) {
-      features.check_replacement(state, current, respect)
-    }
-
-    features.check_all_described(state, respect)
-    state.respects.put(name, respect)
-    http.json_of(200, respect)
+    http.json_of(200, save_respect(edit state, name, sent))
   })
+}
+
+fn save_respect(edit state: State, name: Name, sent: RespectSent) -> Respect {
+  claim if succeeds {
+    state.respects.row(name) == result
+      and state.respects.differs_only_at((old state).respects, name)
+  }
+
+  claim if succeeds and (old state).respects.row(name) is some(was) {
+    hardness.keeps_ranking(was.features, result.features)
+  }
+
+  // It's never required, or let off, unless the manager said so.
+  claim if succeeds {
+    was_required = (old state).respects.row(name)?.is_required == true
+    if result.is_required != was_required { result.is_required == sent.is_required }
+  }
+
+  is_required = sent.is_required else false
+  respect = Respect { describes: sent.describes, features: sent.features, is_required }
+  if state.respects.has_conflict(name, respect) {
+    fail error.conflict("another respect has one of these features", code: "feature_taken")
+  }
+
+  if state.respects.get(name) is some(current) {
+    features.check_replacement(state, current, respect)
+  }
+
+  features.check_all_described(state, respect)
+  state.respects.put(name, respect)
+  respect
 }
 
 fn delete_respect(manager: Manager, request: Request, name: Name) -> Response {
