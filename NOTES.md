@@ -24,11 +24,13 @@ These go by the school's present ranking and policy, and gaps by the machine's c
 14. A truck is never free between the two handovers of a change of escort, even when another request
     arrives at that moment or the service crashes. If the change isn't made, the old one stays open.
 15. The log shows who the escort was at each moment of an outing.
+16. No ranking between two features is lost unless a manager said that it's intended.
 
 ## Other rules
 - A name is 1 to 40 lower-case letters, digits or hyphens. A feature belongs to one respect, and can't
   be called yard, escorted or road.
-- A feature is harder than those that it lists, and than all that they are harder than.
+- A feature is harder than those that it lists, and than all that they are harder than. Dropping a
+  feature that isn't in use, or deleting its respect, takes its rankings with it and needs no `is_intended`.
 - A vehicle or a route has at most one feature in a respect. Leaving out one that isn't required counts
   as easier than any of its features, so a failure with a trailer doesn't suspend a truck that lists none.
 - Conditions can't be left out: each respect of conditions needs exactly one feature, whatever its

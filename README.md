@@ -87,7 +87,7 @@ A vehicle or a route that leaves a respect out counts as easier than all of its 
 those that mustn't be forgotten. Leaving out a required one gets 400 `missing_respect`. Saving a respect
 as required gets 409 `not_described` while a vehicle or a route that it describes has none of its
 features. In that case save it as not required, describe them, and then require it. A PUT replaces the
-whole respect, so one without `is_required` makes it false again.
+whole respect, except that leaving out `is_required` leaves it as it was, or false for a new one.
 
 An assessment gets 400 `too_long_ago` if its `taken_at` is more than 30 days (720 hours) ago, which
 catches a mistyped year. If it really is that old, send it again with `"is_old_record":true`. A date

@@ -185,6 +185,17 @@ pub fn Ranking.combination(self, level: Level, names: [Text]) -> Combination {
   combination
 }
 
+// Whether `hard` is `easy` or a harder version of it. A name that isn't here is harder than
+// nothing.
+pub fn Ranking.is_as_hard(self, hard: Text, easy: Text) -> Bool {
+  claim result == leads_to(@variants, hard, easy)
+
+  above = @features.get(hard) else return hard == easy
+  below = @features.get(easy) else return false
+  proof @covering_follows_the_lists(above.difficulty, [hard], below.difficulty, [easy])
+  above.difficulty.covers(below.difficulty)
+}
+
 // One drive covers another just when its level is as high, and each of the other's features is one
 // of its own, or is reached from one by the `harder_than` lists.
 pub proof fn Ranking.covering_follows_the_lists(

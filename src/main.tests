@@ -6,7 +6,8 @@ import server/request_search
 import server/scenarios { Reply, TestClient }
 import ./catalog { Respect, Variant }
 import ./scenes {
-  Cast, assessment, describe_school, enroll, log_in, two_step_respect, with_school, with_server,
+  Cast, assessment, describe_school, enroll, intending, log_in, two_step_respect, with_school,
+  with_server,
 }
 
 with scenarios
@@ -68,7 +69,10 @@ fn extend_school(manager: TestClient) {
   }
 
   gearbox = two_step_respect(:vehicle, "automatic", "manual", is_required: true)
-  expect manager.put("/respects/gearbox", gearbox).status() == 200
+  for is_intended in [true, false] {
+    expect manager.put("/respects/gearbox", intending(gearbox, is_intended)).status() == 200
+  }
+
   expect manager.put("/respects/slope", json.encode(slope)).status() == 200
   expect manager.put("/vehicles/tug", `{"features":["manual","short"]}`).status() == 200
   expect manager.put("/routes/ridge", `{"ground":"public","features":["quiet","steep"]}`).status()

@@ -109,6 +109,10 @@ pub fn as_old_record(assessment_body: Str, is_old_record: Bool = true) -> Text {
   assessment_body.replace("}", `,"is_old_record":` + "{is_old_record}}")
 }
 
+pub fn intending(description: Str, is_intended: Bool = true) -> Text {
+  description[..description.size - 1] + `,"is_intended":` + "{is_intended}}"
+}
+
 pub fn Cast.set_active(self, id: Str, is_active: Bool) {
   body = json.object().put("is_active", is_active).finish()
   expect @owner.put("/people/{id}/status", body).status() == 204
@@ -191,4 +195,9 @@ pub fn change_escort(staff: TestClient, id: Str, escort: Text?, was_driven: Bool
 pub fn outcome(reply: Reply) -> Text {
   if reply.status() < 400 { return "{reply.status()}" }
   "{reply.status()} {reply.text_at("error")}"
+}
+
+// Like `outcome`, for an error and its message.
+pub fn refusal(reply: Reply) -> Text {
+  "{reply.status()} {reply.text_at("error")}: {reply.text_at("message")}"
 }

@@ -8,6 +8,7 @@ import ./catalog { Name, Policy, Respect, Route, Subject, Variants, Vehicle }
 import ./features
 import ./hardness
 import ./holds
+import ./safeguards
 import ./state { database, State }
 
 pub fn add_routes(edit router: http.Router<Text>) {
@@ -45,7 +46,13 @@ fn show_school(_: SignedIn<Text>, request: Request) -> School {
   })
 }
 
-data RespectSent { describes: Subject, features: Variants, is_required: Bool? }
+data RespectSent {
+  describes: Subject,
+  features: Variants,
+  is_required: Bool?,
+  is_intended: Bool = false,
+}
+
 RespectSent is Json { null_is_none = false }
 
 fn put_respect(manager: Manager, request: Request, name: Name, sent: RespectSent) -> Response {
@@ -60,7 +67,7 @@ fn save_respect(edit state: State, name: Name, sent: RespectSent) -> Respect {
       and state.respects.differs_only_at((old state).respects, name)
   }
 
-  claim if succeeds and (old state).respects.row(name) is some(was) {
+  claim if succeeds and not sent.is_intended and (old state).respects.row(name) is some(was) {
     hardness.keeps_ranking(was.features, result.features)
   }
 
@@ -70,17 +77,17 @@ fn save_respect(edit state: State, name: Name, sent: RespectSent) -> Respect {
     if result.is_required != was_required { result.is_required == sent.is_required }
   }
 
-  is_required = sent.is_required else false
+  current = state.respects.get(name)
+  is_required = sent.is_required else current?.is_required else false
   respect = Respect { describes: sent.describes, features: sent.features, is_required }
   if state.respects.has_conflict(name, respect) {
     fail error.conflict("another respect has one of these features", code: "feature_taken")
   }
 
-  if state.respects.get(name) is some(current) {
-    features.check_replacement(state, current, respect)
-  }
-
+  if current is some(was) { features.check_replacement(state, was, respect) }
   features.check_all_described(state, respect)
+  if not sent.is_intended and current is some(was) { safeguards.check_ranking(was, respect) }
+
   state.respects.put(name, respect)
   respect
 }

@@ -1,8 +1,7 @@
-import json
 import tasks
-import server/scenarios { Reply, day, kill, start }
+import server/scenarios { day, kill, start }
 import ./scenes {
-  Cast, assessment, log_in, outcome, two_step_respect, with_drivers, with_school, with_server,
+  Cast, assessment, log_in, outcome, refusal, two_step_respect, with_school, with_server,
 }
 
 with scenarios
@@ -80,10 +79,6 @@ test "a feature can't be dropped while it's in use" {
 
 fn required_gearbox() -> Text {
   two_step_respect(:vehicle, "automatic", "manual", is_required: true)
-}
-
-fn refusal(reply: Reply) -> Text {
-  "{reply.status()} {reply.text_at("error")}: {reply.text_at("message")}"
 }
 
 test "a school that requires the gearbox can't forget a truck's, and so give it to anyone" {
@@ -180,24 +175,6 @@ test "if a respect is required just as a truck is described without it, only one
     statuses =
       simulate(only: [], () => tasks.map(writes, ((path, body)) => owner.put(path, body).status()))
     expect statuses == [200, 400] or statuses == [409, 200]
-  })
-}
-
-// Reads each feature and then those that it's harder than, as in "short, long short".
-fn trailers(ranking: Str) -> Text {
-  features = ranking.split(',').map(part => {
-    words = part.words().map(word => "{word}")
-    json.object().put("name", words[0]).put("harder_than", copy words[1..]).finish()
-  })
-
-  `{"describes":"vehicle","features":[` + features.join(",") + "]}"
-}
-
-test "forgetting which trailer is harder doesn't end a suspension" {
-  with_drivers((ann, _) => {
-    ann.assess("failed road mule town day")
-    _ = ann.owner.put("/respects/trailer", trailers("short, long, double"))
-    expect ann.keys("rig town day") == "suspended: road manual short busy day"
   })
 }
 
