@@ -76,3 +76,22 @@ test "a respect's other errors come before a lost ranking, whatever is intended"
     }
   })
 }
+
+const manual_short = `{"features":["manual","short"]}`
+const manual_long = `{"features":["manual","long"]}`
+
+// Ann has failed on the road in ox, which is described just as rig is. The scene gets that check's
+// id.
+fn with_failure_in_ox(scene: fn(Cast, Text)) {
+  with_drivers((ann, _) => {
+    expect ann.owner.put("/vehicles/ox", manual_long).status() == 200
+    scene(ann, ann.assess("failed road ox town day"))
+  })
+}
+
+test "correcting a truck doesn't end a suspension in that very truck" {
+  with_failure_in_ox((ann, _) => {
+    _ = ann.owner.put("/vehicles/ox", manual_short)
+    expect ann.keys("ox town day") == "suspended: road manual long busy day"
+  })
+}
