@@ -1,0 +1,183 @@
+// Runs generated steps on a school whose trucks and routes keep being described anew. The model is
+// written from NOTES.md and README.md, and must share no code with the server.
+import json { Json }
+import server/scenarios
+import ./scenes { Cast, with_school }
+
+with scenarios
+
+// In each respect, `unsaid` is the easiest.
+type Gearbox = unsaid | automatic | manual
+type Trailer = unsaid | short | long
+type Traffic = unsaid | quiet | busy
+type Stage = yard | escorted | road
+type Light = day | night
+
+data Build { gearbox: Gearbox, trailer: Trailer }
+
+fn Build.is_as_hard(self, other: Build) -> Bool {
+  Int(@gearbox) >= Int(other.gearbox) and Int(@trailer) >= Int(other.trailer)
+}
+
+data Layout { is_public: Bool, traffic: Traffic }
+
+fn Layout.is_as_hard(self, other: Layout) -> Bool {
+  @is_public >= other.is_public and Int(@traffic) >= Int(other.traffic)
+}
+
+type Truck = pup | rig
+type Way = town | cones
+
+// What an instructor asks for, whatever the truck and the route turn out to be.
+data Plan { truck: Truck, way: Way, has_escort: Bool, light: Light }
+
+data Trip { plan: Plan, build: Build, layout: Layout }
+
+fn Trip.stage(self) -> Stage {
+  if not @layout.is_public { :yard } else if @plan.has_escort { :escorted } else { :road }
+}
+
+fn Trip.is_as_hard(self, other: Trip) -> Bool {
+  @build.is_as_hard(other.build)
+    and @layout.is_as_hard(other.layout)
+    and Int(@stage()) >= Int(other.stage())
+    and Int(@plan.light) >= Int(other.plan.light)
+}
+
+type Who = ann | bob
+
+// `is_excused` means that the student may have been let off this check on purpose.
+data Check { id: Text, who: Who, trip: Trip, is_pass: Bool, is_excused: Bool = false }
+
+data Model {
+  builds: List<Build?> = [
+    Build { gearbox: :automatic, trailer: :short },
+    Build { gearbox: :manual, trailer: :long },
+  ],
+  layouts: List<Layout?> = [
+    Layout { is_public: true, traffic: :busy },
+    Layout { is_public: false, traffic: :unsaid },
+  ],
+  checks: List<Check> = [],  // Those that aren't void, oldest first.
+}
+
+// None if its truck or its route has been deleted.
+fn Model.trip(self, plan: Plan) -> Trip? {
+  Trip { plan, build: try @builds[Int(plan.truck)], layout: try @layouts[Int(plan.way)] }
+}
+
+fn Model.open_failures(self) -> List<Check> {
+  var open = List<Check>()
+  for check in @checks {
+    if check.is_pass {
+      open.retain(failure => failure.who != check.who or not check.trip.is_as_hard(failure.trip))
+    } else {
+      open.push(check)
+    }
+  }
+
+  open
+}
+
+fn assess(cast: Cast, edit model: Model, who: Who, plan: Plan, is_pass: Bool) {
+  trip = model.trip(plan) else return
+  outcome = if is_pass { "passed" } else { "failed" }
+  Plan { truck, way, light, .. } = plan
+  id = cast.assess("{outcome} {trip.stage().name} {truck.name} {way.name} {light.name}")
+  for edit check in model.checks {
+    if is_pass and check.who == who and trip.is_as_hard(check.trip) { check.is_excused = true }
+  }
+
+  model.checks.push(Check { id, who, trip, is_pass })
+}
+
+type Position = Int where 0 <= it <= 3
+
+fn void(casts: [Cast], edit model: Model, position: Position) {
+  if position >= model.checks.size { return }
+
+  Check { id, who, .. } = model.checks.remove(model.checks.size - 1 - position)
+  cast = casts[Int(who)]
+  expect cast.owner.post(cast.path("assessments/{id}/void"), `{"reason":"slip"}`).status() == 200
+}
+
+fn said(features: [Str]) -> List<Text> {
+  features.filter(name => name != "unsaid").map(name => "{name}")
+}
+
+fn refit(casts: [Cast], edit model: Model, truck: Truck, build: Build) {
+  body = json.object().put("features", said([build.gearbox.name, build.trailer.name])).finish()
+  if casts[0].owner.put("/vehicles/{truck.name}", body).status() == 200 {
+    model.builds[Int(truck)] = build
+  }
+}
+
+fn lay_out(casts: [Cast], edit model: Model, way: Way, layout: Layout) {
+  ground = if layout.is_public { "public" } else { "yard" }
+  body = json.object().put("ground", ground).put("features", said([layout.traffic.name])).finish()
+  if casts[0].owner.put("/routes/{way.name}", body).status() == 200 {
+    model.layouts[Int(way)] = layout
+  }
+}
+
+data Objection is Json { kind: Text, assessment: Text? }
+data Verdict is Json { level: Text, reasons: List<Objection> }
+
+// Whoever failed is still suspended from the same truck on the same route, as those are now.
+fn expect_no_repeat(casts: [Cast], model: Model) {
+  for Check { id, who, trip, is_pass, is_excused } in model.checks {
+    if is_pass or is_excused { continue }
+
+    repeat = model.trip(trip.plan) else continue
+    Plan { truck, way, light, .. } = trip.plan
+    cast = casts[Int(who)]
+    reply = cast.owner.get(cast.path("clearances/{truck.name}/{way.name}?condition={light.name}"))
+    expect json.decode<List<Verdict>>(reply.json_at("levels")).any(verdict => {
+      verdict.level == repeat.stage().name
+        and verdict.reasons.has(Objection { kind: "suspended", assessment: id })
+    })
+  }
+}
+
+type Step =
+  | failed(Who, Plan)
+  | passed(Who, Plan)
+  | void(Position)
+  | refit(Truck, Build)
+  | lay_out(Way, Layout)
+  | sell(Truck)
+  | close(Way)
+
+fn play(steps: [Step]) {
+  with_school(ann => {
+    expect ann.owner.put("/routes/cones", `{"ground":"yard","features":[]}`).status() == 200
+    casts = [ann, ann.with_student("bob")]
+    var model = Model {}
+    for step in steps {
+      match step {
+        :failed(who, plan) => assess(casts[Int(who)], edit model, who, plan, is_pass: false)
+        :passed(who, plan) => assess(casts[Int(who)], edit model, who, plan, is_pass: true)
+        :void(position) => void(casts, edit model, position)
+        :refit(truck, build) => refit(casts, edit model, truck, build)
+        :lay_out(way, layout) => lay_out(casts, edit model, way, layout)
+        :sell(truck) => if ann.owner.delete("/vehicles/{truck.name}").status() == 204 {
+          model.builds[Int(truck)] = none
+        }
+        :close(way) => if ann.owner.delete("/routes/{way.name}").status() == 204 {
+          model.layouts[Int(way)] = none
+        }
+      }
+
+      expect_no_repeat(casts, model)
+    }
+  })
+}
+
+type Steps = List<Step> where 30 <= it.size <= 60  // A scene gets few runs, so each has to be long.
+
+test "however trucks and routes are redescribed, nobody can repeat what they failed" (
+  steps: Steps,
+) {
+  set_time_limit(2m)
+  play(steps)
+}
