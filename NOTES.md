@@ -25,6 +25,8 @@ These go by the school's present ranking and policy, and gaps by the machine's c
     arrives at that moment or the service crashes. If the change isn't made, the old one stays open.
 15. The log shows who the escort was at each moment of an outing.
 16. No ranking between two features is lost unless a manager said that it's intended.
+17. Unless a manager said that it's intended, redescribing a truck or a route never lets a student repeat
+    the very outing that they failed.
 
 ## Other rules
 - A name is 1 to 40 lower-case letters, digits or hyphens. A feature belongs to one respect, and can't
@@ -58,6 +60,8 @@ These go by the school's present ranking and policy, and gaps by the machine's c
   doesn't cover a respect that is added later.
 - For `changed_since`, a vehicle or a route changes when it's deleted or given any other description.
   Its first description also stands for the time before it was added.
+- For `ends_suspension` too, any other description is a new one, even the same features in another order.
+  The failed checks of inactive students count.
 - Changing the ranking of features or the longest gap (1 to 36,500 days) applies to old records too,
   even where that ends a lapse or a suspension with no new pass.
 - A feature can't be dropped, or moved to another respect, while a vehicle or a route has it, or once

@@ -50,3 +50,6 @@ pub fn student(caller: SignedIn<Text>, id: Str) -> Student {
 
 // For the holder of a handover that has an outing, who is always a student. Only staff can ask.
 pub fn student_with_keys(_caller: Staff<Text>, holder: Str) -> Student { Student { id: holder } }
+
+// For the subject of a saved assessment, who is always a student. Only a manager can ask.
+pub fn assessed_student(_manager: Manager, id: Str) -> Student { Student { id } }

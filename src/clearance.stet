@@ -31,7 +31,7 @@ pub fn Standing.new(take history: History) -> Standing {
   Standing { history, open_failures }
 }
 
-fn is_made_good(failure: Check, passes: [Check]) -> Bool {
+pub fn is_made_good(failure: Check, passes: [Check]) -> Bool {
   failed = failure.combination.difficulty
   passes.any(pass => is_later(pass, failure) and pass.combination.difficulty.covers(failed))
 }

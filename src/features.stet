@@ -71,6 +71,17 @@ pub fn check_all_described(state: State, respect: Respect) {
   }
 }
 
+// The names of all the features that describe this subject.
+pub fn describing(state: State, subject: Subject) -> Set<Text> {
+  var names = Set<Text>()
+  for respect in state.respects.all().values() {
+    if respect.describes != subject { continue }
+    for variant in respect.features { names.add(variant.name) }
+  }
+
+  names
+}
+
 fn is_given(respect: Respect, names: [Text]) -> Bool {
   respect.features.any(variant => names.has(variant.name))
 }

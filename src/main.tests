@@ -69,14 +69,17 @@ fn extend_school(manager: TestClient) {
   }
 
   gearbox = two_step_respect(:vehicle, "automatic", "manual", is_required: true)
-  for is_intended in [true, false] {
-    expect manager.put("/respects/gearbox", intending(gearbox, is_intended)).status() == 200
+  descriptions: List<(Text, Text)> = [
+    ("/respects/gearbox", gearbox),
+    ("/respects/slope", json.encode(slope)),
+    ("/vehicles/tug", `{"features":["manual","short"]}`),
+    ("/routes/ridge", `{"ground":"public","features":["quiet","steep"]}`),
+  ]
+  for (path, body) in descriptions {
+    for is_intended in [true, false] {
+      expect manager.put(path, intending(body, is_intended)).status() == 200
+    }
   }
-
-  expect manager.put("/respects/slope", json.encode(slope)).status() == 200
-  expect manager.put("/vehicles/tug", `{"features":["manual","short"]}`).status() == 200
-  expect manager.put("/routes/ridge", `{"ground":"public","features":["quiet","steep"]}`).status()
-    == 200
 }
 
 // Each student is a customer, whom the tests below keep apart from the others.
@@ -116,6 +119,8 @@ fn set_up_student(school: School, name: Str) -> Customer {
 
   expect owner.put("/respects/wind", two_step_respect(:conditions, "calm", "gusty")).status() == 200
   expect owner.delete("/respects/wind").status() == 204
+  expect owner.put("/vehicles/van", `{"features":["manual"]}`).status() == 200
+  expect owner.delete("/vehicles/van").status() == 204
 
   spare = log_in(name)
   Customer {

@@ -46,7 +46,7 @@ fn Trip.is_as_hard(self, other: Trip) -> Bool {
 
 type Who = ann | bob
 
-// `is_excused` means that the student may have been let off this check on purpose.
+// A check is excused once it has been made good, or a manager has said that undoing it is intended.
 data Check { id: Text, who: Who, trip: Trip, is_pass: Bool, is_excused: Bool = false }
 
 data Model {
@@ -105,17 +105,55 @@ fn said(features: [Str]) -> List<Text> {
   features.filter(name => name != "unsaid").map(name => "{name}")
 }
 
-fn refit(casts: [Cast], edit model: Model, truck: Truck, build: Build) {
+data Named is Json { student: Text, assessment: Text }
+
+// Sends a description that should be refused for just the `undone` checks, unless it's intended.
+// Returns whether it was saved.
+fn describe(
+  casts: [Cast],
+  edit model: Model,
+  path: Str,
+  body: Str,
+  is_intended: Bool,
+  undone: [Check],
+) -> Bool {
+  reply = casts[0].owner.put(path, scenes.intending(body, is_intended))
+  if is_intended or undone.is_empty() {
+    expect reply.status() == 200
+    for edit check in model.checks {
+      if undone.any(other => other.id == check.id) { check.is_excused = true }
+    }
+
+    return true
+  }
+
+  expect scenes.outcome(reply) == "409 ends_suspension"
+  expect json.decode<List<Named>>(reply.json_at("checks")).sorted_by(named => named.assessment)
+    == undone.map(check => Named { student: casts[Int(check.who)].ann.id, assessment: check.id })
+  false
+}
+
+fn refit(casts: [Cast], edit model: Model, truck: Truck, build: Build, is_intended: Bool) {
+  is_new = model.builds[Int(truck)] != build
+  undone = model.open_failures().filter((Check { trip, .. }) => {
+    is_new and trip.plan.truck == truck and not build.is_as_hard(trip.build)
+  })
+
   body = json.object().put("features", said([build.gearbox.name, build.trailer.name])).finish()
-  if casts[0].owner.put("/vehicles/{truck.name}", body).status() == 200 {
+  if describe(casts, edit model, "/vehicles/{truck.name}", body, is_intended, undone) {
     model.builds[Int(truck)] = build
   }
 }
 
-fn lay_out(casts: [Cast], edit model: Model, way: Way, layout: Layout) {
+fn lay_out(casts: [Cast], edit model: Model, way: Way, layout: Layout, is_intended: Bool) {
+  is_new = model.layouts[Int(way)] != layout
+  undone = model.open_failures().filter((Check { trip, .. }) => {
+    is_new and trip.plan.way == way and not layout.is_as_hard(trip.layout)
+  })
+
   ground = if layout.is_public { "public" } else { "yard" }
   body = json.object().put("ground", ground).put("features", said([layout.traffic.name])).finish()
-  if casts[0].owner.put("/routes/{way.name}", body).status() == 200 {
+  if describe(casts, edit model, "/routes/{way.name}", body, is_intended, undone) {
     model.layouts[Int(way)] = layout
   }
 }
@@ -143,8 +181,8 @@ type Step =
   | failed(Who, Plan)
   | passed(Who, Plan)
   | void(Position)
-  | refit(Truck, Build)
-  | lay_out(Way, Layout)
+  | refit(truck: Truck, build: Build, is_intended: Bool)
+  | lay_out(way: Way, layout: Layout, is_intended: Bool)
   | sell(Truck)
   | close(Way)
 
@@ -158,8 +196,8 @@ fn play(steps: [Step]) {
         :failed(who, plan) => assess(casts[Int(who)], edit model, who, plan, is_pass: false)
         :passed(who, plan) => assess(casts[Int(who)], edit model, who, plan, is_pass: true)
         :void(position) => void(casts, edit model, position)
-        :refit(truck, build) => refit(casts, edit model, truck, build)
-        :lay_out(way, layout) => lay_out(casts, edit model, way, layout)
+        :refit(truck, build, is_intended) => refit(casts, edit model, truck, build, is_intended)
+        :lay_out(way, layout, is_intended) => lay_out(casts, edit model, way, layout, is_intended)
         :sell(truck) => if ann.owner.delete("/vehicles/{truck.name}").status() == 204 {
           model.builds[Int(truck)] = none
         }

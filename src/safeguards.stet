@@ -1,8 +1,15 @@
 // Refuses the edits to the school that would quietly change who is cleared. A manager can still
 // make any of them, by saying that it's intended.
 import error
-import ./catalog { Ranking, Respect }
+import json { Json }
+import server/http { Response }
+import ./access { Manager }
+import ./catalog { Ranking, Respect, Route, Subject, Vehicle }
+import ./difficulty { Level }
+import ./features
 import ./hardness
+import ./standings
+import ./state { State }
 
 // Fails with 409 if the replacement keeps two features, but not that one is harder than the other.
 pub fn check_ranking(current: Respect, replacement: Respect) {
@@ -21,4 +28,58 @@ pub fn check_ranking(current: Respect, replacement: Respect) {
       }
     }
   }
+}
+
+pub data FailedCheck is Json { student: Text, assessment: Text }
+
+// The checks that a new description would let their students repeat.
+pub data EndsSuspension { checks: List<FailedCheck> }
+
+pub fn EndsSuspension.response(self) -> Response {
+  body = json.object()
+    .put("error", "ends_suspension")
+    .put("message", "a student could then repeat what they failed, without passing again")
+    .put("checks", @checks)
+  http.json(409, body.finish())
+}
+
+pub fn check_vehicle(state: State, manager: Manager, name: Str, vehicle: Vehicle) {
+  failures = state.assessments.all_with_key(it => it.failed_in, name).keys()
+  check_failures(state, manager, failures, :vehicle, :road, vehicle.features)
+}
+
+pub fn check_route(state: State, manager: Manager, name: Str, route: Route) {
+  failures = state.assessments.all_with_key(it => it.failed_on, name).keys()
+  highest: Level = if route.ground is :yard { :yard } else { :road }
+  check_failures(state, manager, failures, :route, highest, route.features)
+}
+
+// The subject is to have these features, and be driven at up to the `highest` level. Fails if
+// that's short of what one of these failures recorded of it, unless the failure has been made good.
+fn check_failures(
+  state: State,
+  manager: Manager,
+  failures: [(Text, Text)],
+  subject: Subject,
+  highest: Level,
+  names: [Text],
+) {
+  if failures.is_empty() { return }
+
+  (ranking, relevant) = (state.ranking(), features.describing(state, subject))
+  described = ranking.combination(highest, names).difficulty
+  var checks = List<FailedCheck>(), open_by_student = Map<Text, List<Text>>()
+  for (student, id) in failures {
+    outing = state.assessments.get((student, id))?.outing else panic("an index has only saved rows")
+    recorded = outing.features.filter(name => relevant.has(name))
+    if described.covers(ranking.combination(outing.level, recorded).difficulty) { continue }
+
+    open = open_by_student.get_or_insert_by(
+      student,
+      () => standings.open_failures(state, ranking, access.assessed_student(manager, student)),
+    )
+    if open.has(id) { checks.push(FailedCheck { student, assessment: id }) }
+  }
+
+  if not checks.is_empty() { fail EndsSuspension { checks } }
 }

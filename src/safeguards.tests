@@ -1,5 +1,6 @@
 import json
-import server/scenarios
+import tasks
+import server/scenarios { kill, start }
 import ./scenes { Cast, intending, outcome, refusal, with_drivers, with_school }
 
 with scenarios
@@ -77,6 +78,9 @@ test "a respect's other errors come before a lost ranking, whatever is intended"
   })
 }
 
+const over_quota =
+  "409 conflict: A school can have at most 32 respects, 200 vehicles and 100 routes."
+
 const manual_short = `{"features":["manual","short"]}`
 const manual_long = `{"features":["manual","long"]}`
 
@@ -93,5 +97,116 @@ test "correcting a truck doesn't end a suspension in that very truck" {
   with_failure_in_ox((ann, _) => {
     _ = ann.owner.put("/vehicles/ox", manual_short)
     expect ann.keys("ox town day") == "suspended: road manual long busy day"
+  })
+}
+
+fn naming_checks(student: Cast, id: Str) -> Text {
+  "[{json.object().put("student", student.ann.id).put("assessment", id).finish()}]"
+}
+
+test "a truck or a route can't be made easier than a failed check recorded" {
+  with_failure_in_ox((ann, failure) => {
+    owner = ann.owner
+    before = owner.get("/school").body
+    easier: List<(Text, Text)> = [
+      ("/vehicles/ox", manual_short),
+      ("/vehicles/ox", intending(manual_short, false)),
+      ("/vehicles/ox", `{"features":["manual"]}`),
+      ("/routes/town", `{"ground":"public","features":["quiet"]}`),
+      ("/routes/town", `{"ground":"yard","features":["busy"]}`),
+    ]
+    for (path, body) in easier {
+      reply = owner.put(path, body)
+      expect outcome(reply) == "409 ends_suspension"
+      expect reply.json_at("checks") == naming_checks(ann, failure)
+      expect owner.get("/school").body == before
+    }
+
+    // Nor do those count as changes for a late record.
+    late = scenes.assessment("failed yard ox cones night", Clock.now() - 1s)
+    failure_in_yard = ann.ida.client.post(ann.path("assessments"), late).text_at("id")
+    void(ann, failure_in_yard)
+
+    expect owner.put("/vehicles/ox", manual_long).status() == 200
+    expect owner.put("/vehicles/rig", manual_short).status() == 200
+    expect owner.delete("/vehicles/ox").status() == 204
+    kill()
+    start([])
+    expect owner.put("/vehicles/ox", manual_short).json_at("checks") == naming_checks(ann, failure)
+    expect not owner.get("/school").contains(`"ox"`)
+  })
+}
+
+fn void(student: Cast, id: Str) {
+  expect student.owner.post(student.path("assessments/{id}/void"), `{"reason":"slip"}`).status()
+    == 200
+}
+
+type Release = intended | voided | made_good
+
+test "a truck can be made easier if that's intended, or once the check is void or made good" {
+  release = each(Release.all)
+  with_failure_in_ox((ann, failure) => {
+    if release is :voided { void(ann, failure) }
+    if release is :made_good { ann.assess("passed road rig town day") }
+
+    body = if release is :intended { intending(manual_short) } else { manual_short }
+    expect ann.owner.put("/vehicles/ox", body).body == manual_short
+    expect ann.keys("ox town day") == "granted"
+
+    // The same description again isn't a new one.
+    expect ann.owner.put("/vehicles/ox", manual_short).status() == 200
+  })
+}
+
+test "a trailer that isn't comparable with the one that was failed isn't as hard" {
+  with_failure_in_ox((Cast { owner, .. }, _) => {
+    ranking = trailers("short, long short, tanker short, double long")
+    expect owner.put("/respects/trailer", ranking).status() == 200
+    expect outcome(owner.put("/vehicles/ox", manual_long.replace("long", "tanker")))
+      == "409 ends_suspension"
+    expect outcome(owner.put("/vehicles/ox", manual_long.replace("long", "double"))) == "200"
+  })
+}
+
+test "a failure is put right by recording it again for the corrected truck, and voiding the first" {
+  with_failure_in_ox((ann, failure) => {
+    taken_at = Clock.now()
+    scenarios.wait(1h)
+    expect ann.owner.put("/vehicles/ox", intending(manual_short)).status() == 200
+    again = scenes.vouching(scenes.assessment("failed road ox town day", taken_at), true)
+    expect ann.ida.client.post(ann.path("assessments"), again).status() == 201
+    void(ann, failure)
+    expect ann.keys("ox town day") == "suspended: road manual short busy day"
+  })
+}
+
+test "a description's other errors come before a suspension, whatever is intended" {
+  is_intended = each(true, false)
+  with_failure_in_ox((Cast { owner, .. }, _) => {
+    yard = `{"ground":"yard","features":[]}`
+    winged = intending(`{"features":["wings"]}`, is_intended)
+    expect outcome(owner.put("/vehicles/ox", winged)) == "400 unknown_feature"
+
+    for path in ["/vehicles/ox", "/routes/town"] { expect owner.delete(path).status() == 204 }
+    for i in 3..200 {
+      expect owner.put("/vehicles/{i}", manual_short).status() == 200
+    }
+
+    for i in 1..100 { expect owner.put("/routes/{i}", yard).status() == 200 }
+    expect refusal(owner.put("/vehicles/ox", intending(manual_short, is_intended))) == over_quota
+    expect refusal(owner.put("/routes/town", intending(yard, is_intended))) == over_quota
+  })
+}
+
+test "if a failure is recorded just as its truck is corrected, it still suspends that truck" {
+  with_drivers((ann, _) => {
+    failure = scenes.assessment("failed road rig town day")
+    _ = simulate(only: [], () => tasks.map_index(2, task => {
+      if task == 0 { return ann.owner.put("/vehicles/rig", manual_short) }
+      ann.ida.client.post(ann.path("assessments"), failure)
+    }))
+
+    expect ann.keys("rig town day").starts_with("suspended")
   })
 }

@@ -2,13 +2,14 @@
 import error
 import json { Json }
 import server/http { Request, Response, SignedIn }
+import server/saved_state { Tx }
 import server/verbs { Verbs }
 import ./access { Manager }
-import ./catalog { Name, Policy, Respect, Route, Subject, Variants, Vehicle }
+import ./catalog { Ground, Name, Policy, Respect, Route, Subject, Variants, Vehicle }
 import ./features
 import ./hardness
 import ./holds
-import ./safeguards
+import ./safeguards { EndsSuspension }
 import ./state { database, State }
 
 pub fn add_routes(edit router: http.Router<Text>) {
@@ -44,6 +45,13 @@ fn show_school(_: SignedIn<Text>, request: Request) -> School {
     routes: state.routes.all().to_map(),
     policy: state.policy,
   })
+}
+
+// The store would refuse this too, but only after the safeguards, whose errors have to come last.
+fn check_quotas(state: State) {
+  if not state.is_within_quotas() {
+    fail error.conflict("A school can have at most 32 respects, 200 vehicles and 100 routes.")
+  }
 }
 
 data RespectSent {
@@ -86,9 +94,10 @@ fn save_respect(edit state: State, name: Name, sent: RespectSent) -> Respect {
 
   if current is some(was) { features.check_replacement(state, was, respect) }
   features.check_all_described(state, respect)
+  state.respects.put(name, respect)
+  check_quotas(state)
   if not sent.is_intended and current is some(was) { safeguards.check_ranking(was, respect) }
 
-  state.respects.put(name, respect)
   respect
 }
 
@@ -100,16 +109,36 @@ fn delete_respect(manager: Manager, request: Request, name: Name) -> Response {
   })
 }
 
-fn put_vehicle(manager: Manager, request: Request, name: Name, vehicle: Vehicle) -> Response {
+data VehicleSent is Json { features: List<Name>, is_intended: Bool = false }
+
+fn put_vehicle(manager: Manager, request: Request, name: Name, sent: VehicleSent) -> Response {
   database.write(request, manager.caller, (state, tx) => {
-    features.check_description(state, :vehicle, vehicle.features)
-    if state.vehicles.get(name) is some(current) and current != vehicle {
-      state.vehicles_changed.put(name, tx.now)
+    vehicle = save_vehicle(edit state, tx, manager, name, sent) catch EndsSuspension(refusal) {
+      return refusal.response()
     }
 
-    state.vehicles.put(name, vehicle)
     http.json_of(200, vehicle)
   })
+}
+
+fn save_vehicle(
+  edit state: State,
+  tx: Tx,
+  manager: Manager,
+  name: Name,
+  sent: VehicleSent,
+) -> Vehicle {
+  vehicle = Vehicle { features: sent.features }
+  features.check_description(state, :vehicle, vehicle.features)
+  current = state.vehicles.get(name)
+  if current == vehicle { return vehicle }
+
+  if current is not none { state.vehicles_changed.put(name, tx.now) }
+  state.vehicles.put(name, vehicle)
+  check_quotas(state)
+  if not sent.is_intended { safeguards.check_vehicle(state, manager, name, vehicle) }
+
+  vehicle
 }
 
 fn delete_vehicle(manager: Manager, request: Request, name: Name) -> Response {
@@ -122,16 +151,30 @@ fn delete_vehicle(manager: Manager, request: Request, name: Name) -> Response {
   })
 }
 
-fn put_route(manager: Manager, request: Request, name: Name, route: Route) -> Response {
+data RouteSent is Json { ground: Ground, features: List<Name>, is_intended: Bool = false }
+
+fn put_route(manager: Manager, request: Request, name: Name, sent: RouteSent) -> Response {
   database.write(request, manager.caller, (state, tx) => {
-    features.check_description(state, :route, route.features)
-    if state.routes.get(name) is some(current) and current != route {
-      state.routes_changed.put(name, tx.now)
+    route = save_route(edit state, tx, manager, name, sent) catch EndsSuspension(refusal) {
+      return refusal.response()
     }
 
-    state.routes.put(name, route)
     http.json_of(200, route)
   })
+}
+
+fn save_route(edit state: State, tx: Tx, manager: Manager, name: Name, sent: RouteSent) -> Route {
+  route = Route { ground: sent.ground, features: sent.features }
+  features.check_description(state, :route, route.features)
+  current = state.routes.get(name)
+  if current == route { return route }
+
+  if current is not none { state.routes_changed.put(name, tx.now) }
+  state.routes.put(name, route)
+  check_quotas(state)
+  if not sent.is_intended { safeguards.check_route(state, manager, name, route) }
+
+  route
 }
 
 fn delete_route(manager: Manager, request: Request, name: Name) -> Response {

@@ -33,6 +33,22 @@ pub fn of(state: State, ranking: Ranking, student: Student, now: Moment) -> Stan
   claim gathering.is_history_of(result.history, state, ranking, student.id)
     and result.history.now == now
 
+  (passes, failures) = checks_of(state, ranking, student)
+  drives = drives_of(state, ranking, student)
+  Standing(History { passes, failures, drives, max_gap: 24h * state.policy.max_gap_days, now })
+}
+
+// The ids of the student's failed checks that are neither void nor made good.
+pub fn open_failures(state: State, ranking: Ranking, student: Student) -> List<Text> {
+  (passes, failures) = checks_of(state, ranking, student)
+  failures.filter(failure => not clearance.is_made_good(failure, passes)).map(failure => failure.id)
+}
+
+// The student's passes, and then their failures.
+fn checks_of(state: State, ranking: Ranking, student: Student) -> (List<Check>, List<Check>) {
+  claim gathering.are_checks_of(result.0, :passed, state, ranking, student.id)
+  claim gathering.are_checks_of(result.1, :failed, state, ranking, student.id)
+
   var passes = List<Check>(), failures = List<Check>()
   for row in state.assessments.all().under(student.id) {
     invariant gathering.are_saved_checks(passes, :passed, state, ranking, student.id)
@@ -60,8 +76,7 @@ pub fn of(state: State, ranking: Ranking, student: Student, now: Moment) -> Stan
     }
   }
 
-  drives = drives_of(state, ranking, student)
-  Standing(History { passes, failures, drives, max_gap: 24h * state.policy.max_gap_days, now })
+  (passes, failures)
 }
 
 fn drives_of(state: State, ranking: Ranking, student: Student) -> List<Drive> {

@@ -22,6 +22,18 @@ pub RespectIndexes is store.Indexes<Text, Respect> {
   }
 }
 
+// The vehicle and the route of each failed check that isn't void.
+pub data AssessmentIndexes { failed_in: store.Index<Text>, failed_on: store.Index<Text> }
+
+pub AssessmentIndexes is store.Indexes<(Text, Text), Assessment> {
+  fn add_keys(edit self, _key: (Text, Text), assessment: Assessment) {
+    if assessment.outcome is :passed or assessment.voided is not none { return }
+
+    @failed_in.add(assessment.outing.vehicle)
+    @failed_on.add(assessment.outing.route)
+  }
+}
+
 pub data HandoverIndexes {
   id: store.Index<Text>,
   log: store.Index<(Text, Text)>,
@@ -56,7 +68,8 @@ pub type State {
   pub routes_changed: store.Table<Text, Moment> = store.Table(),
 
   // A student's records are kept by the student's id, and then their own.
-  pub assessments: store.Table<(Text, Text), Assessment> = store.Table(),
+  pub assessments: store.Table<(Text, Text), Assessment, store.InMemory, AssessmentIndexes> =
+    store.Table(),
   pub key_requests: store.Table<(Text, Text), KeyRequest> = store.Table(),
 
   // These are kept by the holder's id, and then their own, so a student's has its request's key.
@@ -75,6 +88,10 @@ pub fn State.ranking(self) -> Ranking {
   claim every name: Text { result.has(name) == feature_rules.exists(self, name) }
 
   Ranking(@respects.all().values())
+}
+
+pub fn State.is_within_quotas(self) -> Bool {
+  @respects.size() <= 32 and @vehicles.size() <= 200 and @routes.size() <= 100
 }
 
 pub const database = saved_state.Database<State>.new()
@@ -105,11 +122,7 @@ pub State is saved_state.Stored {
       and (policy == before.policy or is_manager)
     tx.guard_rule("only a manager describes the school", by_managers)
 
-    tx.guard_rule(
-      "the school is within its quotas",
-      respects.size() <= 32 and vehicles.size() <= 200 and routes.size() <= 100,
-      message: "A school can have at most 32 respects, 200 vehicles and 100 routes.",
-    )
+    tx.guard_rule("the school is within its quotas", after.is_within_quotas())
 
     is_staff = tx.role >= Role.instructor.rank
     signed = assessments.all_changes(

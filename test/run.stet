@@ -192,14 +192,14 @@ fn check_progress(api: web.Client, student: Str) {
 // Ties are the hardest case for the search, since it can't rule any of them out.
 fn check_uniform_fleet(api: web.Client, student: Str) {
   put_respects(api, is_required: false)
-  for vehicle in 0..vehicle_count { put(api, "/vehicles/{vehicle}", `{"features":[]}`) }
+  for vehicle in 0..vehicle_count {
+    put(api, "/vehicles/{vehicle}", `{"features":[],"is_intended":true}`)
+  }
+
   for route in 0..route_count {
     features: List<Text> = [feature(28 + route % 2, 1)]
-    put(
-      api,
-      "/routes/{route}",
-      json.object().put("ground", "public").put("features", features).finish(),
-    )
+    body = json.object().put("ground", "public").put("features", features)
+    put(api, "/routes/{route}", body.put("is_intended", true).finish())
   }
 
   next = api.get_json<Suggestion>(in_conditions("/students/{student}/next-assessment"))
