@@ -83,6 +83,43 @@ test "the reasons go by the features that were granted, whatever has been descri
   })
 }
 
+test "a student is called back while their truck is described as harder than they have passed" {
+  with_drivers((_, bob) => {
+    (owner, cat) = (bob.owner, bob.with_student("cat"))
+    (manual, automatic) = (`{"features":["manual","short"]}`, `{"features":["automatic","short"]}`)
+    cat.assess("passed road pup town day")
+    id = cat.set_out("pup town day")
+    expect owner.put("/vehicles/pup", manual).status() == 200
+    expect out(cat) == ["pup cat recall not_passed: manual"]
+    expect owner.get("/keys").text_at("out.0.outing.features.0") == "automatic"
+    expect owner.put("/vehicles/pup", automatic).status() == 200
+    expect out(cat) == ["pup cat fine"]
+
+    expect return_keys(owner, id).status() == 200
+    _ = bob.set_out("pup town day")
+    for body in [manual, automatic] {
+      expect owner.put("/vehicles/pup", body).status() == 200
+      expect out(bob) == ["pup bob fine"]
+    }
+  })
+}
+
+test "a student who has only passed in a yard is called back if it turns out to be public" {
+  has_escort = each(true, false)
+  with_drivers((ann, bob) => {
+    (owner, cat) = (ann.owner, ann.with_student("cat"))
+    cat.assess("passed yard pup cones day")
+    _ = cat.set_out("pup cones day", if has_escort { some(ann.ida.id) } else { none })
+    expect owner.put("/routes/cones", `{"ground":"public","features":[]}`).status() == 200
+    expect out(cat) == ["pup cat recall not_passed: {if has_escort { "escorted" } else { "road" }}"]
+
+    // The handover still doesn't hold an escort.
+    expect bob.keys("rig town day", ann.ida.id) == "granted"
+    expect owner.delete("/routes/cones").status() == 204
+    expect out(cat) == ["pup cat fine"]
+  })
+}
+
 test "keys that stay out for longer than the longest gap are called back" {
   with_drivers((ann, _) => {
     expect ann.owner.put("/policy", `{"max_gap_days":1}`).status() == 200
