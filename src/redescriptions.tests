@@ -1,7 +1,7 @@
 // Runs generated steps on a school whose trucks and routes keep being described anew. The model is
 // written from NOTES.md and README.md, and must share no code with the server.
 import json { Json }
-import server/scenarios
+import server/scenarios { TestClient }
 import ./scenes { Cast, with_school }
 
 with scenarios
@@ -49,6 +49,8 @@ type Who = ann | bob
 // A check is excused once it has been made good, or a manager has said that undoing it is intended.
 data Check { id: Text, who: Who, trip: Trip, is_pass: Bool, is_excused: Bool = false }
 
+data Keys { id: Text, who: Who, trip: Trip }
+
 data Model {
   builds: List<Build?> = [
     Build { gearbox: :automatic, trailer: :short },
@@ -59,6 +61,7 @@ data Model {
     Layout { is_public: false, traffic: :unsaid },
   ],
   checks: List<Check> = [],  // Those that aren't void, oldest first.
+  out: List<Keys> = [],
 }
 
 // None if its truck or its route has been deleted.
@@ -177,7 +180,58 @@ fn expect_no_repeat(casts: [Cast], model: Model) {
   }
 }
 
+// Any keys that are in the way come back, and the student passes for just this trip and sets out.
+fn set_out(cast: Cast, edit model: Model, who: Who, plan: Plan) {
+  trip = model.trip(plan) else return
+  for keys in copy model.out {
+    share_escort = keys.trip.stage() is :escorted and trip.stage() is :escorted
+    if keys.who == who or keys.trip.plan.truck == plan.truck or share_escort {
+      expect scenes.return_keys(cast.owner, keys.id).status() == 200
+      model.out.retain(other => other.id != keys.id)
+    }
+  }
+
+  assess(cast, edit model, who, plan, is_pass: true)
+  escort = if plan.has_escort { some(cast.ida.id) } else { none }
+  id = cast.set_out("{plan.truck.name} {plan.way.name} {plan.light.name}", escort)
+  model.out.push(Keys { id, who, trip })
+}
+
+// The id of each check that suspends the student, and then "not_passed" if that applies.
+fn Model.objections(self, who: Who, trip: Trip) -> List<Text> {
+  var objections = @open_failures()
+    .filter(failure => failure.who == who and trip.is_as_hard(failure.trip))
+    .map(failure => failure.id)
+  if not @checks.any(check => check.is_pass and check.who == who and check.trip.is_as_hard(trip)) {
+    objections.push("not_passed")
+  }
+
+  objections
+}
+
+fn cause(reason: Objection) -> Text {
+  if reason.kind == "suspended" and reason.assessment is some(id) { id } else { reason.kind }
+}
+
+data Entry is Json { id: Text, reasons: List<Objection>, should_recall: Bool }
+
+fn compare_board(owner: TestClient, model: Model) {
+  board = json.decode<List<Entry>>(owner.get("/keys").json_at("out"))
+  expect board.size == model.out.size
+  for Keys { id, who, trip } in model.out {
+    var expected = model.objections(who, trip)
+    if expected.is_empty() and model.trip(trip.plan) is some(as_described) {
+      expected = model.objections(who, as_described)
+    }
+
+    entry = board.first_where(listed => listed.id == id) else panic("the keys aren't on the board")
+    expect entry.reasons.map(cause) == expected
+    expect entry.should_recall != expected.is_empty()
+  }
+}
+
 type Step =
+  | set_out(Who, Plan)
   | failed(Who, Plan)
   | passed(Who, Plan)
   | void(Position)
@@ -193,6 +247,7 @@ fn play(steps: [Step]) {
     var model = Model {}
     for step in steps {
       match step {
+        :set_out(who, plan) => set_out(casts[Int(who)], edit model, who, plan)
         :failed(who, plan) => assess(casts[Int(who)], edit model, who, plan, is_pass: false)
         :passed(who, plan) => assess(casts[Int(who)], edit model, who, plan, is_pass: true)
         :void(position) => void(casts, edit model, position)
@@ -207,13 +262,14 @@ fn play(steps: [Step]) {
       }
 
       expect_no_repeat(casts, model)
+      compare_board(ann.owner, model)
     }
   })
 }
 
 type Steps = List<Step> where 30 <= it.size <= 60  // A scene gets few runs, so each has to be long.
 
-test "however trucks and routes are redescribed, nobody can repeat what they failed" (
+test "however the school is redescribed, no failure is repeated and no recall is missed" (
   steps: Steps,
 ) {
   set_time_limit(2m)
