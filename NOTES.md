@@ -27,6 +27,7 @@ These go by the school's present ranking and policy, and gaps by the machine's c
 16. No ranking between two features is lost unless a manager said that it's intended.
 17. Unless a manager said that it's intended, redescribing a truck or a route never lets a student repeat
     the very outing that they failed.
+18. The board recalls a student who isn't cleared for their truck and route, as granted or as described now.
 
 ## Other rules
 - A name is 1 to 40 lower-case letters, digits or hyphens. A feature belongs to one respect, and can't

@@ -123,7 +123,10 @@ Any member of staff may return anyone's keys, but only once: a second return get
 with `was_driven` false. **That can't be undone,** and may let a clearance lapse.
 
 On the board, each handover also has the `reasons` for which its student would now be refused what they
-were granted. Its `should_recall` is true if there are any, or if its holder or its escort is inactive.
+were granted. If there are none, it has those for its vehicle and its route as they're described now, with
+the same escort and conditions. That leaves out a respect of conditions that was added since, and isn't
+judged at all if the route has been deleted. The handover itself, and what it holds, stay as they were
+granted. Its `should_recall` is true if there are any reasons, or if its holder or its escort is inactive.
 
 ### Changing the escort
 

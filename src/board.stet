@@ -4,17 +4,38 @@ import json { Json }
 import server/http { Request, Staff }
 import server/members { Members }
 import server/verbs { Verbs }
-import ./access
+import ./access { Student }
+import ./catalog { Ranking }
 import ./clearance { Reason }
 import ./handovers { HandoverView, account }
 import ./holds
-import ./records { Handover }
+import ./outings
+import ./records { Handover, Outing }
 import ./standings
 import ./state { database, State }
 
 pub fn add_routes(edit router: http.Router<Text>) { router.read("GET /keys", show) }
 
 data Open { holder: Text, id: Text, handover: Handover, reasons: List<Reason> }
+
+// The reasons against what was granted, or if there are none, against what it has turned out to be.
+fn reasons_to_recall(
+  state: State,
+  ranking: Ranking,
+  student: Student,
+  granted: Outing,
+  has_escort: Bool,
+  now: Moment,
+) -> List<Reason> {
+  proved require ranking.variants == state.variants()
+
+  reasons = standings.reasons_against(state, ranking, student, granted, now)
+  if not reasons.is_empty() { return reasons }
+
+  described = outings.as_described_now(state, granted, has_escort) else return []
+  if described == granted { return [] }
+  standings.reasons_against(state, ranking, student, described, now)
+}
 
 // In order of their vehicles' names.
 fn open_handovers(state: State, caller: Staff<Text>, now: Moment) -> List<Open> {
@@ -23,7 +44,7 @@ fn open_handovers(state: State, caller: Staff<Text>, now: Moment) -> List<Open> 
   rows.map((((holder, id), handover)) => {
     outing = handover.outing else return Open { holder, id, handover, reasons: [] }
     student = access.student_with_keys(caller, holder)
-    reasons = standings.reasons_against(state, ranking, student, outing, now)
+    reasons = reasons_to_recall(state, ranking, student, outing, handover.escort is not none, now)
     Open { holder, id, handover, reasons }
   })
 }

@@ -67,7 +67,7 @@ test "an inactive escort or member of staff calls their keys back, even from a y
   })
 }
 
-test "the reasons go by the features that were granted, whatever has been described since" {
+test "once its route is deleted, only what was granted is judged" {
   with_drivers((ann, _) => {
     (owner, cat) = (ann.owner, ann.with_student("cat"))
     pass = cat.assess("passed road pup town day")
@@ -117,6 +117,25 @@ test "a student who has only passed in a yard is called back if it turns out to 
     expect bob.keys("rig town day", ann.ida.id) == "granted"
     expect owner.delete("/routes/cones").status() == 204
     expect out(cat) == ["pup cat fine"]
+  })
+}
+
+test "the reasons against what was granted come first, and the conditions are those of the grant" {
+  with_drivers((ann, _) => {
+    (owner, cat) = (ann.owner, ann.with_student("cat"))
+    cat.assess("passed road pup town night")
+    cat.assess("passed road mule town day")
+    _ = cat.set_out("pup town night")
+    grip = scenes.two_step_respect(:conditions, "dry", "icy")
+    expect owner.put("/respects/grip", scenes.intending(grip)).status() == 200
+    expect out(cat) == ["pup cat fine"]
+
+    expect owner.put("/vehicles/pup", `{"features":["manual","short"]}`).status() == 200
+    expect out(cat) == ["pup cat recall not_passed: manual"]
+
+    expect owner.put("/policy", `{"max_gap_days":1}`).status() == 200
+    move_clock(day + 1m)
+    expect out(cat) == ["pup cat recall lapsed: road automatic short busy night"]
   })
 }
 

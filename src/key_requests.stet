@@ -7,9 +7,8 @@ import server/members { Members }
 import server/saved_state { Tx }
 import server/verbs { Verbs }
 import ./access { Student }
-import ./catalog { Ground, Name }
+import ./catalog { Name }
 import ./clearance { Reason }
-import ./difficulty { Level }
 import ./feature_rules { all_exist, none_has_gone }
 import ./features
 import ./holds
@@ -80,12 +79,6 @@ pub data KeysWanted is Json {
   escort: Text?,
 }
 
-table level_needed(ground: Ground, has_escort: Bool) -> Level {
-  :yard   | _     => :yard
-  :public | true  => :escorted
-  :public | false => :road
-}
-
 // A refusal is recorded too, so it also gets 201.
 fn ask(caller: Staff<Text>, request: Request, student_id: Str, wanted: KeysWanted) -> Response {
   student = access.student(http.caller_of_staff(caller), student_id)
@@ -111,7 +104,7 @@ pub fn decide(state: State, tx: Tx, student: Student, wanted: KeysWanted) -> Key
   claim if succeeds and none_has_gone(state) { all_exist(state, result.outing.features) }
 
   ground = outings.route_named(state, wanted.route).ground
-  level = level_needed(ground, wanted.escort is not none)
+  level = outings.level_needed(ground, wanted.escort is not none)
   outing = outings.describe(state, wanted.vehicle, wanted.route, level, wanted.conditions)
   reasons = standings.reasons_against(state, state.ranking(), student, outing, tx.now)
   KeyRequest { outing, escort: wanted.escort, asked_by: tx.user_id, at: tx.now, reasons }

@@ -1,6 +1,6 @@
 // Turns the vehicle, route and conditions that a caller names into the features of an outing.
 import error
-import ./catalog { Name, Route, Vehicle }
+import ./catalog { Ground, Name, Route, Vehicle }
 import ./difficulty { Level }
 import ./feature_rules { all_exist, none_has_gone }
 import ./features
@@ -18,6 +18,12 @@ pub fn route_named(state: State, name: Str) -> Route {
   state.routes.get(name) else fail naming(404, "unknown_route", `there is no route "{name}"`, name)
 }
 
+pub table level_needed(ground: Ground, has_escort: Bool) -> Level {
+  :yard   | _     => :yard
+  :public | true  => :escorted
+  :public | false => :road
+}
+
 pub fn features_of(vehicle: Vehicle, route: Route, conditions: [Name]) -> List<Name> {
   vehicle.features + route.features + conditions
 }
@@ -29,6 +35,18 @@ pub fn conditions_of(state: State, outing: Outing) -> List<Name> {
       else panic("a feature that is in use is never removed")
     respect.describes is :conditions
   })
+}
+
+// An outing whose keys are out, in the same conditions, but with its vehicle and its route as
+// they're described now. Returns none if the route has been deleted.
+pub fn as_described_now(state: State, granted: Outing, has_escort: Bool) -> Outing? {
+  route = try state.routes.get(granted.route)
+  vehicle = state.vehicles.get(granted.vehicle) else panic("a vehicle that's out is never removed")
+  Outing {
+    ..granted,
+    level: level_needed(route.ground, has_escort),
+    features: features_of(vehicle, route, conditions_of(state, granted)),
+  }
 }
 
 pub fn describe(
