@@ -210,3 +210,12 @@ test "if a failure is recorded just as its truck is corrected, it still suspends
     expect ann.keys("rig town day").starts_with("suspended")
   })
 }
+
+fn weather() -> Text { scenes.two_step_respect(:conditions, "dry", "wet") }
+
+test "adding weather doesn't stop the whole school" {
+  with_drivers((_, bob) => {
+    _ = bob.owner.put("/respects/weather", weather())
+    expect bob.keys("pup cones day") == "granted" or bob.keys("pup cones day dry") == "granted"
+  })
+}
