@@ -1,5 +1,6 @@
 // What a new record has to say of its outing, so that none seems easier than it was.
 // None of this runs. `State.rules` has it proved for every route.
+import ./key_rules
 import ./records { Outing }
 import ./state { State }
 
@@ -32,6 +33,17 @@ pub spec fn new_ones_are_true(before: State, after: State) -> Bool {
     if before.key_requests.row(key) is none and after.key_requests.row(key) is some(asked) {
       is_true(before, asked.outing)
         and (asked.outing.level is not :escorted or asked.escort is not none)
+    }
+  }
+}
+
+// A pass that lacks one of the conditions clears nobody, since every request has to give them all.
+pub spec fn strands_no_pass(before: State, after: State) -> Bool {
+  every key: (Text, Text) {
+    if before.assessments.row(key) is some(pass)
+        and key_rules.counts_as(pass, :passed)
+        and has_every_condition(before, pass.outing.features) {
+      has_every_condition(after, pass.outing.features)
     }
   }
 }

@@ -6,9 +6,11 @@ import server/saved_state { Tx }
 import server/verbs { Verbs }
 import ./access { Manager }
 import ./catalog { Ground, Name, Policy, Respect, Route, Subject, Variants, Vehicle }
+import ./feature_rules
 import ./features
 import ./hardness
 import ./holds
+import ./outing_rules
 import ./safeguards { EndsSuspension }
 import ./state { database, State }
 
@@ -77,6 +79,10 @@ fn save_respect(edit state: State, name: Name, sent: RespectSent) -> Respect {
 
   claim if succeeds and not sent.is_intended and (old state).respects.row(name) is some(was) {
     hardness.keeps_ranking(was.features, result.features)
+  }
+
+  claim if succeeds and not sent.is_intended and feature_rules.none_has_gone(old state) {
+    outing_rules.strands_no_pass(old state, state)
   }
 
   // It's never required, or let off, unless the manager said so.
