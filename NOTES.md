@@ -58,7 +58,8 @@ These go by the school's present ranking and policy, and gaps by the machine's c
   back. So does a failure that's dated within the last minute. A pass that's dated ahead of the clock
   when a failure is recorded never makes it good.
 - A record copies the features that its vehicle and route have when it's recorded. So an old pass
-  doesn't cover a respect that is added later.
+  doesn't cover a respect that is added later. Any pass that isn't void counts for `strands_passes`, even
+  one that has lapsed or whose student is inactive.
 - For `changed_since`, a vehicle or a route changes when it's deleted or given any other description.
   Its first description also stands for the time before it was added.
 - For `ends_suspension` too, any other description is a new one, even the same features in another order.

@@ -74,8 +74,8 @@ test "once its route is deleted, only what was granted is judged" {
     _ = cat.ask("pup town day")
     expect owner.put("/vehicles/pup", `{"features":["manual","long"]}`).status() == 200
     expect owner.delete("/routes/town").status() == 204
-    expect owner.put("/respects/grip", scenes.two_step_respect(:conditions, "dry", "icy")).status()
-      == 200
+    grip = scenes.two_step_respect(:conditions, "dry", "icy")
+    expect owner.put("/respects/grip", scenes.intending(grip)).status() == 200
     expect out(ann) == ["pup cat fine"]
 
     expect owner.post(cat.path("assessments/{pass}/void"), `{"reason":"slip"}`).status() == 200

@@ -247,7 +247,7 @@ test "a change can't leave out a respect of conditions that was added since sett
     id = ann.set_out("rig town day", ann.ida.id)
     before = records_of(ann)
     grip = scenes.two_step_respect(:conditions, "dry", "icy")
-    expect ann.owner.put("/respects/grip", grip).status() == 200
+    expect ann.owner.put("/respects/grip", scenes.intending(grip)).status() == 200
     expect outcome(change_escort(ivo.client, id, ivo.id)) == "400 missing_condition"
     expect records_of(ann) == before
   })

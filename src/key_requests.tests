@@ -105,7 +105,10 @@ test "an old pass doesn't cover a refitted truck or a new condition" {
   with_school(cast => {
     cast.assess("passed yard pup cones day")
     _ = cast.owner.put("/vehicles/pup", `{"features":["automatic","long"]}`)
-    _ = cast.owner.put("/respects/grip", two_step_respect(:conditions, "dry", "icy"))
+    _ = cast.owner.put(
+      "/respects/grip",
+      scenes.intending(two_step_respect(:conditions, "dry", "icy")),
+    )
     expect cast.keys("pup cones day") == "missing_condition"
     expect cast.keys("pup cones day dry") == "not_passed: long dry"
   })

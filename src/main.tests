@@ -117,7 +117,8 @@ fn set_up_student(school: School, name: Str) -> Customer {
   repair = scenes.take_vehicle(instructor, "barge", "{name} dented it").text_at("id")
   expect scenes.return_keys(instructor, repair).status() == 200
 
-  expect owner.put("/respects/wind", two_step_respect(:conditions, "calm", "gusty")).status() == 200
+  wind = intending(two_step_respect(:conditions, "calm", "gusty"))
+  expect owner.put("/respects/wind", wind).status() == 200
   expect owner.delete("/respects/wind").status() == 204
   expect owner.put("/vehicles/van", `{"features":["manual"]}`).status() == 200
   expect owner.delete("/vehicles/van").status() == 204

@@ -8,6 +8,8 @@ import ./catalog { Ranking, Respect, Route, Subject, Vehicle }
 import ./difficulty { Level }
 import ./features
 import ./hardness
+import ./key_rules
+import ./records { Assessment }
 import ./standings
 import ./state { State }
 
@@ -26,6 +28,28 @@ pub fn check_ranking(current: Respect, replacement: Respect) {
           [("hard", hard.name), ("easy", easy.name)],
         )
       }
+    }
+  }
+}
+
+// Fails with 409 if the replacement is a new respect of conditions, which no pass so far can cover.
+pub fn check_passes(state: State, current: Respect?, replacement: Respect) {
+  spec adds_conditions =
+    replacement.describes is :conditions and current?.describes != Subject.conditions
+  claim fails
+    == (adds_conditions and any key: (Text, Text) {
+      state.assessments.row(key) is some(saved) and key_rules.counts_as(saved, :passed)
+    })
+
+  if replacement.describes is not :conditions or current?.describes == Subject.conditions { return }
+
+  for row in state.assessments.all() {
+    Assessment { outcome, voided, .. } = row.value()
+    if outcome is :passed and voided is none {
+      fail error.conflict(
+        "no pass covers these conditions, so every student would have to pass again",
+        code: "strands_passes",
+      )
     }
   }
 }

@@ -1,7 +1,7 @@
 import json
 import tasks
 import server/scenarios { kill, start }
-import ./scenes { Cast, intending, outcome, refusal, with_drivers, with_school }
+import ./scenes { Cast, intending, outcome, refusal, two_step_respect, with_drivers, with_school }
 
 with scenarios
 
@@ -211,11 +211,70 @@ test "if a failure is recorded just as its truck is corrected, it still suspends
   })
 }
 
-fn weather() -> Text { scenes.two_step_respect(:conditions, "dry", "wet") }
+fn weather() -> Text { two_step_respect(:conditions, "dry", "wet") }
 
 test "adding weather doesn't stop the whole school" {
   with_drivers((_, bob) => {
     _ = bob.owner.put("/respects/weather", weather())
     expect bob.keys("pup cones day") == "granted" or bob.keys("pup cones day dry") == "granted"
+  })
+}
+
+test "a respect of conditions is added after a pass only if that's intended" {
+  with_drivers((_, bob) => {
+    owner = bob.owner
+    before = owner.get("/school").body
+    for body in [weather(), intending(weather(), false)] {
+      reply = owner.put("/respects/weather", body)
+      expect outcome(reply) == "409 strands_passes"
+      expect reply.text_at("message").contains("every student would have to pass again")
+    }
+
+    expect owner.get("/school").body == before
+    _ = bob.set_out("pup cones day")
+    expect owner.put("/respects/weather", intending(weather())).status() == 200
+    expect owner.get("/keys").json_at("out.0.should_recall") == "false"
+    expect bob.keys("rig cones day dry") == "not_passed: dry"
+
+    with_snow = weather().replace(`["dry"]}`, `["dry"]},{"name":"snow","harder_than":["wet"]}`)
+    expect owner.put("/respects/weather", with_snow).text_at("features.2.name") == "snow"
+  })
+}
+
+test "only a pass that isn't void stands in the way of new conditions, whoever has it" {
+  with_school(ann => {
+    bob = ann.with_student("bob")
+    ann.assess("failed yard pup cones day")
+    passes = [ann, bob].map(student => student.assess("passed road rig town day"))
+    bob.set_active(bob.ann.id, false)
+    void(ann, passes[0])
+    expect outcome(ann.owner.put("/respects/weather", weather())) == "409 strands_passes"
+    void(bob, passes[1])
+    expect outcome(ann.owner.put("/respects/weather", weather())) == "200"
+  })
+}
+
+test "another respect can't be turned into conditions either, and a lost ranking comes first" {
+  describes = each(Subject.vehicle, Subject.route)
+  with_drivers((Cast { owner, .. }, _) => {
+    expect owner.put("/respects/weather", two_step_respect(describes, "dry", "wet")).status() == 200
+    unranked = weather().replace(`["dry"]`, "[]")
+    expect outcome(owner.put("/respects/weather", unranked)) == "409 ranking_lost"
+    expect outcome(owner.put("/respects/weather", weather())) == "409 strands_passes"
+    expect outcome(owner.put("/respects/weather", intending(unranked))) == "200"
+  })
+}
+
+test "a respect's other errors come before stranded passes, whatever is intended" {
+  is_intended = each(true, false)
+  with_drivers((Cast { owner, .. }, _) => {
+    taken = intending(two_step_respect(:conditions, "dry", "night"), is_intended)
+    expect outcome(owner.put("/respects/weather", taken)) == "409 feature_taken"
+
+    for i in 4..32 {
+      expect owner.put("/respects/{i}", trailers("trailer-{i}")).status() == 200
+    }
+
+    expect refusal(owner.put("/respects/weather", intending(weather(), is_intended))) == over_quota
   })
 }

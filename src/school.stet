@@ -102,7 +102,10 @@ fn save_respect(edit state: State, name: Name, sent: RespectSent) -> Respect {
   features.check_all_described(state, respect)
   state.respects.put(name, respect)
   check_quotas(state)
-  if not sent.is_intended and current is some(was) { safeguards.check_ranking(was, respect) }
+  if not sent.is_intended {
+    if current is some(was) { safeguards.check_ranking(was, respect) }
+    safeguards.check_passes(state, current, respect)
+  }
 
   respect
 }
