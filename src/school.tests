@@ -190,3 +190,26 @@ test "a respect stays required until it's saved as not required" {
     expect owner.put("/vehicles/tug", `{"features":["long"]}`).status() == 200
   })
 }
+
+test "a PUT with a bad name is told what a name must be" {
+  with_school((Cast { owner, ida, .. }) => {
+    bodies: List<(Text, Text)> = [
+      ("vehicles", `{"features":[]}`),
+      ("routes", `{"ground":"yard","features":[]}`),
+      ("respects", two_step_respect(:vehicle, "empty", "laden")),
+    ]
+    for (kind, body) in bodies {
+      for name in ["AB12-CDE", "Town", "a_b", "a%20b", "caf%C3%A9", "a".repeat(41)] {
+        expect refusal(owner.put("/{kind}/{name}", body))
+          == "400 bad_request: name: must be 1 to 40 lower-case letters, digits or hyphens"
+        expect ida.client.put("/{kind}/{name}", body).status() == 403
+        expect owner.delete("/{kind}/{name}").status() == 404
+      }
+
+      for name in ["ab12-cde", "a".repeat(40)] {
+        expect owner.put("/{kind}/{name}", body).status() == 200
+        expect owner.delete("/{kind}/{name}").status() == 204
+      }
+    }
+  })
+}
