@@ -30,8 +30,8 @@ These go by the school's present ranking and policy, and gaps by the machine's c
 18. The board recalls a student who isn't cleared for their truck and route, as granted or as described now.
 
 ## Other rules
-- A name is 1 to 40 lower-case letters, digits or hyphens. A feature belongs to one respect, and can't
-  be called yard, escorted or road.
+- A name is 1 to 40 lower-case letters, digits or hyphens. A PUT with any other gets 400, and a DELETE
+  404. A feature belongs to one respect, and can't be called yard, escorted or road.
 - A feature is harder than those that it lists, and than all that they are harder than. Dropping a
   feature that isn't in use, or deleting its respect, takes its rankings with it and needs no `is_intended`.
 - A vehicle or a route has at most one feature in a respect. Leaving out one that isn't required counts

@@ -49,6 +49,11 @@ fn show_school(_: SignedIn<Text>, request: Request) -> School {
   })
 }
 
+// A PUT's path takes any text, since one that didn't fit its type would get 404.
+fn check_name(name: Str) -> Name {
+  error.check_field("name", Name.of(name), "must be 1 to 40 lower-case letters, digits or hyphens")
+}
+
 // The store would refuse this too, but only after the safeguards, whose errors have to come last.
 fn check_quotas(state: State) {
   if not state.is_within_quotas() {
@@ -65,9 +70,10 @@ data RespectSent {
 
 RespectSent is Json { null_is_none = false }
 
-fn put_respect(manager: Manager, request: Request, name: Name, sent: RespectSent) -> Response {
+fn put_respect(manager: Manager, request: Request, name: Str, sent: RespectSent) -> Response {
+  checked = check_name(name)
   database.write(request, manager.caller, (state, _) => {
-    http.json_of(200, save_respect(edit state, name, sent))
+    http.json_of(200, save_respect(edit state, checked, sent))
   })
 }
 
@@ -120,9 +126,10 @@ fn delete_respect(manager: Manager, request: Request, name: Name) -> Response {
 
 data VehicleSent is Json { features: List<Name>, is_intended: Bool = false }
 
-fn put_vehicle(manager: Manager, request: Request, name: Name, sent: VehicleSent) -> Response {
+fn put_vehicle(manager: Manager, request: Request, name: Str, sent: VehicleSent) -> Response {
+  checked = check_name(name)
   database.write(request, manager.caller, (state, tx) => {
-    vehicle = save_vehicle(edit state, tx, manager, name, sent) catch EndsSuspension(refusal) {
+    vehicle = save_vehicle(edit state, tx, manager, checked, sent) catch EndsSuspension(refusal) {
       return refusal.response()
     }
 
@@ -162,9 +169,10 @@ fn delete_vehicle(manager: Manager, request: Request, name: Name) -> Response {
 
 data RouteSent is Json { ground: Ground, features: List<Name>, is_intended: Bool = false }
 
-fn put_route(manager: Manager, request: Request, name: Name, sent: RouteSent) -> Response {
+fn put_route(manager: Manager, request: Request, name: Str, sent: RouteSent) -> Response {
+  checked = check_name(name)
   database.write(request, manager.caller, (state, tx) => {
-    route = save_route(edit state, tx, manager, name, sent) catch EndsSuspension(refusal) {
+    route = save_route(edit state, tx, manager, checked, sent) catch EndsSuspension(refusal) {
       return refusal.response()
     }
 
