@@ -7,6 +7,7 @@ import server/verbs { Verbs }
 import ./access { Student }
 import ./catalog { Ranking }
 import ./clearance { Reason }
+import ./features
 import ./handovers { HandoverView, account }
 import ./holds
 import ./outings
@@ -24,27 +25,29 @@ fn reasons_to_recall(
   ranking: Ranking,
   student: Student,
   granted: Outing,
-  has_escort: Bool,
+  described: Outing?,
   now: Moment,
 ) -> List<Reason> {
   proved require ranking.variants == state.variants()
 
   reasons = standings.reasons_against(state, ranking, student, granted, now)
-  if not reasons.is_empty() { return reasons }
+  if reasons.is_empty() and described is some(outing) and outing != granted {
+    return standings.reasons_against(state, ranking, student, outing, now)
+  }
 
-  described = outings.as_described_now(state, granted, has_escort) else return []
-  if described == granted { return [] }
-  standings.reasons_against(state, ranking, student, described, now)
+  reasons
 }
 
 // In order of their vehicles' names.
 fn open_handovers(state: State, caller: Staff<Text>, now: Moment) -> List<Open> {
   ranking = state.ranking()
+  all_conditions = features.describing(state, :conditions)
   rows = state.handovers.all_by(it => it.held_vehicle).to_list()
   rows.map((((holder, id), handover)) => {
     outing = handover.outing else return Open { holder, id, handover, reasons: [] }
     student = access.student_with_keys(caller, holder)
-    reasons = reasons_to_recall(state, ranking, student, outing, handover.escort is not none, now)
+    described = outings.as_described_now(state, outing, handover.escort is not none, all_conditions)
+    reasons = reasons_to_recall(state, ranking, student, outing, described, now)
     Open { holder, id, handover, reasons }
   })
 }

@@ -7,10 +7,10 @@ import server/saved_state { Tx }
 import server/verbs { Verbs }
 import ./access
 import ./clearance { Reason }
+import ./features
 import ./handover_rules
 import ./handovers
 import ./key_requests { KeysWanted }
-import ./outings
 import ./records { Return }
 import ./state { database, State }
 
@@ -67,7 +67,7 @@ fn hand_on(
 
   // The return comes first, so that keys which weren't driven don't keep the student cleared.
   handovers.close(edit state, tx, key, current, was_driven)
-  conditions = outings.conditions_of(state, outing)
+  conditions = outing.features_among(features.describing(state, :conditions))
   wanted = KeysWanted { vehicle: current.vehicle, route: outing.route, conditions, escort }
   asked = key_requests.decide(state, tx, student, wanted)
   if not asked.is_granted() { return :refused(asked.reasons) }

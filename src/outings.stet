@@ -28,24 +28,20 @@ pub fn features_of(vehicle: Vehicle, route: Route, conditions: [Name]) -> List<N
   vehicle.features + route.features + conditions
 }
 
-// A feature that an outing was granted with never comes to describe something else.
-pub fn conditions_of(state: State, outing: Outing) -> List<Name> {
-  outing.features.filter(name => {
-    (_, respect) = state.respects.find(it => it.feature, name)
-      else panic("a feature that is in use is never removed")
-    respect.describes is :conditions
-  })
-}
-
 // An outing whose keys are out, in the same conditions, but with its vehicle and its route as
 // they're described now. Returns none if the route has been deleted.
-pub fn as_described_now(state: State, granted: Outing, has_escort: Bool) -> Outing? {
+pub fn as_described_now(
+  state: State,
+  granted: Outing,
+  has_escort: Bool,
+  all_conditions: Set<Text>,
+) -> Outing? {
   route = try state.routes.get(granted.route)
   vehicle = state.vehicles.get(granted.vehicle) else panic("a vehicle that's out is never removed")
   Outing {
     ..granted,
     level: level_needed(route.ground, has_escort),
-    features: features_of(vehicle, route, conditions_of(state, granted)),
+    features: features_of(vehicle, route, granted.features_among(all_conditions)),
   }
 }
 

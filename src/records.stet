@@ -9,6 +9,12 @@ import ./difficulty { Level }
 pub data Outing { vehicle: Name, route: Name, level: Level, features: List<Name> }
 pub Outing is Json
 
+// A recorded feature never comes to describe something else, so the features of one subject pick
+// out what the vehicle, the route or the conditions had.
+pub fn Outing.features_among(self, names: Set<Text>) -> List<Name> {
+  @features.filter(name => names.has(name))
+}
+
 pub type Outcome = passed | failed
 pub Outcome is Json
 

@@ -95,7 +95,7 @@ fn check_failures(
   var checks = List<FailedCheck>(), open_by_student = Map<Text, List<Text>>()
   for (student, id) in failures {
     outing = state.assessments.get((student, id))?.outing else panic("an index has only saved rows")
-    recorded = outing.features.filter(name => relevant.has(name))
+    recorded = outing.features_among(relevant)
     if described.covers(ranking.combination(outing.level, recorded).difficulty) { continue }
 
     open = open_by_student.get_or_insert_by(

@@ -168,6 +168,46 @@ fn check_board(api: web.Client) {
   if log.items.size != 200 or log.items[0].id != board.out[0].id { panic("the log is wrong") }
 }
 
+data FailedCheck is Json { student: Text, assessment: Text }
+data Refusal is Json { error: Text, checks: List<FailedCheck> = [] }
+
+fn refusal_of(api: web.Client, path: Url, body: Str) -> Refusal {
+  began = Clock.monotonic()
+  :response(response) = api.send(path, web.Request {
+    method: "PUT",
+    body: :bytes("application/json", body),
+  }) else panic("there was no reply")
+
+  refusal = json.decode<Refusal>(response.body)
+  Console.print("{refusal.error} after {Clock.monotonic() - began}")
+  refusal
+}
+
+// Every failed check was on the first route, and only Ann has made hers good.
+fn check_safeguards(api: web.Client) {
+  features: List<Text> = [feature(28, 0), feature(29, 0)]
+  yard = json.object().put("ground", "yard").put("features", features).finish()
+  if refusal_of(api, "/routes/0", yard).checks.size != vehicle_count - 2 {
+    panic("the failed checks are wrong")
+  }
+
+  // Only the last pair of features loses its ranking.
+  variants = List.filled_by(features_per_respect, step => Variant {
+    name: feature(0, step),
+    harder_than: List.filled_by(min(step, features_per_respect - 2), easier => feature(0, easier)),
+  })
+
+  respect = json.object().put("describes", "conditions").put("features", variants).finish()
+  if refusal_of(api, "/respects/00", respect).error != "ranking_lost" {
+    panic("a ranking was lost")
+  }
+
+  // Ann's truck turns out to be harder than she has passed.
+  harder: List<Text> = [feature(30, 1), feature(31, 0)]
+  put(api, "/vehicles/0", json.object().put("features", harder).finish())
+  if not api.get_json<Board>("/keys").out[0].should_recall { panic("Ann wasn't recalled") }
+}
+
 fn in_conditions(take path: Url) -> Url {
   for name in outing(0, 0).conditions { path = path.add_query_param("condition", name) }
   path
@@ -228,6 +268,7 @@ fn main() {
   check_escort_change(api)
   check_board(api)
   check_progress(api, student)
+  check_safeguards(api)
   check_uniform_fleet(api, student)
 
   // On Windows, :term is a kill.
