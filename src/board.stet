@@ -10,6 +10,7 @@ import ./clearance { Reason }
 import ./features
 import ./handovers { HandoverView, account }
 import ./holds
+import ./key_rules
 import ./outings
 import ./records { Handover, Outing }
 import ./standings
@@ -29,6 +30,9 @@ fn reasons_to_recall(
   now: Moment,
 ) -> List<Reason> {
   proved require ranking.variants == state.variants()
+  claim result.is_empty()
+    == (key_rules.clears(state, student.id, granted, now)
+      and if described is some(outing) { key_rules.clears(state, student.id, outing, now) })
 
   reasons = standings.reasons_against(state, ranking, student, granted, now)
   if reasons.is_empty() and described is some(outing) and outing != granted {

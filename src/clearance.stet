@@ -1,7 +1,7 @@
 // Decides what a student is cleared for, and explains each refusal.
 import json { Json }
 import ./difficulty { Combination, Difficulty, Level }
-import ./history { Check, Drive, History, is_backdated, longest_gap }
+import ./history { Check, Drive, History, is_backdated, longest_gap, make_good }
 import ./refusals
 
 pub type ReasonKind = not_passed | suspended | lapsed
@@ -32,6 +32,8 @@ pub fn Standing.new(take history: History) -> Standing {
 }
 
 pub fn is_made_good(failure: Check, passes: [Check]) -> Bool {
+  claim result == make_good(passes, failure)
+
   failed = failure.combination.difficulty
   passes.any(pass => is_later(pass, failure) and pass.combination.difficulty.covers(failed))
 }

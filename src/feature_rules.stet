@@ -11,6 +11,14 @@ pub spec fn exists(state: State, name: Text) -> Bool {
   }
 }
 
+pub spec fn describes(state: State, name: Text, subject: Subject) -> Bool {
+  any key: Text {
+    state.respects.row(key) is some(respect)
+      and respect.describes == subject
+      and any variant in respect.features { variant.name == name }
+  }
+}
+
 pub spec fn all_exist(state: State, names: [Text]) -> Bool {
   every name in names { exists(state, name) }
 }
@@ -75,7 +83,7 @@ pub spec fn is_met(state: State, respect: Respect) -> Bool {
   }
 }
 
-spec fn meets(subject: Subject, names: [Text], respect: Respect) -> Bool {
+pub spec fn meets(subject: Subject, names: [Text], respect: Respect) -> Bool {
   if respect.is_required and respect.describes == subject {
     any variant in respect.features { is_among(variant.name, names) }
   }

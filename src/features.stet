@@ -40,6 +40,12 @@ pub fn check_conditions(state: State, names: [Text]) {
 
 // Fails with 400 unless a vehicle or a route can be described by just these features.
 pub fn check_description(state: State, subject: Subject, names: [Text]) {
+  claim if succeeds {
+    all_exist(state, names) and every key: Text {
+      if state.respects.row(key) is some(respect) { feature_rules.meets(subject, names, respect) }
+    }
+  }
+
   check_list(state, subject, names)
   for (respect_name, respect) in state.respects.all().to_list() {
     if respect.is_required and respect.describes == subject and not is_given(respect, names) {
@@ -73,10 +79,20 @@ pub fn check_all_described(state: State, respect: Respect) {
 
 // The names of all the features that describe this subject.
 pub fn describing(state: State, subject: Subject) -> Set<Text> {
+  claim every name: Text {
+    result.has(name) == feature_rules.describes(state, name, subject)
+  }
+
+  respects = state.respects.all().values()
   var names = Set<Text>()
-  for respect in state.respects.all().values() {
-    if respect.describes != subject { continue }
-    for variant in respect.features { names.add(variant.name) }
+  for at, respect in respects {
+    invariant every name: Text {
+      names.has(name) == any done in respects[..at] {
+        done.describes == subject and any variant in done.features { variant.name == name }
+      }
+    }
+
+    if respect.describes == subject { names.extend(respect.features.map(variant => variant.name)) }
   }
 
   names

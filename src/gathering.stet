@@ -2,7 +2,7 @@
 // clears just what key_rules.stet says that those records do. None of this runs.
 import ./catalog { Ranking }
 import ./difficulty { Difficulty }
-import ./history { Check, Drive, History }
+import ./history { Check, Drive, History, make_good }
 import ./key_rules { counts_as, is_as_hard, is_drive }
 import ./records { KeyRequest, Outcome, Outing }
 import ./state { State }
@@ -118,9 +118,23 @@ proof fn suspends_the_same(
   claim history.suspends(wanted) == key_rules.suspends(state, student, outing)
 
   covers_the_same(state, ranking, wanted, outing)
-  prove every failure in history.failures {
+  made_good_the_same(history.passes, history.failures, state, ranking, student)
+}
+
+pub proof fn made_good_the_same(
+  passes: [Check],
+  failures: [Check],
+  state: State,
+  ranking: Ranking,
+  student: Text,
+) {
+  require ranking.variants == state.variants()
+  require are_checks_of(passes, :passed, state, ranking, student)
+  require are_checks_of(failures, :failed, state, ranking, student)
+
+  claim every failure in failures {
     if state.assessments.row((student, failure.id)) is some(saved) {
-      history.has_made_good(failure) == key_rules.has_made_good(state, student, failure.id, saved)
+      make_good(passes, failure) == key_rules.has_made_good(state, student, failure.id, saved)
     }
   } by {
     if state.assessments.row((student, failure.id)) is some(saved) {

@@ -12,6 +12,7 @@ import ./key_rules
 import ./records { Assessment }
 import ./standings
 import ./state { State }
+import ./suspension_rules
 
 // Fails with 409 if the replacement keeps two features, but not that one is harder than the other.
 pub fn check_ranking(current: Respect, replacement: Respect) {
@@ -67,12 +68,20 @@ pub fn EndsSuspension.response(self) -> Response {
   http.json(409, body.finish())
 }
 
-pub fn check_vehicle(state: State, manager: Manager, name: Str, vehicle: Vehicle) {
+pub fn check_vehicle(state: State, manager: Manager, name: Text, vehicle: Vehicle) {
+  claim if succeeds and state.vehicles.row(name) == vehicle {
+    suspension_rules.vehicle_keeps_suspensions(state, name)
+  }
+
   failures = state.assessments.all_with_key(it => it.failed_in, name).keys()
   check_failures(state, manager, failures, :vehicle, :road, vehicle.features)
 }
 
-pub fn check_route(state: State, manager: Manager, name: Str, route: Route) {
+pub fn check_route(state: State, manager: Manager, name: Text, route: Route) {
+  claim if succeeds and state.routes.row(name) == route {
+    suspension_rules.route_keeps_suspensions(state, name)
+  }
+
   failures = state.assessments.all_with_key(it => it.failed_on, name).keys()
   highest: Level = if route.ground is :yard { :yard } else { :road }
   check_failures(state, manager, failures, :route, highest, route.features)
@@ -88,15 +97,34 @@ fn check_failures(
   highest: Level,
   names: [Text],
 ) {
+  claim if succeeds {
+    suspension_rules.all_lived_up_to(state, failures, subject, highest, names)
+  }
+
   if failures.is_empty() { return }
 
   (ranking, relevant) = (state.ranking(), features.describing(state, subject))
   described = ranking.combination(highest, names).difficulty
   var checks = List<FailedCheck>(), open_by_student = Map<Text, List<Text>>()
-  for (student, id) in failures {
+  for at, (student, id) in failures {
+    invariant every known, ids in open_by_student {
+      every other: Text {
+        if state.assessments.row((known, other)) is some(saved)
+            and suspension_rules.is_open(state, (known, other), saved) {
+          ids.has(other)
+        }
+      }
+    }
+
+    invariant if checks.is_empty() {
+      suspension_rules.all_lived_up_to(state, failures[..at], subject, highest, names)
+    }
+
     outing = state.assessments.get((student, id))?.outing else panic("an index has only saved rows")
     recorded = outing.features_among(relevant)
-    if described.covers(ranking.combination(outing.level, recorded).difficulty) { continue }
+    failed = ranking.combination(outing.level, recorded).difficulty
+    proof ranking.covering_follows_the_lists(described, names, failed, recorded)
+    if described.covers(failed) { continue }
 
     open = open_by_student.get_or_insert_by(
       student,

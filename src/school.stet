@@ -13,6 +13,7 @@ import ./holds
 import ./outing_rules
 import ./safeguards { EndsSuspension }
 import ./state { database, State }
+import ./suspension_rules
 
 pub fn add_routes(edit router: http.Router<Text>) {
   router.read("GET /school", show_school)
@@ -144,6 +145,12 @@ fn save_vehicle(
   name: Name,
   sent: VehicleSent,
 ) -> Vehicle {
+  claim if succeeds
+      and not sent.is_intended
+      and state.vehicles.row(name) != (old state).vehicles.row(name) {
+    suspension_rules.vehicle_keeps_suspensions(state, name)
+  }
+
   vehicle = Vehicle { features: sent.features }
   features.check_description(state, :vehicle, vehicle.features)
   current = state.vehicles.get(name)
@@ -181,6 +188,12 @@ fn put_route(manager: Manager, request: Request, name: Str, sent: RouteSent) -> 
 }
 
 fn save_route(edit state: State, tx: Tx, manager: Manager, name: Name, sent: RouteSent) -> Route {
+  claim if succeeds
+      and not sent.is_intended
+      and state.routes.row(name) != (old state).routes.row(name) {
+    suspension_rules.route_keeps_suspensions(state, name)
+  }
+
   route = Route { ground: sent.ground, features: sent.features }
   features.check_description(state, :route, route.features)
   current = state.routes.get(name)

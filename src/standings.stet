@@ -7,6 +7,7 @@ import ./history { Check, Drive, History }
 import ./key_rules
 import ./records { Assessment, Outing }
 import ./state { State }
+import ./suspension_rules
 
 // Every reason to refuse the student the keys for this outing.
 pub fn reasons_against(
@@ -40,7 +41,15 @@ pub fn of(state: State, ranking: Ranking, student: Student, now: Moment) -> Stan
 
 // The ids of the student's failed checks that are neither void nor made good.
 pub fn open_failures(state: State, ranking: Ranking, student: Student) -> List<Text> {
+  proved require ranking.variants == state.variants()
+  claim every id: Text {
+    result.has(id)
+      == (state.assessments.row((student.id, id)) is some(saved)
+        and suspension_rules.is_open(state, (student.id, id), saved))
+  }
+
   (passes, failures) = checks_of(state, ranking, student)
+  proof gathering.made_good_the_same(passes, failures, state, ranking, student.id)
   failures.filter(failure => not clearance.is_made_good(failure, passes)).map(failure => failure.id)
 }
 
