@@ -1,5 +1,15 @@
 # Notes
 
+## Open questions
+- The ticket lets a truck be made easier once its failed check is made good. If that pass is then voided,
+  the check is open again but no longer suspends that truck, and nobody said that it's intended (rule 17).
+  Should such a void be refused too?
+- `ranking_lost` only compares the features that one PUT keeps. So a feature that isn't in use can be
+  dropped, and then added back unranked, with no `is_intended` (rule 16). Should dropping one need it?
+- As the ticket says, the board judges only the grant once the route is deleted, and leaves out conditions
+  that were added since. So neither a truck that's corrected after its route is deleted, nor a later failure
+  that names a new condition, recalls the student (rule 18). Is that wanted?
+
 ## Rules that must always hold
 These go by the school's present ranking and policy, and gaps by the machine's clock.
 

@@ -62,9 +62,9 @@ which ends their sessions, and an owner can also shut out another owner.
 | `PUT /people/:id/status` | manager | `is_active` |
 | `PUT /people/:id/password` | manager | `password` |
 | `GET /school` | student | The respects, vehicles, routes and policy |
-| `PUT`, `DELETE /respects/:name` | manager | `describes` (`vehicle`, `route` or `conditions`), `features`, easiest first, and optionally `is_required` |
-| `PUT`, `DELETE /vehicles/:name` | manager | `features`. Deleting one that's out gets 409 `vehicle_out` |
-| `PUT`, `DELETE /routes/:name` | manager | `ground` (`yard` or `public`), `features` |
+| `PUT`, `DELETE /respects/:name` | manager | `describes` (`vehicle`, `route` or `conditions`), `features`, easiest first, and optionally `is_required` and `is_intended` |
+| `PUT`, `DELETE /vehicles/:name` | manager | `features`, and optionally `is_intended`. Deleting one that's out gets 409 `vehicle_out` |
+| `PUT`, `DELETE /routes/:name` | manager | `ground` (`yard` or `public`), `features`, and optionally `is_intended` |
 | `PUT /policy` | manager | `max_gap_days` |
 | `POST /students/:id/assessments` | instructor | `vehicle`, `route`, `conditions`, `level` (`yard`, `escorted` or `road`), `outcome` (`passed` or `failed`), and optionally `taken_at` (RFC 3339), `is_old_record` and `was_as_described` |
 | `POST /students/:id/assessments/:id/void` | manager | `reason` |
@@ -81,7 +81,8 @@ which ends their sessions, and an owner can also shut out another owner.
 
 The last three take the conditions as `?condition=night&condition=wet`. A page has `items` and `next`,
 and takes `?from=NEXT&limit=50`. An error is `{"error":"code","message":"…"}`. Send an
-`Idempotency-Key` header to make a write safe to retry.
+`Idempotency-Key` header to make a write safe to retry. A repeat gets the first answer, or 409
+`already_done` if it has a password.
 
 A vehicle or a route that leaves a respect out counts as easier than all of its features, so require
 those that mustn't be forgotten. Leaving out a required one gets 400 `missing_respect`. Saving a respect
@@ -106,6 +107,27 @@ delete. Neither flag stands in for the other.
 | `lapsed` | Those in which the closest drive during the gap was too easy, or all if there was none | The latest pass that was hard enough |
 
 The level is named among the features when it's a cause.
+
+### Edits that have to be intended
+
+After any other error, a PUT gets the first of these 409s that applies, and saves nothing. The same PUT
+with `"is_intended":true` is saved. That flag is false by default, covers all three, and isn't stored.
+
+| Error | When | What the intended change does |
+|-|-|-|
+| `ranking_lost` | A respect keeps two features, and one stops being harder than the other, directly or through others. The message names one such pair | Old records go by the new ranking. A failure with the easier feature stops suspending the harder, and a pass with the harder stops clearing the easier |
+| `ends_suspension` | A vehicle or a route gets a new description, even after being deleted, that isn't at least as hard as one that a failed check recorded for it. A yard is easier than a public route. Checks that are void or made good don't count. The body's `checks` has the `student` and `assessment` of each | The check keeps the features that it recorded, so **it stops suspending the student from the very outing that they failed** |
+| `strands_passes` | A respect of conditions is added, or another is turned into one, while anyone has a pass that isn't void | **Nobody is cleared for anything until they pass again.** Nobody is recalled for it. Once an assessment names one of its features, the respect can't be deleted |
+
+If a check was failed in a truck, or on a route, that was wrongly described, put it right like this:
+
+1. A manager corrects the description, with `"is_intended":true`.
+2. An instructor records each of the `checks` again, with its `taken_at` and `"was_as_described":true`, and
+   `"is_old_record":true` if it's over 30 days old. It now has the right features. **Until then the student
+   may get those keys,** so do it at once.
+3. A manager voids each original.
+
+A pass that was recorded with the wrong description goes on counting for it, until it's put right the same way.
 
 ### Handovers
 
@@ -224,6 +246,9 @@ The school's description:
 - Keys that came back undriven leave a student cleared for just what they would be if they had never
   asked for them, and no return clears anyone for more than before.
 - A handover has to wait only when an open one holds something that it needs (src/holds.stet).
+- The board finds no reasons against a student just when they're cleared both for what was granted and for
+  the outing as it's described now (src/board.stet). Working out that second outing, and which reasons are
+  shown, are only tested.
 - When an escort is changed, the old handover is returned in the caller's name, and at that same moment
   one begins with the new escort, for the same student, vehicle and route (src/escorts.stet). That it has
   the same conditions, and that a refused change leaves the old one open, are only tested.
@@ -240,6 +265,24 @@ The school's description:
   (src/access.stet). That there's no other way to shut out an owner, and so that the school always has an
   active one, is only tested.
 
+### Proved of the PUTs that describe the school
+
+These are claims on the functions in src/school.stet that those routes save through. No other route saves
+a description today, but nothing proves that. Unless a PUT has `is_intended`:
+
+- Of two features that a respect keeps, one that was harder than the other by its `harder_than` lists still is.
+- A pass that isn't void, and had a feature in every respect of conditions, still has.
+- A new description of a vehicle or a route is at least as hard as what each failed check that names it
+  recorded, unless that check is void or made good. While that's true of both its vehicle and its route,
+  the student is refused them in the same conditions, except that one who failed alone may be cleared with
+  an escort (src/suspension_rules.stet).
+
+Whatever is intended, a respect's `is_required` changes only to what was sent.
+
+The checks behind `ranking_lost` and `strands_passes` refuse just what their table says. That
+`ends_suspension` refuses no more than it should, and what's in its `checks`, are only tested, and so are
+the pair that's named and the order of the errors.
+
 ### Checked on every write, but not proved
 
 Only managers describe the school and void assessments. Only staff record assessments, ask for keys, take
@@ -250,6 +293,8 @@ school stays within its quotas. A feature's `harder_than` lists only earlier fea
 
 - Valid requests are accepted, and the answers about keys, changes of escort, clearances, suggestions and
   the board agree with a plain model of two students (src/standings.tests).
+- While trucks and routes are redescribed, deleted and added again, `ends_suspension` and the board agree
+  with a second model, and nobody can repeat what they failed (src/redescriptions.tests).
 - What the board and the log show, including `should_recall`, and that keys which are out stop no failure,
   void or shutting out. The board's reasons come from the same proved function as a refusal's.
 - Of requests that race for a vehicle, a student, an escort or a return, just one succeeds.
