@@ -192,7 +192,6 @@ pub fn Ranking.is_as_hard(self, hard: Text, easy: Text) -> Bool {
 
   above = @features.get(hard) else return hard == easy
   below = @features.get(easy) else return false
-  proof @covering_follows_the_lists(above.difficulty, [hard], below.difficulty, [easy])
   above.difficulty.covers(below.difficulty)
 }
 

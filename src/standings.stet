@@ -93,6 +93,7 @@ fn drives_of(state: State, ranking: Ranking, student: Student) -> List<Drive> {
 
   var drives = List<Drive>()
   for row in state.key_requests.all().under(student.id) {
+    // Each drive so far is a saved one, and no saved one that has been read is missing.
     invariant every drive in drives { gathering.is_saved_drive(drive, state, ranking, student.id) }
     invariant every id: Text {
       if state.key_requests.row((student.id, id)) is some(saved)
