@@ -41,7 +41,8 @@ These go by the school's present ranking and policy, and gaps by the machine's c
 
 ## Other rules
 - A name is 1 to 40 lower-case letters, digits or hyphens. A PUT with any other gets 400, and a DELETE
-  404. A feature belongs to one respect, and can't be called yard, escorted or road.
+  404. A feature belongs to one respect, and can't be called yard, escorted or road. People's names
+  aren't limited like this, so two may look the same.
 - A feature is harder than those that it lists, and than all that they are harder than. Dropping a
   feature that isn't in use, or deleting its respect, takes its rankings with it and needs no `is_intended`.
 - A vehicle or a route has at most one feature in a respect. Leaving out one that isn't required counts
@@ -53,7 +54,8 @@ These go by the school's present ranking and policy, and gaps by the machine's c
 - A yard route is driven at the yard level. A public one needs escorted if an escort is named, and
   otherwise road. An escort is an active member of staff.
 - The level is part of a combination: a road pass also clears escorted and yard driving, and a failed
-  yard check also suspends the road, where the features are at least as hard.
+  yard check also suspends the road, where the features are at least as hard. So a failure in a yard
+  suspends nothing on a route that lacks one of that yard's features.
 - A failed check suspends even what was never passed, and doesn't wear off.
 - A later pass that's at least as hard as the failed check ends the suspension. That also brings back
   the harder clearances that the student had before, without retaking each.
@@ -103,9 +105,10 @@ These go by the school's present ranking and policy, and gaps by the machine's c
 - Accounts are never removed. An inactive person can't log in. An inactive student gets no keys, though
   their clearances are still listed.
 - A manager gives roles up to their own, and can shut out or reset the password of anyone below them,
-  which would also let them log in as that person.
+  which would also let them log in as that person. They can let back in someone whom an owner shut out.
 - An owner can also shut out another owner, and let them back in. Nobody can shut themselves out, or
-  reset an owner's password. If owners shut each other out at once, whoever is saved first wins.
+  reset an owner's password. If owners shut each other out at once, whoever is saved first wins. Shutting
+  someone out leaves the accounts that they added, even other owners.
 - The caller gives a suggestion's conditions, and only the restrictions in those are counted. No pass
   requires an earlier one, so a beginner may be sent straight to the hardest test.
 - A restriction is one vehicle on one route at one level. If suggestions tie, the lower level wins,

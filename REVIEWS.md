@@ -1,5 +1,7 @@
 # Reviews
 
+The owner has since settled everything in these two reviews. NOTES.md and README.md say what holds today.
+
 ## 2027-01-08, of 8a39a2e
 
 I found one small bug. I saw no wrong clearance, lost record, double hold, leak between students or panic.
