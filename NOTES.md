@@ -1,15 +1,5 @@
 # Notes
 
-## Open questions
-- The ticket lets a truck be made easier once its failed check is made good. If that pass is then voided,
-  the check is open again but no longer suspends that truck, and nobody said that it's intended (rule 17).
-  Should such a void be refused too?
-- `ranking_lost` only compares the features that one PUT keeps. So a feature that isn't in use can be
-  dropped, and then added back unranked, with no `is_intended` (rule 16). Should dropping one need it?
-- As the ticket says, the board judges only the grant once the route is deleted, and leaves out conditions
-  that were added since. So neither a truck that's corrected after its route is deleted, nor a later failure
-  that names a new condition, recalls the student (rule 18). Is that wanted?
-
 ## Rules that must always hold
 These go by the school's present ranking and policy, and gaps by the machine's clock.
 
@@ -34,10 +24,14 @@ These go by the school's present ranking and policy, and gaps by the machine's c
 14. A truck is never free between the two handovers of a change of escort, even when another request
     arrives at that moment or the service crashes. If the change isn't made, the old one stays open.
 15. The log shows who the escort was at each moment of an outing.
-16. No ranking between two features is lost unless a manager said that it's intended.
+16. Unless a manager said that it's intended, saving a respect loses no ranking between two features that
+    it keeps. A feature that's dropped takes its rankings with it, and can be added back without them.
 17. Unless a manager said that it's intended, redescribing a truck or a route never lets a student repeat
-    the very outing that they failed.
-18. The board recalls a student who isn't cleared for their truck and route, as granted or as described now.
+    the very outing of a failed check that's open at the time. One that has been made good isn't
+    protected, even if voiding the pass later reopens it.
+18. The board recalls a student who isn't cleared for their outing as it was granted or, so long as its
+    route exists, with its truck and its route as they're described now. Both go by the conditions of
+    the grant, so a failure that names a respect of conditions added since doesn't recall them.
 
 ## Other rules
 - A name is 1 to 40 lower-case letters, digits or hyphens. A PUT with any other gets 400, and a DELETE
