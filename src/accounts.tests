@@ -164,3 +164,13 @@ test "a retried write with a password is told that it's already done" {
     }
   })
 }
+
+test "a manager can let back in someone whom an owner shut out" {
+  with_server(() => {
+    owner = scenes.log_in("owner")
+    (max, ida) = (enroll(owner, "max", "manager"), enroll(owner, "ida", "instructor"))
+    expect set_active(owner, ida.id, false) == 204
+    expect set_active(max.client, ida.id, true) == 204
+    expect login_status("ida") == 200
+  })
+}

@@ -161,3 +161,13 @@ test "a student can't read the board or a log, take a vehicle or return even the
     expect out(ann) == ["rig ann fine"]
   })
 }
+
+test "a failure that names a condition which was added since the grant doesn't call anyone back" {
+  with_drivers((ann, _) => {
+    _ = ann.set_out("rig town day")
+    weather = scenes.two_step_respect(:conditions, "dry", "wet")
+    expect ann.owner.put("/respects/weather", scenes.intending(weather)).status() == 200
+    ann.assess("failed road rig town day dry")
+    expect out(ann) == ["rig ann fine"]
+  })
+}

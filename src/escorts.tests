@@ -310,3 +310,18 @@ test "whatever fails, a change is saved whole or not at all, and a retry saves i
     if replies[0].end is :status(201) { expect replies[0].body == retried.body and saved != before }
   })
 }
+
+test "a refused change has just a code, a message and the reasons" {
+  with_drivers((ann, _) => {
+    cat = ann.with_student("cat")
+    pass = cat.assess("passed escorted rig town day")
+    refused = change_escort(cat.ida.client, cat.set_out("rig town day", cat.ida.id), none)
+    expect refused.status() == 409
+    expect refused.body
+      == `{"error":"not_cleared",`
+        + `"message":"the student isn't cleared for the new handover",`
+        + `"reasons":[{"kind":"not_passed","features":["road"],"assessment":"`
+        + pass
+        + `"}]}`
+  })
+}

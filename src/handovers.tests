@@ -168,3 +168,21 @@ test "whatever fails, a truck goes out once, and an acknowledged handover or ret
     expect casts.sum(cast => owner.get(cast.path("key-requests")).int_at("items.size")) == 1
   })
 }
+
+test "a new vehicle carries on the log of an old one with its name, in pages of 1 to 200" {
+  with_drivers((ann, bob) => {
+    owner = ann.owner
+    anns = ann.set_out("rig town day")
+    expect scenes.return_keys(ann.ida.client, anns).status() == 200
+    expect owner.delete("/vehicles/rig").status() == 204
+    expect owner.put("/vehicles/rig", `{"features":["automatic","short"]}`).status() == 200
+    bobs = bob.set_out("rig town day")
+
+    log = owner.get("/vehicles/rig/handovers")
+    expect List.filled_by(log.int_at("items.size"), i => log.text_at("items.{i}.id"))
+      == [bobs, anns]
+    for (limit, status) in [(200, 200), (0, 400), (201, 400)] {
+      expect owner.get("/vehicles/rig/handovers?limit={limit}").status() == status
+    }
+  })
+}

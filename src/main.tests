@@ -176,3 +176,7 @@ test "no sequence of requests breaks a rule" (seed: request_search.Seed) {
     name => set_up_student(:one_condition, name),
   )
 }
+
+test "the health check needs no token" {
+  with_server(() => { expect scenarios.anonymous().get("/healthz").status() == 200 })
+}

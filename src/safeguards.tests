@@ -278,3 +278,65 @@ test "a respect's other errors come before stranded passes, whatever is intended
     expect refusal(owner.put("/respects/weather", intending(weather(), is_intended))) == over_quota
   })
 }
+
+test "a check that's reopened by a void doesn't suspend a truck that was made easier meanwhile" {
+  with_failure_in_ox((ann, _) => {
+    retest = ann.assess("passed road rig town day")
+    expect ann.owner.put("/vehicles/ox", manual_short).status() == 200
+    void(ann, retest)
+    expect ann.keys("rig town day") == "suspended: road manual long busy day"
+    expect ann.keys("ox town day") == "granted"
+  })
+}
+
+test "a feature that isn't in use can be dropped, and then added back unranked" {
+  with_drivers((Cast { owner, .. }, _) => {
+    steps: List<(Text, Text)> = [
+      ("short, long short, double long", "200"),
+      ("short, long short, double", "409 ranking_lost"),
+      ("short, long short", "200"),
+      ("short, long short, double", "200"),
+    ]
+    for (ranking, answer) in steps {
+      expect outcome(owner.put("/respects/trailer", trailers(ranking))) == answer
+    }
+  })
+}
+
+test "the same features in another order are a new description" {
+  with_drivers((ann, _) => {
+    (owner, cat) = (ann.owner, ann.with_student("cat"))
+    expect owner.put("/vehicles/ox", manual_long).status() == 200
+    late = scenes.assessment("passed road rig town day", Clock.now() - 1h)
+    expect owner.put("/vehicles/rig", manual_long).status() == 200
+    expect outcome(cat.ida.client.post(cat.path("assessments"), late)) == "201"
+    expect owner.put("/vehicles/rig", `{"features":["long","manual"]}`).status() == 200
+    expect outcome(cat.ida.client.post(cat.path("assessments"), late)) == "409 changed_since"
+
+    ann.assess("failed road ox town day")
+    expect owner.put("/vehicles/ox", intending(manual_short)).status() == 200
+    expect outcome(owner.put("/vehicles/ox", manual_short)) == "200"
+    expect outcome(owner.put("/vehicles/ox", `{"features":["short","manual"]}`))
+      == "409 ends_suspension"
+  })
+}
+
+test "a student who is shut out still has their failed checks and their clearances, but no keys" {
+  with_drivers((ann, _) => {
+    failure = ann.assess("failed road mule town day")
+    ann.set_active(ann.ann.id, false)
+    reply = ann.owner.put("/vehicles/mule", `{"features":["automatic","short"]}`)
+    expect reply.status() == 409
+    expect reply.body
+      == `{"error":"ends_suspension",`
+        + `"message":"a student could then repeat what they failed, without passing again",`
+        + `"checks":`
+        + naming_checks(ann, failure)
+        + "}"
+
+    expect ann.owner.get(ann.path("clearances?condition=day"))
+      .json_at("cleared")
+      .contains(`{"vehicle":"pup","route":"town","level":"road"}`)
+    expect outcome(ann.ask("pup town day")) == "409 inactive_student"
+  })
+}
