@@ -10,7 +10,7 @@ import ./features
 import ./outings
 import ./pages { Page, PageWanted }
 import ./records { Assessment, Outcome, Outing, Remark, Voiding }
-import ./rejections { naming }
+import ./rejections { rejection }
 import ./state { database, State }
 
 pub fn add_routes(edit router: http.Router<Text>) {
@@ -114,11 +114,11 @@ fn check_date(taken_at: Moment, now: Moment, is_old_record: Bool) {
 fn check_unchanged_since(state: State, outing: Outing, taken_at: Moment) {
   Outing { vehicle, route, .. } = outing
   if state.vehicles_changed.get(vehicle) is some(changed_at) and changed_at >= taken_at {
-    fail naming(409, "changed_since", `the vehicle "{name}" has changed since taken_at`, vehicle)
+    fail rejection(409, "changed_since", `the vehicle "{0}" has changed since taken_at`, [vehicle])
   }
 
   if state.routes_changed.get(route) is some(changed_at) and changed_at >= taken_at {
-    fail naming(409, "changed_since", `the route "{name}" has changed since taken_at`, route)
+    fail rejection(409, "changed_since", `the route "{0}" has changed since taken_at`, [route])
   }
 }
 

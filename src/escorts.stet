@@ -6,12 +6,12 @@ import server/http { Created, Reply, Request, Response, Staff }
 import server/saved_state { Tx }
 import server/verbs { Verbs }
 import ./access
-import ./clearance { Reason }
 import ./features
 import ./handover_rules
 import ./handovers
 import ./key_requests { KeysWanted }
 import ./records { Return }
+import ./rejections { rejection }
 import ./state { database, State }
 
 pub fn add_routes(edit router: http.Router<Text>) {
@@ -24,20 +24,13 @@ data EscortChange is Json { escort: Text??, was_driven: Bool }
 fn change(caller: Staff<Text>, request: Request, id: Str, wanted: EscortChange) -> Response {
   escort = error.check_field("escort", wanted.escort, "is needed")
   database.write(request, caller, (state, tx) => {
-    match hand_on(edit state, edit tx, caller, id, escort, wanted.was_driven) {
-      :refused(reasons) => refusal(reasons)
-      :changed(holder, new_id) => {
-        next =
-          state.handovers.get((holder, new_id)) else panic("a grant is saved with its handover")
-        Created(handovers.view(tx.members, holder, new_id, next)).respond()
-      }
-    }
+    (holder, new_id) = hand_on(edit state, edit tx, caller, id, escort, wanted.was_driven)
+    next = state.handovers.get((holder, new_id)) else panic("a grant is saved with its handover")
+    Created(handovers.view(tx.members, holder, new_id, next)).respond()
   })
 }
 
-type Decision = changed(holder: Text, new_id: Text) | refused(List<Reason>)
-
-// Unless the escort is changed, the caller has to discard the edits.
+// Returns the new handover's key. If this fails after the return, the store discards that too.
 fn hand_on(
   edit state: State,
   edit tx: Tx,
@@ -45,8 +38,9 @@ fn hand_on(
   id: Str,
   escort: Text?,
   was_driven: Bool,
-) -> Decision {
-  claim if succeeds and result is :changed(holder, new_id) {
+) -> (Text, Text) {
+  claim if succeeds {
+    (holder, new_id) = result
     state.handovers.row((holder, id)) is some(last)
       and last.returned == Return { at: tx.now, by: tx.user_id, was_driven }
       and state.handovers.row((holder, new_id)) is some(next)
@@ -70,18 +64,13 @@ fn hand_on(
   conditions = outing.features_among(features.describing(state, :conditions))
   wanted = KeysWanted { vehicle: current.vehicle, route: outing.route, conditions, escort }
   asked = key_requests.decide(state, tx, student, wanted)
-  if not asked.is_granted() { return :refused(asked.reasons) }
+  if not asked.is_granted() {
+    fail rejection(409, "not_cleared", "the student isn't cleared for the new handover", fields: [
+      ("reasons", json.encode(asked.reasons)),
+    ])
+  }
 
   new_id = tx.new_id()
   key_requests.save(edit state, student, new_id, asked)
-  :changed(student.id, new_id)
-}
-
-// The store saves nothing of a change that answers with a 4xx, so this undoes the return.
-fn refusal(reasons: List<Reason>) -> Response {
-  body = json.object()
-    .put("error", "not_cleared")
-    .put("message", "the student isn't cleared for the new handover")
-    .put("reasons", reasons)
-  http.json(409, body.finish())
+  (student.id, new_id)
 }

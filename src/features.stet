@@ -2,7 +2,7 @@
 import ./catalog { Name, Respect, Subject, Variant }
 import ./feature_rules { all_exist, is_needed }
 import ./outing_rules
-import ./rejections { naming }
+import ./rejections { rejection }
 import ./state { State }
 
 // Fails with 400 unless each name is a feature of this subject, in a respect of its own.
@@ -12,13 +12,13 @@ pub fn check_list(state: State, subject: Subject, names: [Text]) {
   var listed = Set<Text>()
   for name in names {
     (respect_name, respect) = state.respects.find(it => it.feature, name)
-      else fail naming(400, "unknown_feature", `there is no feature "{name}"`, name)
+      else fail rejection(400, "unknown_feature", `there is no feature "{0}"`, [name])
     if respect.describes != subject {
-      fail naming(400, "misplaced_feature", `"{name}" describes something else`, name)
+      fail rejection(400, "misplaced_feature", `"{0}" describes something else`, [name])
     }
 
     if not listed.add(respect_name) {
-      fail naming(400, "repeated_respect", `give only one feature for "{name}"`, respect_name)
+      fail rejection(400, "repeated_respect", `give only one feature for "{0}"`, [respect_name])
     }
   }
 }
@@ -33,7 +33,7 @@ pub fn check_conditions(state: State, names: [Text]) {
   check_list(state, :conditions, names)
   for (respect_name, respect) in state.respects.all().to_list() {
     if respect.describes is :conditions and not is_given(respect, names) {
-      fail naming(400, "missing_condition", `give a condition for "{name}"`, respect_name)
+      fail rejection(400, "missing_condition", `give a condition for "{0}"`, [respect_name])
     }
   }
 }
@@ -49,7 +49,7 @@ pub fn check_description(state: State, subject: Subject, names: [Text]) {
   check_list(state, subject, names)
   for (respect_name, respect) in state.respects.all().to_list() {
     if respect.is_required and respect.describes == subject and not is_given(respect, names) {
-      fail naming(400, "missing_respect", `give a feature for "{name}"`, respect_name)
+      fail rejection(400, "missing_respect", `give a feature for "{0}"`, [respect_name])
     }
   }
 }
@@ -64,13 +64,13 @@ pub fn check_all_described(state: State, respect: Respect) {
     :vehicle => for (name, vehicle) in state.vehicles.all().to_list() {
       if not is_given(respect, vehicle.features) {
         prove state.vehicles.row(name) == vehicle
-        fail naming(409, "not_described", `the vehicle "{name}" has none of these features`, name)
+        fail rejection(409, "not_described", `the vehicle "{0}" has none of these features`, [name])
       }
     }
     :route => for (name, route) in state.routes.all().to_list() {
       if not is_given(respect, route.features) {
         prove state.routes.row(name) == route
-        fail naming(409, "not_described", `the route "{name}" has none of these features`, name)
+        fail rejection(409, "not_described", `the route "{0}" has none of these features`, [name])
       }
     }
     :conditions => {}
@@ -113,7 +113,7 @@ pub fn check_replacement(state: State, current: Respect, replacement: Respect?) 
       and next.describes == current.describes
       and next.features.any(variant => variant.name == name)
     if not is_kept and is_in_use(state, name) {
-      fail naming(409, "feature_in_use", `the feature "{name}" is in use`, name)
+      fail rejection(409, "feature_in_use", `the feature "{0}" is in use`, [name])
     }
   }
 }

@@ -6,16 +6,17 @@ import ./feature_rules { all_exist, none_has_gone }
 import ./features
 import ./outing_rules
 import ./records { Outing }
-import ./rejections { naming }
+import ./rejections { rejection }
 import ./state { State }
 
 pub fn vehicle_named(state: State, name: Str) -> Vehicle {
   state.vehicles.get(name)
-    else fail naming(404, "unknown_vehicle", `there is no vehicle "{name}"`, name)
+    else fail rejection(404, "unknown_vehicle", `there is no vehicle "{0}"`, [name])
 }
 
 pub fn route_named(state: State, name: Str) -> Route {
-  state.routes.get(name) else fail naming(404, "unknown_route", `there is no route "{name}"`, name)
+  state.routes.get(name)
+    else fail rejection(404, "unknown_route", `there is no route "{0}"`, [name])
 }
 
 pub table level_needed(ground: Ground, has_escort: Bool) -> Level {

@@ -1,18 +1,39 @@
-// Errors whose message has a name in it, which goes to the caller and stays out of the log.
+// Errors with details. To add one, `fail rejection(…)`, which also discards any edits of the change
+// that it's in. An error with no details needs nothing from here, so use `error.conflict` and so
+// on.
 import error
 import json
 import server/http
 
-// `message` has a placeholder for the name, as in `there is no {name}`.
-pub fn naming(status: u16, code: Literal, message: Literal, name: Str) -> error.Error {
-  error.with_sentence(error.new(status, code: "{code}"), message, [("name", name)])
+// The `names` fill the message's placeholders, as in `there is no vehicle "{0}"`. The `fields` are
+// added to the body, and each is a name and its JSON. Both go to the caller and stay out of the
+// log.
+pub fn rejection(
+  status: u16,
+  code: Literal,
+  message: Literal,
+  names: [Str] = [],
+  fields: [(Text, Text)] = [],
+) -> error.Error {
+  values = List<(Text, Text)>.filled_by(names.size, at => ("{at}", names[at]))
+  var failure = error.with_sentence(error.new(status, code: "{code}"), message, values)
+  for (name, value) in fields {
+    failure = error.with_attachment(failure, name, copy value.bytes)
+  }
+
+  failure
 }
 
+// Makes the response to every failure, including the library's.
 pub fn respond(request: http.Request, failure: error.Error) -> http.Response {
   (sentence, values) = failure.sentence() else return http.coded_errors(request, failure)
   var message = sentence
   for (placeholder, value) in values { message = message.replace("\{{placeholder}}", value) }
 
-  body = json.object().put("error", failure.client_code()).put("message", message)
+  var body = json.object().put("error", failure.client_code()).put("message", message)
+  for (name, value) in failure.attachments() {
+    body = body.raw(name, value.utf8() else panic("a field is JSON"))
+  }
+
   http.json(failure.status, body.finish())
 }

@@ -2,7 +2,6 @@
 // make any of them, by saying that it's intended.
 import error
 import json { Json }
-import server/http { Response }
 import ./access { Manager }
 import ./catalog { Ranking, Respect, Route, Subject, Vehicle }
 import ./difficulty { Level }
@@ -10,6 +9,7 @@ import ./features
 import ./hardness
 import ./key_rules
 import ./records { Assessment }
+import ./rejections { rejection }
 import ./standings
 import ./state { State }
 import ./suspension_rules
@@ -23,11 +23,10 @@ pub fn check_ranking(current: Respect, replacement: Respect) {
   for hard in replacement.features {
     for easy in replacement.features {
       if before.is_as_hard(hard.name, easy.name) and not after.is_as_hard(hard.name, easy.name) {
-        fail error.with_sentence(
-          error.new(409, code: "ranking_lost"),
-          `"{hard}" would stop being harder than "{easy}"`,
-          [("hard", hard.name), ("easy", easy.name)],
-        )
+        fail rejection(409, "ranking_lost", `"{0}" would stop being harder than "{1}"`, [
+          hard.name,
+          easy.name,
+        ])
       }
     }
   }
@@ -55,18 +54,7 @@ pub fn check_passes(state: State, current: Respect?, replacement: Respect) {
   }
 }
 
-pub data FailedCheck is Json { student: Text, assessment: Text }
-
-// The checks that a new description would let their students repeat.
-pub data EndsSuspension { checks: List<FailedCheck> }
-
-pub fn EndsSuspension.response(self) -> Response {
-  body = json.object()
-    .put("error", "ends_suspension")
-    .put("message", "a student could then repeat what they failed, without passing again")
-    .put("checks", @checks)
-  http.json(409, body.finish())
-}
+data FailedCheck is Json { student: Text, assessment: Text }
 
 pub fn check_vehicle(state: State, manager: Manager, name: Text, vehicle: Vehicle) {
   claim if succeeds and state.vehicles.row(name) == vehicle {
@@ -133,5 +121,12 @@ fn check_failures(
     if open.has(id) { checks.push(FailedCheck { student, assessment: id }) }
   }
 
-  if not checks.is_empty() { fail EndsSuspension { checks } }
+  if not checks.is_empty() {
+    fail rejection(
+      409,
+      "ends_suspension",
+      "a student could then repeat what they failed, without passing again",
+      fields: [("checks", json.encode(checks))],
+    )
+  }
 }

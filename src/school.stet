@@ -11,7 +11,7 @@ import ./features
 import ./hardness
 import ./holds
 import ./outing_rules
-import ./safeguards { EndsSuspension }
+import ./safeguards
 import ./state { database, State }
 import ./suspension_rules
 
@@ -130,11 +130,7 @@ data VehicleSent is Json { features: List<Name>, is_intended: Bool = false }
 fn put_vehicle(manager: Manager, request: Request, name: Str, sent: VehicleSent) -> Response {
   checked = check_name(name)
   database.write(request, manager.caller, (state, tx) => {
-    vehicle = save_vehicle(edit state, tx, manager, checked, sent) catch EndsSuspension(refusal) {
-      return refusal.response()
-    }
-
-    http.json_of(200, vehicle)
+    http.json_of(200, save_vehicle(edit state, tx, manager, checked, sent))
   })
 }
 
@@ -179,11 +175,7 @@ data RouteSent is Json { ground: Ground, features: List<Name>, is_intended: Bool
 fn put_route(manager: Manager, request: Request, name: Str, sent: RouteSent) -> Response {
   checked = check_name(name)
   database.write(request, manager.caller, (state, tx) => {
-    route = save_route(edit state, tx, manager, checked, sent) catch EndsSuspension(refusal) {
-      return refusal.response()
-    }
-
-    http.json_of(200, route)
+    http.json_of(200, save_route(edit state, tx, manager, checked, sent))
   })
 }
 
