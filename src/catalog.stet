@@ -52,13 +52,19 @@ pub Respect is Json
 pub data Vehicle { features: List<Name> }
 pub Vehicle is Json
 
-pub type Ground = yard | public
+// The level at which each ground is driven, with an escort and without one.
+pub table Ground | with_escort: Level | alone: Level {
+  yard           | :yard              | :yard
+  public         | :escorted          | :road
+}
 
+pub fn Ground.level(self, has_escort: Bool) -> Level {
+  if has_escort { @with_escort } else { @alone }
+}
+
+// Lowest first.
 pub fn Ground.levels(self) -> List<Level> {
-  match self {
-    :yard => [:yard]
-    :public => [:escorted, :road]
-  }
+  if @with_escort == @alone { [@alone] } else { [@with_escort, @alone] }
 }
 
 pub data Route { ground: Ground, features: List<Name> }

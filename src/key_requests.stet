@@ -103,8 +103,7 @@ pub fn decide(state: State, tx: Tx, student: Student, wanted: KeysWanted) -> Key
 
   claim if succeeds and none_has_gone(state) { all_exist(state, result.outing.features) }
 
-  ground = outings.route_named(state, wanted.route).ground
-  level = outings.level_needed(ground, wanted.escort is not none)
+  level = outings.route_named(state, wanted.route).ground.level(wanted.escort is not none)
   outing = outings.describe(state, wanted.vehicle, wanted.route, level, wanted.conditions)
   reasons = standings.reasons_against(state, state.ranking(), student, outing, tx.now)
   KeyRequest { outing, escort: wanted.escort, asked_by: tx.user_id, at: tx.now, reasons }

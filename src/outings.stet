@@ -1,6 +1,6 @@
 // Turns the vehicle, route and conditions that a caller names into the features of an outing.
 import error
-import ./catalog { Ground, Name, Route, Vehicle }
+import ./catalog { Name, Route, Vehicle }
 import ./difficulty { Level }
 import ./feature_rules { all_exist, none_has_gone }
 import ./features
@@ -19,12 +19,6 @@ pub fn route_named(state: State, name: Str) -> Route {
     else fail rejection(404, "unknown_route", `there is no route "{0}"`, [name])
 }
 
-pub table level_needed(ground: Ground, has_escort: Bool) -> Level {
-  :yard   | _     => :yard
-  :public | true  => :escorted
-  :public | false => :road
-}
-
 pub fn features_of(vehicle: Vehicle, route: Route, conditions: [Name]) -> List<Name> {
   vehicle.features + route.features + conditions
 }
@@ -41,7 +35,7 @@ pub fn as_described_now(
   vehicle = state.vehicles.get(granted.vehicle) else panic("a vehicle that's out is never removed")
   Outing {
     ..granted,
-    level: level_needed(route.ground, has_escort),
+    level: route.ground.level(has_escort),
     features: features_of(vehicle, route, granted.features_among(all_conditions)),
   }
 }

@@ -71,8 +71,7 @@ pub fn check_route(state: State, manager: Manager, name: Text, route: Route) {
   }
 
   failures = state.assessments.all_with_key(it => it.failed_on, name).keys()
-  highest: Level = if route.ground is :yard { :yard } else { :road }
-  check_failures(state, manager, failures, :route, highest, route.features)
+  check_failures(state, manager, failures, :route, route.ground.alone, route.features)
 }
 
 // The subject is to have these features, and be driven at up to the `highest` level. Fails if

@@ -50,15 +50,11 @@ fn show_school(_: SignedIn<Text>, request: Request) -> School {
   })
 }
 
-// A PUT's path takes any text, since one that didn't fit its type would get 404.
+// A PUT's path takes any text, since one that didn't fit its type would get 404. `Name.of` doesn't
+// say what's wrong, but the JSON reader gives the type's own message.
 fn check_name(name: Str) -> Name {
-  error.check_field("name", Name.of(name), "must be 1 to 40 lower-case letters, digits or hyphens")
-}
-
-// The store would refuse this too, but only after the safeguards, whose errors have to come last.
-fn check_quotas(state: State) {
-  if not state.is_within_quotas() {
-    fail error.conflict("A school can have at most 32 respects, 200 vehicles and 100 routes.")
+  json.decode<Name>(json.quote(name)) catch e {
+    fail error.with_logged_field(error.bad_request(e.reason_as_sentence()), "name")
   }
 }
 
@@ -108,7 +104,7 @@ fn save_respect(edit state: State, name: Name, sent: RespectSent) -> Respect {
   if current is some(was) { features.check_replacement(state, was, respect) }
   features.check_all_described(state, respect)
   state.respects.put(name, respect)
-  check_quotas(state)
+  state.check_quotas()
   if not sent.is_intended {
     if current is some(was) { safeguards.check_ranking(was, respect) }
     safeguards.check_passes(state, current, respect)
@@ -154,7 +150,7 @@ fn save_vehicle(
 
   if current is not none { state.vehicles_changed.put(name, tx.now) }
   state.vehicles.put(name, vehicle)
-  check_quotas(state)
+  state.check_quotas()
   if not sent.is_intended { safeguards.check_vehicle(state, manager, name, vehicle) }
 
   vehicle
@@ -193,7 +189,7 @@ fn save_route(edit state: State, tx: Tx, manager: Manager, name: Name, sent: Rou
 
   if current is not none { state.routes_changed.put(name, tx.now) }
   state.routes.put(name, route)
-  check_quotas(state)
+  state.check_quotas()
   if not sent.is_intended { safeguards.check_route(state, manager, name, route) }
 
   route

@@ -200,8 +200,10 @@ test "a PUT with a bad name is told what a name must be" {
     ]
     for (kind, body) in bodies {
       for name in ["AB12-CDE", "Town", "a_b", "a%20b", "caf%C3%A9", "a".repeat(41)] {
-        expect refusal(owner.put("/{kind}/{name}", body))
+        reply = owner.put("/{kind}/{name}", body)
+        expect refusal(reply)
           == "400 bad_request: name: must be 1 to 40 lower-case letters, digits or hyphens"
+        expect reply.text_at("field") == "name"
         expect ida.client.put("/{kind}/{name}", body).status() == 403
         expect owner.delete("/{kind}/{name}").status() == 404
       }

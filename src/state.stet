@@ -1,4 +1,5 @@
 // The stored data, and the rules that every change to it has to follow.
+import error
 import server/saved_state { Tx }
 import server/store
 import ./catalog { Policy, Ranking, Respect, Route, Variant, Vehicle }
@@ -90,8 +91,23 @@ pub fn State.ranking(self) -> Ranking {
   Ranking(@respects.all().values())
 }
 
+const max_respects = 32
+const max_vehicles = 200
+const max_routes = 100
+
 pub fn State.is_within_quotas(self) -> Bool {
-  @respects.size() <= 32 and @vehicles.size() <= 200 and @routes.size() <= 100
+  @respects.size() <= max_respects
+    and @vehicles.size() <= max_vehicles
+    and @routes.size() <= max_routes
+}
+
+// The store would refuse this too, but only after the safeguards, whose errors have to come last.
+pub fn State.check_quotas(self) {
+  if not @is_within_quotas() {
+    fail error.conflict(
+      "A school can have at most {max_respects} respects, {max_vehicles} vehicles and {max_routes} routes."
+    )
+  }
 }
 
 pub const database = saved_state.Database<State>.new()
