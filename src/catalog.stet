@@ -70,6 +70,30 @@ pub fn Ground.levels(self) -> List<Level> {
 pub data Route { ground: Ground, features: List<Name> }
 pub Route is Json
 
+// A vehicle or a route, for the code that treats the two alike.
+pub type Description = vehicle(Vehicle) | route(Route)
+
+pub fn Description.subject(self) -> Subject {
+  match self {
+    :vehicle(_) => :vehicle
+    :route(_) => :route
+  }
+}
+
+pub fn Description.features(self) -> [Name] {
+  match self {
+    :vehicle(vehicle) => vehicle.features
+    :route(route) => route.features
+  }
+}
+
+pub fn Description.highest_level(self) -> Level {
+  match self {
+    :vehicle(_) => Ground.public.alone  // Any vehicle can be taken on a public route.
+    :route(route) => route.ground.alone
+  }
+}
+
 pub type GapDays = Int where 1 <= it <= 36_500
 
 pub data Policy { max_gap_days: GapDays }

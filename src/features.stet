@@ -60,20 +60,30 @@ pub fn check_all_described(state: State, respect: Respect) {
 
   if not respect.is_required { return }
 
-  match respect.describes {
-    :vehicle => for (name, vehicle) in state.vehicles.all().to_list() {
-      if not is_given(respect, vehicle.features) {
-        prove state.vehicles.row(name) == vehicle
-        fail rejection(409, "not_described", `the vehicle "{0}" has none of these features`, [name])
-      }
+  for (name, names) in descriptions_of(state, respect.describes) {
+    if not is_given(respect, names) {
+      fail rejection(409, "not_described", `the {0} "{1}" has none of these features`, [
+        respect.describes.name,
+        name,
+      ])
     }
-    :route => for (name, route) in state.routes.all().to_list() {
-      if not is_given(respect, route.features) {
-        prove state.routes.row(name) == route
-        fail rejection(409, "not_described", `the route "{0}" has none of these features`, [name])
-      }
+  }
+}
+
+// The name and the features of each vehicle, or of each route.
+fn descriptions_of(state: State, subject: Subject) -> List<(Text, List<Name>)> {
+  claim every (name, names) in result {
+    match subject {
+      :vehicle => state.vehicles.row(name)?.features == names
+      :route => state.routes.row(name)?.features == names
+      :conditions => false
     }
-    :conditions => {}
+  }
+
+  match subject {
+    :vehicle => state.vehicles.all().to_list().map(((name, vehicle)) => (name, vehicle.features))
+    :route => state.routes.all().to_list().map(((name, route)) => (name, route.features))
+    :conditions => []
   }
 }
 

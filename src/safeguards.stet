@@ -3,7 +3,7 @@
 import error
 import json { Json }
 import ./access { Manager }
-import ./catalog { Ranking, Respect, Route, Subject, Vehicle }
+import ./catalog { Description, Ranking, Respect, Subject }
 import ./difficulty { Level }
 import ./features
 import ./hardness
@@ -56,22 +56,29 @@ pub fn check_passes(state: State, current: Respect?, replacement: Respect) {
 
 data FailedCheck is Json { student: Text, assessment: Text }
 
-pub fn check_vehicle(state: State, manager: Manager, name: Text, vehicle: Vehicle) {
-  claim if succeeds and state.vehicles.row(name) == vehicle {
+// Fails with 409 if the description would let a student repeat a check that they failed with it.
+pub fn check_suspensions(state: State, manager: Manager, name: Text, description: Description) {
+  claim if succeeds and description is :vehicle(vehicle) and state.vehicles.row(name) == vehicle {
     suspension_rules.vehicle_keeps_suspensions(state, name)
   }
 
-  failures = state.assessments.all_with_key(it => it.failed_in, name).keys()
-  check_failures(state, manager, failures, :vehicle, :road, vehicle.features)
-}
-
-pub fn check_route(state: State, manager: Manager, name: Text, route: Route) {
-  claim if succeeds and state.routes.row(name) == route {
+  claim if succeeds and description is :route(route) and state.routes.row(name) == route {
     suspension_rules.route_keeps_suspensions(state, name)
   }
 
-  failures = state.assessments.all_with_key(it => it.failed_on, name).keys()
-  check_failures(state, manager, failures, :route, route.ground.alone, route.features)
+  failures = match description {
+    :vehicle(_) => state.assessments.all_with_key(it => it.failed_in, name).keys()
+    :route(_) => state.assessments.all_with_key(it => it.failed_on, name).keys()
+  }
+
+  check_failures(
+    state,
+    manager,
+    failures,
+    description.subject(),
+    description.highest_level(),
+    description.features(),
+  )
 }
 
 // The subject is to have these features, and be driven at up to the `highest` level. Fails if

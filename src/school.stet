@@ -3,9 +3,10 @@ import error
 import json { Json }
 import server/http { Request, Response, SignedIn }
 import server/saved_state { Tx }
+import server/store
 import server/verbs { Verbs }
 import ./access { Manager }
-import ./catalog { Ground, Name, Policy, Respect, Route, Subject, Variants, Vehicle }
+import ./catalog { Description, Ground, Name, Policy, Respect, Route, Subject, Variants, Vehicle }
 import ./feature_rules
 import ./features
 import ./hardness
@@ -104,6 +105,8 @@ fn save_respect(edit state: State, name: Name, sent: RespectSent) -> Respect {
   if current is some(was) { features.check_replacement(state, was, respect) }
   features.check_all_described(state, respect)
   state.respects.put(name, respect)
+
+  // These judge the school as it would be. If one fails, the store discards the edit above.
   state.check_quotas()
   if not sent.is_intended {
     if current is some(was) { safeguards.check_ranking(was, respect) }
@@ -124,36 +127,82 @@ fn delete_respect(manager: Manager, request: Request, name: Name) -> Response {
 data VehicleSent is Json { features: List<Name>, is_intended: Bool = false }
 
 fn put_vehicle(manager: Manager, request: Request, name: Str, sent: VehicleSent) -> Response {
+  vehicle = Vehicle { features: sent.features }
+  put_description(manager, request, name, :vehicle(vehicle), sent.is_intended)
+}
+
+data RouteSent is Json { ground: Ground, features: List<Name>, is_intended: Bool = false }
+
+fn put_route(manager: Manager, request: Request, name: Str, sent: RouteSent) -> Response {
+  route = Route { ground: sent.ground, features: sent.features }
+  put_description(manager, request, name, :route(route), sent.is_intended)
+}
+
+fn put_description(
+  manager: Manager,
+  request: Request,
+  name: Str,
+  description: Description,
+  is_intended: Bool,
+) -> Response {
   checked = check_name(name)
   database.write(request, manager.caller, (state, tx) => {
-    http.json_of(200, save_vehicle(edit state, tx, manager, checked, sent))
+    save_description(edit state, tx, manager, checked, description, is_intended)
+    match description {
+      :vehicle(vehicle) => http.json_of(200, vehicle)
+      :route(route) => http.json_of(200, route)
+    }
   })
 }
 
-fn save_vehicle(
+fn save_description(
   edit state: State,
   tx: Tx,
   manager: Manager,
   name: Name,
-  sent: VehicleSent,
-) -> Vehicle {
+  description: Description,
+  is_intended: Bool,
+) {
   claim if succeeds
-      and not sent.is_intended
+      and not is_intended
       and state.vehicles.row(name) != (old state).vehicles.row(name) {
     suspension_rules.vehicle_keeps_suspensions(state, name)
   }
 
-  vehicle = Vehicle { features: sent.features }
-  features.check_description(state, :vehicle, vehicle.features)
-  current = state.vehicles.get(name)
-  if current == vehicle { return vehicle }
+  claim if succeeds and not is_intended and state.routes.row(name) != (old state).routes.row(name) {
+    suspension_rules.route_keeps_suspensions(state, name)
+  }
 
-  if current is not none { state.vehicles_changed.put(name, tx.now) }
-  state.vehicles.put(name, vehicle)
+  features.check_description(state, description.subject(), description.features())
+  is_new = match description {
+    :vehicle(vehicle) =>
+      put_dated(edit state.vehicles, edit state.vehicles_changed, name, vehicle, tx.now)
+    :route(route) => put_dated(edit state.routes, edit state.routes_changed, name, route, tx.now)
+  }
+
+  if not is_new { return }
+
+  // These judge the school as it would be. If one fails, the store discards the edits above.
   state.check_quotas()
-  if not sent.is_intended { safeguards.check_vehicle(state, manager, name, vehicle) }
+  if not is_intended {
+    safeguards.check_suspensions(state, manager, name, description)
+  }
+}
 
-  vehicle
+// Returns false if that's already the row. The time is noted only if it replaces another.
+fn put_dated<T: store.Row + Equal + Copy + Owned>(
+  edit rows: store.Table<Text, T>,
+  edit changed: store.Table<Text, Moment>,
+  name: Name,
+  row: T,
+  now: Moment,
+) -> Bool {
+  current = rows.get(name)
+  if current == row { return false }
+
+  if current is not none { changed.put(name, now) }
+  rows.put(name, row)
+  true
 }
 
 fn delete_vehicle(manager: Manager, request: Request, name: Name) -> Response {
@@ -164,35 +213,6 @@ fn delete_vehicle(manager: Manager, request: Request, name: Name) -> Response {
     state.vehicles.remove(name)
     http.empty(204)
   })
-}
-
-data RouteSent is Json { ground: Ground, features: List<Name>, is_intended: Bool = false }
-
-fn put_route(manager: Manager, request: Request, name: Str, sent: RouteSent) -> Response {
-  checked = check_name(name)
-  database.write(request, manager.caller, (state, tx) => {
-    http.json_of(200, save_route(edit state, tx, manager, checked, sent))
-  })
-}
-
-fn save_route(edit state: State, tx: Tx, manager: Manager, name: Name, sent: RouteSent) -> Route {
-  claim if succeeds
-      and not sent.is_intended
-      and state.routes.row(name) != (old state).routes.row(name) {
-    suspension_rules.route_keeps_suspensions(state, name)
-  }
-
-  route = Route { ground: sent.ground, features: sent.features }
-  features.check_description(state, :route, route.features)
-  current = state.routes.get(name)
-  if current == route { return route }
-
-  if current is not none { state.routes_changed.put(name, tx.now) }
-  state.routes.put(name, route)
-  state.check_quotas()
-  if not sent.is_intended { safeguards.check_route(state, manager, name, route) }
-
-  route
 }
 
 fn delete_route(manager: Manager, request: Request, name: Name) -> Response {
