@@ -136,7 +136,7 @@ fn is_unused(state: State, name: Str) -> Bool {
     and state.routes.all().values().all(route => route.features.all(used => used != name))
 }
 
-pub fn records_are_noted(before: State, after: State) -> Bool {
+pub fn records_are_noted_for_good(before: State, after: State) -> Bool {
   after.assessments.all_new_values(
     before.assessments,
     assessment => assessment.outing.features,
@@ -146,6 +146,7 @@ pub fn records_are_noted(before: State, after: State) -> Bool {
       asked = now else return true
       not asked.is_granted() or are_recorded(after, asked.outing.features)
     })
+    and after.recorded_features.all_old_rows(before.recorded_features, _ => false)
 }
 
 pub fn recorded_ones_exist(before: State, after: State) -> Bool {

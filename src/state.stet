@@ -1,14 +1,16 @@
-// The stored data, and the rules that every change to it has to follow.
+// The stored data, and the list of rules that every change to it has to follow.
 import error
 import server/saved_state { Tx }
 import server/store
 import ./catalog { Policy, Ranking, Respect, Route, Variant, Vehicle }
+import ./date_rules
 import ./feature_rules
 import ./handover_rules
 import ./key_rules
 import ./outing_rules
+import ./permanence_rules
 import ./records { Assessment, Handover, KeyRequest }
-import ./roles { Role }
+import ./role_rules
 
 pub data RespectIndexes { feature: store.Index<Text> }
 
@@ -115,142 +117,69 @@ pub const database = saved_state.Database<State>.new()
 pub State is saved_state.Stored {
   keeps_members = true
 
+  // This lists the rules by how they're kept, and the *_rules.stet files have what each one tests.
+  // A guarded rule is tested on every write, and a proved one is shown to hold for every route.
+  // Keep each `proved require` here, since the prover can't follow one in a helper to the routes.
   fn rules(before: State, after: State, edit tx: Tx) {
-    // A new table won't compile until it's listed here.
+    // A new table won't compile until it's listed here, as a reminder to give it rules.
     State {
-      respects,
-      vehicles,
-      routes,
-      policy,
-      recorded_features,
-      vehicles_changed,
-      routes_changed,
-      assessments,
-      key_requests,
-      handovers,
+      respects: _,
+      vehicles: _,
+      routes: _,
+      policy: _,
+      recorded_features: _,
+      vehicles_changed: _,
+      routes_changed: _,
+      assessments: _,
+      key_requests: _,
+      handovers: _,
     } = after
 
-    // A proof doesn't know the caller's role, so the rules about roles are only guarded.
-    is_manager = tx.role >= Role.manager.rank
-    by_managers = respects.all_changes(before.respects, (_, _, _) => is_manager)
-      and vehicles.all_changes(before.vehicles, (_, _, _) => is_manager)
-      and routes.all_changes(before.routes, (_, _, _) => is_manager)
-      and (policy == before.policy or is_manager)
-    tx.guard_rule("only a manager describes the school", by_managers)
-
+    // Only guarded. A proof doesn't know the caller's role.
+    role_rules.guard_all(before, after, edit tx)
     tx.guard_rule("the school is within its quotas", after.is_within_quotas())
 
-    is_staff = tx.role >= Role.instructor.rank
-    signed = assessments.all_changes(
-      before.assessments,
-      ((student, _), was, now) => match (was, now) {
-        (none, some(added)) => is_staff and added.instructor == tx.user_id and student != tx.user_id
-        else => true
-      },
+    // Guarded and proved.
+    kept_only_voided = tx.keeps_rule(
+      "an assessment never changes, except to be voided once",
+      permanence_rules.assessments_are_only_voided(before, after),
     )
-
-    tx.guard_rule("only staff record assessments, in their own names", signed)
-
-    voided_by_manager = assessments.all_new_values(
-      before.assessments,
-      assessment => assessment.voided,
-      voided => {
-        voiding = voided else return true
-        is_manager and voiding.manager == tx.user_id
-      },
-    )
-    tx.guard_rule("only a manager voids an assessment, in their own name", voided_by_manager)
-
-    asked_by_staff = key_requests.all_new_values(
-      before.key_requests,
-      asked => asked.asked_by,
-      asker => is_staff and asker == tx.user_id,
-    )
-    tx.guard_rule("only staff ask for keys, in their own names", asked_by_staff)
-
-    handled_by_staff = handovers.all_changes(before.handovers, ((holder, _), _, now) => {
-      handover = now else return true
-      is_staff and match handover.returned {
-        some(returned) => returned.by == tx.user_id
-        none => handover.outing is not none or holder == tx.user_id
-      }
-    })
-
-    tx.guard_rule("only staff take vehicles and return keys, in their own names", handled_by_staff)
-
-    only_voided = assessments.all_changes(before.assessments, (_, was, now) => match (was, now) {
-      (none, _) => true
-      (some(_), none) => false
-      (some(original), some(edited)) => original == Assessment { ..edited, voided: none }
-    })
-
-    kept_only_voided =
-      tx.keeps_rule("an assessment never changes, except to be voided once", only_voided)
     proved require kept_only_voided
 
-    only_added = key_requests.all_old_rows(before.key_requests, _ => false)
-    kept_only_added = tx.keeps_rule("an answer never changes", only_added)
+    kept_only_added = tx.keeps_rule(
+      "an answer never changes",
+      permanence_rules.answers_are_only_added(before, after),
+    )
     proved require kept_only_added
 
-    only_returned = handovers.all_changes(before.handovers, (_, was, now) => match (was, now) {
-      (_, none) => false
-      (none, some(added)) => added.returned is none
-      (some(original), some(edited)) => original == Handover { ..edited, returned: none }
-    })
-
-    kept_only_returned =
-      tx.keeps_rule("a handover never changes, except to be returned once", only_returned)
+    kept_only_returned = tx.keeps_rule(
+      "a handover never changes, except to be returned once",
+      permanence_rules.handovers_are_only_returned(before, after),
+    )
     proved require kept_only_returned
 
-    handled_now = handovers.all_changes(before.handovers, (_, _, now) => {
-      handover = now else return true
-      (handover.returned?.at else handover.at) == tx.now
-    })
-
-    kept_handled_now = tx.keeps_rule("a handover or a return is dated now", handled_now)
+    kept_handled_now = tx.keeps_rule(
+      "a handover or a return is dated now",
+      date_rules.handovers_are_dated(before, after, tx.now),
+    )
     proved require kept_handled_now
-
-    // A false date would hide a gap, or let a pass make good a failure that came after it.
-    asked_now =
-      key_requests.all_new_values(before.key_requests, asked => asked.at, at => at == tx.now)
-    recorded_now = assessments.all_changes(before.assessments, (_, was, now) => match (was, now) {
-      (none, some(added)) => added.recorded_at == tx.now and added.taken_at <= tx.now
-      else => true
-    })
 
     kept_truly_dated = tx.keeps_rule(
       "a record is dated now, and an assessment was taken no later",
-      asked_now and recorded_now,
+      date_rules.records_are_dated(before, after, tx.now),
     )
     proved require kept_truly_dated
 
-    // A failure with a mistyped year would fall before the student's passes, and suspend nothing.
-    start_of_1900 = Moment.from_seconds(-2_208_988_800)
-    plausibly_dated = assessments.all_changes(
-      before.assessments,
-      (_, was, now) => match (was, now) {
-        (none, some(added)) => added.taken_at >= start_of_1900
-          and (added.taken_at >= tx.now - 720h or added.is_old_record)
-        else => true
-      },
-    )
-
     kept_plausibly_dated = tx.keeps_rule(
       "a new assessment is from the last 30 days, or is an old record from 1900 or later",
-      plausibly_dated,
+      date_rules.assessments_are_plausible(before, after, tx.now),
     )
     proved require kept_plausibly_dated
 
-    // Otherwise a late record could be credited with features that came after the assessment.
-    changes_dated = vehicles.all_changes(
-      before.vehicles,
-      (name, was, now) => was is none or was == now or vehicles_changed.get(name) == tx.now,
+    kept_changes_dated = tx.keeps_rule(
+      "a change to a vehicle or a route is dated",
+      date_rules.changes_are_dated(before, after, tx.now),
     )
-      and routes.all_changes(
-        before.routes,
-        (name, was, now) => was is none or was == now or routes_changed.get(name) == tx.now,
-      )
-    kept_changes_dated = tx.keeps_rule("a change to a vehicle or a route is dated", changes_dated)
     proved require kept_changes_dated
 
     kept_known = tx.keeps_rule(
@@ -265,16 +194,17 @@ pub State is saved_state.Stored {
     )
     proved require kept_in_use
 
-    for_good = feature_rules.records_are_noted(before, after)
-      and recorded_features.all_old_rows(before.recorded_features, _ => false)
-    kept_for_good =
-      tx.keeps_rule("the features of an assessment or a drive are recorded for good", for_good)
+    kept_for_good = tx.keeps_rule(
+      "the features of an assessment or a drive are recorded for good",
+      feature_rules.records_are_noted_for_good(before, after),
+    )
     proved require kept_for_good
 
+    // Guarded, and proved below of a school that has lost no feature.
     recorded_exist = feature_rules.recorded_ones_exist(before, after)
     tx.guard_rule("only a feature that exists is recorded", recorded_exist)
 
-    // These never run. Only the tests that break a rule on purpose skip their proofs.
+    // Only proved, so these never run. Just the tests that break a rule on purpose skip them.
     if not tx.skips_proof {
       proved require key_rules.answers_rightly(before, after)
       proved require handover_rules.match_grants(before, after)

@@ -3,6 +3,7 @@
 import time
 import ./catalog { FeatureName, Name, Subject }
 import ./records { Outcome, Outing, Remark, Return, Voiding }
+import ./roles { Role }
 
 // Returns whether the rules let someone in this role make this edit to a small school.
 fn is_allowed(role: Role, make_edit: fn(edit State)) -> Bool {
