@@ -1,7 +1,7 @@
 // server/two_worlds would suit this, but it tries every word of a scene in every input at once, and
 // doesn't finish on a route that has three in its path. So add each new GET route to `pages`.
 import server/scenarios { Reply, TestClient, anonymous, move_clock }
-import ./scenes { Cast, enroll, with_school }
+import ./scenes { Cast, with_school }
 
 with scenarios
 
@@ -67,7 +67,7 @@ test "no reply to one student depends on another's records" {
   (is_first, has_records) = (each(true, false), each(true, false))
   with_school(for_ann => {
     // The reader's rows may be stored before the other student's, or after them.
-    for_bo = Cast { ..for_ann, ann: enroll(for_ann.owner, "bo", "student") }
+    for_bo = for_ann.with_student("bo")
     (reader, other) = if is_first { (for_ann, for_bo) } else { (for_bo, for_ann) }
     first_pass = other.assess("passed road mule town day")
     other.assess("passed yard pup cones day")
@@ -89,7 +89,7 @@ test "no reply to one student depends on another's records" {
 
     // Each secret is made just before the reader's pass lapses, and the replies are read just
     // after.
-    clients = [other.ann.client, reader.ann.client, anonymous()]
+    clients = [other.student.client, reader.student.client, anonymous()]
     for secret in Secret.all {
       move_clock(2h)
       before =

@@ -10,7 +10,7 @@ test "an assessment keeps the features that it was taken with" {
     expect cast.owner.put("/vehicles/pup", `{"features":["manual","long"]}`).status() == 200
     expect cast.owner.delete("/respects/light").text_at("error") == "feature_in_use"
 
-    listed = cast.ann.client.get(cast.path("assessments"))
+    listed = cast.student.client.get(cast.path("assessments"))
     expect listed.json_at("items.0.outing.features") == `["automatic","short","quiet","day"]`
     expect listed.text_at("items.0.instructor") == cast.ida.id
   })
@@ -41,7 +41,7 @@ test "a failed check with a mistyped year is refused, so that it's sent again an
     refusal = cast.ida.client.post(cast.path("assessments"), mistyped)
     expect refusal.status() == 400 and refusal.text_at("error") == "too_long_ago"
     expect refusal.text_at("message").contains(`"is_old_record":true`)
-    expect cast.ann.client.get(cast.path("assessments")).int_at("items.size") == 1
+    expect cast.student.client.get(cast.path("assessments")).int_at("items.size") == 1
 
     cast.assess("failed road rig town day", Clock.now() - 1h)
     expect cast.keys("rig town day") == "suspended: road manual long busy day"
@@ -67,7 +67,7 @@ test "a date that RFC 3339 can't give in UTC is refused" {
 
 test "a pass from over 30 days ago needs the instructor's word that it's an old record" {
   with_school(cast => {
-    bob = Cast { ..cast, ann: enroll(cast.owner, "bob", "student") }
+    bob = cast.with_student("bob")
     expect bob.record(assessment("passed road rig town day", Clock.now() - 719h)) == "201"
 
     old_pass = assessment("passed road rig town day", Clock.now() - 721h)
@@ -101,7 +101,7 @@ test "even an old record is from 1900 or later, and not from the future" {
     expect cast.record(as_old_record(pass_dated("{Clock.now() + day}"))) == "400 in_the_future"
     expect cast.record(as_old_record(pass_dated("1900-01-01T00:00:00Z"))) == "201"
 
-    listed = cast.ann.client.get(cast.path("assessments"))
+    listed = cast.student.client.get(cast.path("assessments"))
     expect listed.int_at("items.size") == 1
     expect listed.text_at("items.0.taken_at") == "1900-01-01T00:00:00.000Z"
   })
@@ -151,7 +151,7 @@ test "a failure can be recorded as it happens, even if the clock was set back si
 test "only students are assessed, and they neither record assessments nor see each other's" {
   with_school(cast => {
     body = assessment("passed road rig town night")
-    expect cast.ann.client.post(cast.path("assessments"), body).status() == 403
+    expect cast.student.client.post(cast.path("assessments"), body).status() == 403
     expect cast.ida.client.post("/students/{cast.ida.id}/assessments", body).status() == 404
     expect enroll(cast.owner, "bo", "student").client.get(cast.path("assessments")).status() == 404
   })
@@ -166,7 +166,7 @@ test "a manager voids a mistake once, and it stays on the record" {
       simulate(only: [], () => tasks.map_index(2, _ => cast.owner.post(path, body).status()))
     expect statuses.sorted() == [200, 409]
 
-    listed = cast.ann.client.get(cast.path("assessments"))
+    listed = cast.student.client.get(cast.path("assessments"))
     expect listed.text_at("items.0.voided.reason") == "wrong student"
   })
 }

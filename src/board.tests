@@ -46,7 +46,7 @@ test "a failure or being shut out calls a student back, and only a return frees 
     _ = ann.owner.post(ann.path("assessments/{failure}/void"), `{"reason":"slip"}`)
     expect out(ann) == ["rig ann fine"]
 
-    ann.set_active(ann.ann.id, false)
+    ann.set_active(ann.student.id, false)
     expect out(ann) == ["rig ann recall"]
     expect outcome(bob.ask("rig town day")) == "409 vehicle_out"
     expect outcome(return_keys(ann.ida.client, id)) == "200"
@@ -153,7 +153,7 @@ test "keys that stay out for longer than the longest gap are called back" {
 
 test "a student can't read the board or a log, take a vehicle or return even their own keys" {
   with_drivers((ann, _) => {
-    (id, student) = (ann.ask("rig town day").text_at("id"), ann.ann.client)
+    (id, student) = (ann.ask("rig town day").text_at("id"), ann.student.client)
     expect student.get("/keys").status() == 403
     expect student.get("/vehicles/rig/handovers").status() == 403
     expect take_vehicle(student, "pup").status() == 403

@@ -22,7 +22,7 @@ test "a new escort gets a new handover at the moment of the return, and the old 
     first = ann.ask("rig town day", ida.id)
     changed = change_escort(ivo.client, first.text_at("id"), ivo.id)
     expect changed.status() == 201 and changed.text_at("id") != first.text_at("id")
-    expect changed.text_at("holder") == ann.ann.id and changed.text_at("escort") == ivo.id
+    expect changed.text_at("holder") == ann.student.id and changed.text_at("escort") == ivo.id
     expect changed.text_at("outing.level") == "escorted" and changed.json_at("returned") == "null"
     expect changed.json_at("outing") == first.json_at("outing")
 
@@ -49,7 +49,7 @@ test "a student carries on alone at the road level, and has both requests even a
     expect changed.text_at("outing.level") == "road"
     expect changed.json_at("outing.features") == `["manual","long","busy","day"]`
 
-    listed = ann.ann.client.get(ann.path("key-requests"))
+    listed = ann.student.client.get(ann.path("key-requests"))
     expect listed.int_at("items.size") == 2
       and listed.text_at("items.0.id") == changed.text_at("id")
     expect listed.text_at("items.0.asked_by") == ivo.id
@@ -60,7 +60,7 @@ test "a student carries on alone at the road level, and has both requests even a
 
     kill()
     start([])
-    expect ann.ann.client.get(ann.path("key-requests")).body == listed.body
+    expect ann.student.client.get(ann.path("key-requests")).body == listed.body
   })
 }
 
@@ -72,7 +72,7 @@ test "an escort joins a student who was alone, and then only the new handover ca
     expect changed.status() == 201 and changed.text_at("outing.level") == "escorted"
     expect rig_log(ann).json_at("items.1.returned.was_driven") == "false"
 
-    for escort in [none, some(ivo.id), some(ann.ann.id)] {
+    for escort in [none, some(ivo.id), some(ann.student.id)] {
       expect outcome(change_escort(ivo.client, id, escort)) == "409 already_returned"
     }
 
@@ -103,11 +103,11 @@ test "a change that isn't made leaves the old handover open as it was" {
       expect ivo.client.post("/handovers/{id}/change-escort", body).status() == 400
     }
 
-    expect change_escort(ann.ann.client, id, ivo.id).status() == 403
+    expect change_escort(ann.student.client, id, ivo.id).status() == 403
     for is_route_deleted in [false, true] {
       if is_route_deleted { expect ann.owner.delete("/routes/town").status() == 204 }
       expect outcome(change_escort(ivo.client, id, ann.ida.id)) == "409 same_escort"
-      for escort in [bob.ann.id, ann.ann.id, "", "x".repeat(60_000)] {
+      for escort in [bob.student.id, ann.student.id, "", "x".repeat(60_000)] {
         expect outcome(change_escort(ivo.client, id, escort)) == "400 bad_escort"
       }
     }
@@ -120,7 +120,7 @@ test "a change that isn't made leaves the old handover open as it was" {
 test "a member of staff's handover has no escort to change" {
   with_ivo((ann, _, ivo) => {
     id = scenes.take_vehicle(ann.ida.client, "mule", "brakes").text_at("id")
-    for escort in [some(ivo.id), none, some(ann.ann.id)] {
+    for escort in [some(ivo.id), none, some(ann.student.id)] {
       expect outcome(change_escort(ivo.client, id, escort)) == "409 no_student"
     }
 
@@ -204,12 +204,12 @@ test "an escort who is out can't take over, and a student who has left gets no n
     desk = ivo.client.with_header("idempotency-key", "shift")
     expect outcome(change_escort(desk, id, ivo.id)) == "409 escort_out"
 
-    ann.set_active(ann.ann.id, false)
-    expect outcome(change_escort(ivo.client, id, bob.ann.id)) == "400 bad_escort"
+    ann.set_active(ann.student.id, false)
+    expect outcome(change_escort(ivo.client, id, bob.student.id)) == "400 bad_escort"
     expect outcome(change_escort(ivo.client, id, none)) == "409 inactive_student"
     expect records_of(ann) == before
 
-    ann.set_active(ann.ann.id, true)
+    ann.set_active(ann.student.id, true)
     expect outcome(change_escort(ivo.client, bobs, none)) == "201"
     expect outcome(change_escort(desk, id, ivo.id)) == "201"
   })

@@ -16,7 +16,7 @@ test "keys need one pass that is as hard in the vehicle, the route and the condi
     expect cast.keys("rig cones day") == "not_passed: long"
     expect cast.keys("pup town night") == "not_passed: road busy night"
 
-    listed = cast.ann.client.get(cast.path("key-requests"))
+    listed = cast.student.client.get(cast.path("key-requests"))
     expect listed.int_at("items.size") == 4 and listed.text_at("items.0.outing.route") == "town"
   })
 }
@@ -30,8 +30,8 @@ test "an escorted clearance needs an escort who is on the staff" {
     expect cast.keys("rig cones day") == "granted"
 
     _ = cast.owner.put("/people/{eve.id}/status", `{"is_active":false}`)
-    for id in [eve.id, cast.ann.id, ""] { expect cast.keys("rig town day", id) == "bad_escort" }
-    _ = cast.owner.put("/people/{cast.ann.id}/status", `{"is_active":false}`)
+    for id in [eve.id, cast.student.id, ""] { expect cast.keys("rig town day", id) == "bad_escort" }
+    _ = cast.owner.put("/people/{cast.student.id}/status", `{"is_active":false}`)
     expect cast.keys("rig cones day") == "inactive_student"
   })
 }
@@ -185,7 +185,7 @@ test "a grant holds its vehicle and its student, and clearance is decided first"
     expect granted.json_at("returned") == "null" and not granted.contains("escort")
 
     expect outcome(bob.ask("rig town day")) == "409 vehicle_out"
-    expect bob.ann.client.get(bob.path("key-requests")).int_at("items.size") == 0
+    expect bob.student.client.get(bob.path("key-requests")).int_at("items.size") == 0
     expect bob.owner.get(bob.path("clearances?condition=day")).body == clearances.body
     expect clearances.json_at("cleared").contains(`{"vehicle":"rig","route":"town","level":"road"}`)
 
@@ -209,14 +209,14 @@ test "a return frees a student's keys once, and a retry of the request takes not
     granted = desk.post(ann.path("key-requests"), scenes.keys_wanted("rig town day"))
     id = granted.text_at("id")
     expect ida.post("/handovers/{id}/return", `{}`).status() == 400
-    expect ann.ann.client.get(ann.path("key-requests")).json_at("items.0") == granted.body
+    expect ann.student.client.get(ann.path("key-requests")).json_at("items.0") == granted.body
 
     returned = return_keys(ida, id)
     expect returned.status() == 200 and returned.text_at("holder_name") == "ann"
-    expect returned.text_at("holder") == ann.ann.id and returned.json_at("purpose") == "null"
+    expect returned.text_at("holder") == ann.student.id and returned.json_at("purpose") == "null"
     for field in ["id", "at", "outing"] { expect returned.json_at(field) == granted.json_at(field) }
 
-    listed = ann.ann.client.get(ann.path("key-requests"))
+    listed = ann.student.client.get(ann.path("key-requests"))
     expect listed.json_at("items.0.is_out") == "false"
     expect listed.text_at("items.0.returned.by") == ann.ida.id
 
@@ -282,13 +282,13 @@ test "keys that come back undriven keep no clearance alive" {
     wait(10s)
     road = eve.path("clearances/rig/town?condition=day")
     next = eve.path("next-assessment?condition=day")
-    expect eve.ann.client.get(road).json_at("levels.1.is_cleared") == "true"
-    expect eve.ann.client.get(next).json_at("assessment") == "null"
+    expect eve.student.client.get(road).json_at("levels.1.is_cleared") == "true"
+    expect eve.student.client.get(next).json_at("assessment") == "null"
 
     expect return_keys(eve.ida.client, granted.text_at("id"), was_driven: false).status() == 200
     expect eve.keys("rig town day") == "lapsed: road manual long busy day"
-    expect eve.ann.client.get(road).json_at("levels.1.is_cleared") == "false"
-    expect eve.ann.client.get(next).int_at("lifts.size") == 3
+    expect eve.student.client.get(road).json_at("levels.1.is_cleared") == "false"
+    expect eve.student.client.get(next).int_at("lifts.size") == 3
     expect dan.keys("rig town day") == "granted"
   })
 }

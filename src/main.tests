@@ -90,7 +90,7 @@ fn set_up_student(school: School, name: Str) -> Customer {
   same = json.object().put("old_password", "{name} password").put("password", "{name} password")
   expect student.client.put("/me/password", same.finish()).status() == 200  // This logs them out.
 
-  cast = Cast { owner, ida, ann: scenes.Person { ..student, client: log_in(name) } }
+  cast = Cast { owner, ida, student: scenes.Person { ..student, client: log_in(name) } }
   extend_school(owner)
   cast.assess("passed road mule town {school.conditions}")
   cast.assess("passed escorted rig town {school.conditions}")
@@ -111,7 +111,7 @@ fn set_up_student(school: School, name: Str) -> Customer {
   escorted = scenes.change_escort(instructor, alone, ida.id).text_at("id")
   expect scenes.return_keys(instructor, escorted).status() == 200
   for page in ["clearances", "clearances/rig/town", "next-assessment"] {
-    expect cast.ann.client.get(cast.path("{page}?{school.query}")).status() == 200
+    expect cast.student.client.get(cast.path("{page}?{school.query}")).status() == 200
   }
 
   repair = scenes.take_vehicle(instructor, "barge", "{name} dented it").text_at("id")
@@ -125,7 +125,7 @@ fn set_up_student(school: School, name: Str) -> Customer {
 
   spare = log_in(name)
   Customer {
-    people: [cast.ann.client],
+    people: [cast.student.client],
     staff: [owner, instructor],
     staff_only: [
       "/people/*",

@@ -11,20 +11,21 @@ fn listed(reply: Reply, field: Str) -> List<Text> {
 test "a student sees what they're cleared for in the conditions that they give" {
   with_school(cast => {
     cast.assess("passed escorted mule town day")
-    by_day = cast.ann.client.get(cast.path("clearances?condition=day"))
+    by_day = cast.student.client.get(cast.path("clearances?condition=day"))
     expect listed(by_day, "cleared")
       == ["yard mule cones", "escorted mule town", "yard pup cones", "escorted pup town"]
     expect by_day.int_at("restricted.size") == 8
 
-    expect cast.ann.client.get(cast.path("clearances?condition=night")).int_at("cleared.size") == 0
-    expect cast.ann.client.get(cast.path("clearances")).text_at("error") == "missing_condition"
+    expect cast.student.client.get(cast.path("clearances?condition=night")).int_at("cleared.size")
+      == 0
+    expect cast.student.client.get(cast.path("clearances")).text_at("error") == "missing_condition"
   })
 }
 
 test "a restriction is explained, and looking doesn't count as a drive" {
   with_school(cast => {
     pass = cast.add_old_record("passed road pup town day", Clock.now() - 24h * 91)
-    reply = cast.ann.client.get(cast.path("clearances/pup/town?condition=day"))
+    reply = cast.student.client.get(cast.path("clearances/pup/town?condition=day"))
     lapse = Reason {
       kind: :lapsed,
       features: ["road", "automatic", "short", "busy", "day"],
@@ -35,7 +36,7 @@ test "a restriction is explained, and looking doesn't count as a drive" {
       Verdict { level: :escorted, is_cleared: true, reasons: [] },
       Verdict { level: :road, is_cleared: false, reasons: [lapse] },
     ]
-    expect cast.ann.client.get(cast.path("key-requests")).int_at("items.size") == 0
+    expect cast.student.client.get(cast.path("key-requests")).int_at("items.size") == 0
   })
 }
 
@@ -48,16 +49,16 @@ test "passing each suggested assessment lifts just what was promised" {
     clearances = cast.path("clearances?condition=day")
     next = cast.path("next-assessment?condition=day")
     for expected in ["yard mule cones", "road barge town"] {
-      before = listed(cast.ann.client.get(clearances), "cleared")
-      reply = cast.ann.client.get(next)
+      before = listed(cast.student.client.get(clearances), "cleared")
+      reply = cast.student.client.get(next)
       parts = ["level", "vehicle", "route"].map(field => reply.text_at("assessment.{field}"))
       expect parts.join(" ") == expected
 
       cast.assess("passed {expected} day")
-      after = listed(cast.ann.client.get(clearances), "cleared")
+      after = listed(cast.student.client.get(clearances), "cleared")
       expect after.sorted() == (before + listed(reply, "lifts")).sorted()
     }
 
-    expect cast.ann.client.get(next).body == `{"assessment":null,"lifts":[]}`
+    expect cast.student.client.get(next).body == `{"assessment":null,"lifts":[]}`
   })
 }

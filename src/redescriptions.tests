@@ -132,7 +132,11 @@ fn describe(
 
   expect scenes.outcome(reply) == "409 ends_suspension"
   expect json.decode<List<Named>>(reply.json_at("checks")).sorted_by(named => named.assessment)
-    == undone.map(check => Named { student: casts[Int(check.who)].ann.id, assessment: check.id })
+    == undone.map(check => Named {
+      student: casts[Int(check.who)].student.id,
+      assessment: check.id,
+    })
+
   false
 }
 

@@ -100,8 +100,8 @@ test "correcting a truck doesn't end a suspension in that very truck" {
   })
 }
 
-fn naming_checks(student: Cast, id: Str) -> Text {
-  "[{json.object().put("student", student.ann.id).put("assessment", id).finish()}]"
+fn naming_checks(cast: Cast, id: Str) -> Text {
+  "[{json.object().put("student", cast.student.id).put("assessment", id).finish()}]"
 }
 
 test "a truck or a route can't be made easier than a failed check recorded" {
@@ -246,7 +246,7 @@ test "only a pass that isn't void stands in the way of new conditions, whoever h
     bob = ann.with_student("bob")
     ann.assess("failed yard pup cones day")
     passes = [ann, bob].map(student => student.assess("passed road rig town day"))
-    bob.set_active(bob.ann.id, false)
+    bob.set_active(bob.student.id, false)
     void(ann, passes[0])
     expect outcome(ann.owner.put("/respects/weather", weather())) == "409 strands_passes"
     void(bob, passes[1])
@@ -324,7 +324,7 @@ test "the same features in another order are a new description" {
 test "a student who is shut out still has their failed checks and their clearances, but no keys" {
   with_drivers((ann, _) => {
     failure = ann.assess("failed road mule town day")
-    ann.set_active(ann.ann.id, false)
+    ann.set_active(ann.student.id, false)
     reply = ann.owner.put("/vehicles/mule", `{"features":["automatic","short"]}`)
     expect reply.status() == 409
     expect reply.body

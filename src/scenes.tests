@@ -51,9 +51,10 @@ pub fn describe_school(manager: TestClient) {
   for (path, body) in descriptions { expect manager.put(path, body).status() == 200 }
 }
 
-// A described school, where Ida is an instructor and Ann is a student.
-pub data Cast { owner: TestClient, ida: Person, ann: Person }
+// The people in a scene about one student. Ida is an instructor.
+pub data Cast { owner: TestClient, ida: Person, student: Person }
 
+// A described school, whose one student is Ann.
 pub fn with_school(scene: fn(Cast)) {
   with_server(() => {
     owner = log_in("owner")
@@ -61,14 +62,14 @@ pub fn with_school(scene: fn(Cast)) {
     scene(Cast {
       owner,
       ida: enroll(owner, "ida", "instructor"),
-      ann: enroll(owner, "ann", "student"),
+      student: enroll(owner, "ann", "student"),
     })
   })
 }
 
-// The same cast, with another student in Ann's place.
+// The same cast, with a new student.
 pub fn Cast.with_student(self, name: Str) -> Cast {
-  Cast { ..self, ann: enroll(@owner, name, "student") }
+  Cast { ..self, student: enroll(@owner, name, "student") }
 }
 
 // Like `with_student`, for one who has just passed on the road in the hardest truck.
@@ -118,9 +119,9 @@ pub fn Cast.set_active(self, id: Str, is_active: Bool) {
   expect @owner.put("/people/{id}/status", body).status() == 204
 }
 
-pub fn Cast.path(self, rest: Str) -> Text { "/students/{@ann.id}/{rest}" }
+pub fn Cast.path(self, rest: Str) -> Text { "/students/{@student.id}/{rest}" }
 
-// Has Ida assess Ann a moment from now, and returns the assessment's id.
+// Has Ida assess the student a moment from now, and returns the assessment's id.
 pub fn Cast.assess(self, description: Str, taken_at: Moment? = none) -> ignorable Text {
   scenarios.wait(1s)
   @ida.client.post(@path("assessments"), assessment(description, taken_at)).text_at("id")
@@ -144,7 +145,7 @@ pub fn keys_wanted(description: Str, escort: Text? = none) -> Text {
     .finish()
 }
 
-// Has Ida ask for keys for Ann. If they're granted, they stay out.
+// Has Ida ask for keys for the student. If they're granted, they stay out.
 pub fn Cast.ask(self, description: Str, escort: Text? = none) -> Reply {
   @ida.client.post(@path("key-requests"), keys_wanted(description, escort))
 }

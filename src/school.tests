@@ -37,12 +37,12 @@ test "a respect lists different features, easiest first" {
 }
 
 test "everyone reads the description, and only a manager changes it" {
-  with_school((Cast { owner, ida, ann }) => {
+  with_school((Cast { owner, ida, student }) => {
     expect ida.client.put("/policy", `{"max_gap_days":30}`).status() == 403
     expect owner.put("/policy", `{"max_gap_days":0}`).status() == 400
     expect owner.put("/policy", `{"max_gap_days":30}`).status() == 200
 
-    school = ann.client.get("/school")
+    school = student.client.get("/school")
     expect school.int_at("policy.max_gap_days") == 30
     expect school.json_at("vehicles.rig.features") == `["manual","long"]`
     expect school.text_at("routes.town.ground") == "public"

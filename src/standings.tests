@@ -2,7 +2,7 @@
 // every answer. The model is written from NOTES.md, and must share no code with the server.
 import json { Json }
 import server/scenarios { kill, move_clock, start }
-import ./scenes { Cast, enroll, with_school }
+import ./scenes { Cast, with_school }
 
 with scenarios
 
@@ -97,13 +97,13 @@ fn listed(trip: Trip) -> Listed {
 
 fn compare_progress(cast: Cast, model: Model, light: Light) {
   trips = trips_in(light)
-  reply = cast.ann.client.get(cast.path("clearances?condition={light.name}"))
+  reply = cast.student.client.get(cast.path("clearances?condition={light.name}"))
   expect json.decode<Clearances>(reply.body) == Clearances {
     cleared: trips.filter(trip => model.clears(trip)).map(listed),
     restricted: trips.filter(trip => not model.clears(trip)).map(listed),
   }
 
-  next = cast.ann.client.get(cast.path("next-assessment?condition={light.name}"))
+  next = cast.student.client.get(cast.path("next-assessment?condition={light.name}"))
   suggestion = json.decode<Suggestion>(next.body)
   chosen = trips.filter(trip => listed(trip) == suggestion.assessment)
   expect suggestion.lifts == chosen.flat_map(test => model.lifted_by(test)).map(listed)
@@ -153,8 +153,9 @@ type Ending = driven | undriven | kept
 fn ask_for_keys(cast: Cast, edit model: Model, others: Trip?, trip: Trip, ending: Ending) {
   Trip { truck, stage, light } = trip
   kinds = model.objections(trip)
-  reply =
-    cast.ann.client.get(cast.path("clearances/{truck.name}/{stage.route}?condition={light.name}"))
+  reply = cast.student.client.get(
+    cast.path("clearances/{truck.name}/{stage.route}?condition={light.name}")
+  )
   reasons = kinds.map(kind => Objection { kind })
   expect json.decode<List<Verdict>>(reply.json_at("levels"))
     .has(Verdict { level: stage.name, is_cleared: kinds.is_empty(), reasons })
@@ -237,7 +238,7 @@ type Steps = List<(Who, Step)> where it.size <= 24  // Any more could outlast a 
 fn play(steps: [(Who, Step)]) {
   with_school(for_ann => {
     expect for_ann.owner.put("/policy", `{"max_gap_days":2}`).status() == 200
-    casts = [for_ann, Cast { ..for_ann, ann: enroll(for_ann.owner, "bo", "student") }]
+    casts = [for_ann, for_ann.with_student("bo")]
     var models = [Model {}, Model {}]
     for (who, step) in steps {
       cast = casts[Int(who)]
