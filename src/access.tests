@@ -39,10 +39,10 @@ fn replies_to(
     for page in pages + more_pages { replies.push(shown(client.get(student.path(page)))) }
     writes: List<(Text, Text)> = [
       ("assessments", scenes.assessment("passed road rig town day")),
-      ("assessments/{known_assessment}/void", `{"reason":"slip"}`),
       ("key-requests", scenes.keys_wanted("mule town day")),
     ]
     for (path, body) in writes { replies.push(shown(client.post(student.path(path), body))) }
+    replies.push(shown(student.try_void(client, known_assessment)))
   }
 
   replies
@@ -57,9 +57,7 @@ fn Cast.make(self, secret: Secret, first_pass: Str) {
     :keys_out => expect scenes.verdict(@ask("mule town day")) == "granted"
     :pass => @assess("passed road rig town night")
     :failure => @assess("failed yard pup cones day")
-    :voiding => expect @owner.post(@path("assessments/{first_pass}/void"), `{"reason":"slip"}`)
-        .status()
-      == 200
+    :voiding => @void(first_pass)
   }
 }
 

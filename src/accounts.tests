@@ -1,7 +1,7 @@
 import tasks
 import server/scenarios { TestClient, anonymous, kill, set_disk_fault, start }
 import ./roles { Role }
-import ./scenes { enroll, new_person, with_server }
+import ./scenes { enroll, new_person, set_active, with_server }
 
 with scenarios
 
@@ -23,9 +23,9 @@ test "someone who has left is shut out until they come back" {
   with_server(() => {
     owner = scenes.log_in("owner")
     ida = enroll(owner, "ida", "instructor")
-    expect owner.put("/people/{ida.id}/status", `{"is_active":false}`).status() == 204
+    expect set_active(owner, ida.id, false) == 204
     expect ida.client.get("/me").status() == 401
-    expect owner.put("/people/{ida.id}/status", `{"is_active":true}`).status() == 204
+    expect set_active(owner, ida.id, true) == 204
     expect scenes.log_in("ida").get("/me").text_at("id") == ida.id
   })
 }
@@ -43,10 +43,6 @@ test "people change their passwords, and a manager resets those of a lower rank"
     expect scenes.log_in("ann").get("/me").text_at("id") == ann.id
     expect max.put("/people/{owner.get("/me").text_at("id")}/password", reset).status() == 403
   })
-}
-
-fn set_active(by: TestClient, id: Str, is_active: Bool) -> Int {
-  by.put("/people/{id}/status", json.object().put("is_active", is_active).finish()).status()
 }
 
 fn login_status(name: Str) -> Int {

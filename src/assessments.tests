@@ -1,6 +1,6 @@
 import tasks
 import server/scenarios { TestClient, day, kill, move_clock, start, wait }
-import ./scenes { Cast, as_old_record, assessment, enroll, vouching, with_school }
+import ./scenes { Cast, as_old_record, assessment, enroll, outcome, vouching, with_school }
 
 with scenarios
 
@@ -27,7 +27,7 @@ test "an assessment that makes no sense isn't recorded" {
       (assessment("passed yard pup cones day manual"), "misplaced_feature"),
       (assessment("passed yard pup cones day", Clock.now() + 1h), "in_the_future"),
     ] {
-      expect cast.ida.client.post(cast.path("assessments"), body).text_at("error") == code
+      expect cast.record(body).text_at("error") == code
     }
 
     expect cast.ida.client.get(cast.path("assessments")).int_at("items.size") == 0
@@ -38,7 +38,7 @@ test "a failed check with a mistyped year is refused, so that it's sent again an
   with_school(cast => {
     cast.assess("passed road rig town day", Clock.now() - day * 10)
     mistyped = assessment("failed road rig town day", Clock.now() - day * 365)
-    refusal = cast.ida.client.post(cast.path("assessments"), mistyped)
+    refusal = cast.record(mistyped)
     expect refusal.status() == 400 and refusal.text_at("error") == "too_long_ago"
     expect refusal.text_at("message").contains(`"is_old_record":true`)
     expect cast.student.client.get(cast.path("assessments")).int_at("items.size") == 1
@@ -53,28 +53,22 @@ fn pass_dated(taken_at: Str) -> Text {
   assessment("passed road rig town day").replace("null", json.quote(taken_at))
 }
 
-// Has Ida send this assessment, and returns the status and any error's code.
-fn Cast.record(self, body: Str) -> Text {
-  reply = @ida.client.post(@path("assessments"), body)
-  if reply.status() == 201 { "201" } else { "{reply.status()} {reply.text_at("error")}" }
-}
-
 test "a date that RFC 3339 can't give in UTC is refused" {
   with_school(cast => {
-    expect cast.record(pass_dated("0000-01-01T00:00:00+01:00")) == "400 too_long_ago"
+    expect outcome(cast.record(pass_dated("0000-01-01T00:00:00+01:00"))) == "400 too_long_ago"
   })
 }
 
 test "a pass from over 30 days ago needs the instructor's word that it's an old record" {
   with_school(cast => {
     bob = cast.with_student("bob")
-    expect bob.record(assessment("passed road rig town day", Clock.now() - 719h)) == "201"
+    expect outcome(bob.record(assessment("passed road rig town day", Clock.now() - 719h))) == "201"
 
     old_pass = assessment("passed road rig town day", Clock.now() - 721h)
-    expect cast.record(old_pass) == "400 too_long_ago"
-    expect cast.record(as_old_record(old_pass, false)) == "400 too_long_ago"
+    expect outcome(cast.record(old_pass)) == "400 too_long_ago"
+    expect outcome(cast.record(as_old_record(old_pass, false))) == "400 too_long_ago"
     expect cast.keys("rig town day") == "not_passed: road manual long busy day"
-    expect cast.record(as_old_record(old_pass)) == "201"
+    expect outcome(cast.record(as_old_record(old_pass))) == "201"
     expect cast.keys("rig town day") == "granted"
   })
 }
@@ -95,11 +89,12 @@ test "even an old record is from 1900 or later, and not from the future" {
       "1900-01-01T00:30:00+01:00",
       "1899-12-31T23:59:59.999999999Z",
     ] {
-      expect cast.record(as_old_record(pass_dated(taken_at))) == "400 too_long_ago"
+      expect outcome(cast.record(as_old_record(pass_dated(taken_at)))) == "400 too_long_ago"
     }
 
-    expect cast.record(as_old_record(pass_dated("{Clock.now() + day}"))) == "400 in_the_future"
-    expect cast.record(as_old_record(pass_dated("1900-01-01T00:00:00Z"))) == "201"
+    expect outcome(cast.record(as_old_record(pass_dated("{Clock.now() + day}"))))
+      == "400 in_the_future"
+    expect outcome(cast.record(as_old_record(pass_dated("1900-01-01T00:00:00Z")))) == "201"
 
     listed = cast.student.client.get(cast.path("assessments"))
     expect listed.int_at("items.size") == 1
@@ -111,10 +106,10 @@ test "an old record from before a refit needs the instructor's word for both" {
   with_school(cast => {
     _ = cast.owner.put("/vehicles/pup", `{"features":["manual","short"]}`)
     late = assessment("passed road pup town day", Clock.now() - day * 40)
-    expect cast.record(late) == "400 too_long_ago"
-    expect cast.record(vouching(late, true)) == "400 too_long_ago"
-    expect cast.record(as_old_record(late)) == "409 changed_since"
-    expect cast.record(as_old_record(vouching(late, true))) == "201"
+    expect outcome(cast.record(late)) == "400 too_long_ago"
+    expect outcome(cast.record(vouching(late))) == "400 too_long_ago"
+    expect outcome(cast.record(as_old_record(late))) == "409 changed_since"
+    expect outcome(cast.record(as_old_record(vouching(late)))) == "201"
   })
 }
 
@@ -122,12 +117,11 @@ test "a record from before a description was changed needs the instructor's word
   with_school(cast => {
     late = assessment("passed yard pup cones day", Clock.now() - day)
     _ = cast.owner.put("/vehicles/pup", `{"features":["automatic","long"]}`)
-    refusal = cast.ida.client.post(cast.path("assessments"), late)
+    refusal = cast.record(late)
     expect refusal.status() == 409 and refusal.text_at("error") == "changed_since"
 
-    vouched = vouching(late, true)
-    expect cast.ida.client.post(cast.path("assessments"), vouched).json_at("outing.features")
-      == `["automatic","long","quiet","day"]`
+    vouched = vouching(late)
+    expect cast.record(vouched).json_at("outing.features") == `["automatic","long","quiet","day"]`
   })
 }
 
@@ -135,7 +129,7 @@ test "sending the same description again isn't a change" {
   with_school(cast => {
     scenes.describe_school(cast.owner)
     late = assessment("passed yard pup cones day", Clock.now() - day)
-    expect cast.ida.client.post(cast.path("assessments"), late).status() == 201
+    expect cast.record(late).status() == 201
   })
 }
 
@@ -144,7 +138,7 @@ test "a failure can be recorded as it happens, even if the clock was set back si
     _ = cast.owner.put("/vehicles/pup", `{"features":["automatic","long"]}`)
     move_clock(-1h)
     failure = assessment("failed yard pup cones day")
-    expect cast.ida.client.post(cast.path("assessments"), failure).status() == 201
+    expect cast.record(failure).status() == 201
   })
 }
 
@@ -159,11 +153,12 @@ test "only students are assessed, and they neither record assessments nor see ea
 
 test "a manager voids a mistake once, and it stays on the record" {
   with_school(cast => {
-    path = cast.path("assessments/{cast.assess("failed yard pup cones day")}/void")
-    body = `{"reason":"wrong student"}`
-    expect cast.ida.client.post(path, body).status() == 403
-    statuses =
-      simulate(only: [], () => tasks.map_index(2, _ => cast.owner.post(path, body).status()))
+    id = cast.assess("failed yard pup cones day")
+    expect cast.try_void(cast.ida.client, id).status() == 403
+    statuses = simulate(
+      only: [],
+      () => tasks.map_index(2, _ => cast.try_void(cast.owner, id, "wrong student").status()),
+    )
     expect statuses.sorted() == [200, 409]
 
     listed = cast.student.client.get(cast.path("assessments"))
@@ -236,7 +231,7 @@ fn alter(owner: TestClient, edit period: Period, alteration: Alteration) {
 
 test "a late record has what its truck and its route had at the time" (
   alterations: Alterations,
-  outcome: Outcome,
+  ending: Outcome,
 ) {
   set_time_limit(2m)
   with_school(cast => {
@@ -253,8 +248,8 @@ test "a late record has what its truck and its route had at the time" (
     start([])
     for i, then in periods {
       (some(gearbox), some(traffic)) = (then.gearbox, then.traffic) else continue
-      late = assessment("{outcome.name} yard tug lane day", then.at)
-      reply = cast.ida.client.post(cast.path("assessments"), late)
+      late = assessment("{ending.name} yard tug lane day", then.at)
+      reply = cast.record(late)
       is_unchanged = periods[i..].all(later => Period { ..later, at: then.at } == then)
       if is_unchanged or reply.status() == 201 {
         expect reply.json_at("outing.features") == json.encode([gearbox.name, traffic.name, "day"])

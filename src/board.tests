@@ -1,6 +1,6 @@
 import server/scenarios { day, kill, move_clock, start }
 import ./scenes {
-  Cast, enroll, in_words, outcome, return_keys, take_vehicle, verdict, with_drivers,
+  Cast, enroll, in_words, outcome, return_keys, set_active, take_vehicle, verdict, with_drivers,
 }
 
 with scenarios
@@ -43,10 +43,10 @@ test "a failure or being shut out calls a student back, and only a return frees 
     failure = ann.assess("failed yard pup cones day")
     expect out(ann) == ["rig ann recall suspended: yard automatic short day"]
 
-    _ = ann.owner.post(ann.path("assessments/{failure}/void"), `{"reason":"slip"}`)
+    ann.void(failure)
     expect out(ann) == ["rig ann fine"]
 
-    ann.set_active(ann.student.id, false)
+    expect set_active(ann.owner, ann.student.id, false) == 204
     expect out(ann) == ["rig ann recall"]
     expect outcome(bob.ask("rig town day")) == "409 vehicle_out"
     expect outcome(return_keys(ann.ida.client, id)) == "200"
@@ -60,9 +60,9 @@ test "an inactive escort or member of staff calls their keys back, even from a y
     _ = take_vehicle(eve.client, "mule")
     _ = bob.ask("pup cones day", eve.id)
     _ = ann.ask("rig town day", eve.id)
-    ann.set_active(eve.id, false)
+    expect set_active(ann.owner, eve.id, false) == 204
     expect out(ann) == ["mule eve recall", "pup bob recall", "rig ann recall"]
-    ann.set_active(eve.id, true)
+    expect set_active(ann.owner, eve.id, true) == 204
     expect out(ann) == ["mule eve fine", "pup bob fine", "rig ann fine"]
   })
 }
@@ -78,7 +78,7 @@ test "once its route is deleted, only what was granted is judged" {
     expect owner.put("/respects/grip", scenes.intending(grip)).status() == 200
     expect out(ann) == ["pup cat fine"]
 
-    expect owner.post(cat.path("assessments/{pass}/void"), `{"reason":"slip"}`).status() == 200
+    cat.void(pass)
     expect out(ann) == ["pup cat recall not_passed: road automatic short busy day"]
   })
 }

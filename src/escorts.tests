@@ -1,6 +1,8 @@
 import tasks
 import server/scenarios { day, kill, start, wait }
-import ./scenes { Cast, Person, change_escort, enroll, outcome, return_keys, verdict, with_drivers }
+import ./scenes {
+  Cast, Person, change_escort, enroll, outcome, return_keys, set_active, verdict, with_drivers,
+}
 
 with scenarios
 
@@ -135,7 +137,7 @@ test "a member of staff's handover has no escort to change" {
 test "replacing an escort who was shut out ends the recall, and a retry changes nothing again" {
   with_ivo((ann, _, ivo) => {
     id = ann.set_out("rig town day", ann.ida.id)
-    ann.set_active(ann.ida.id, false)
+    expect set_active(ann.owner, ann.ida.id, false) == 204
     expect ivo.client.get("/keys").json_at("out.0.should_recall") == "true"
     expect outcome(change_escort(ivo.client, id, ann.ida.id)) == "409 same_escort"
 
@@ -204,12 +206,12 @@ test "an escort who is out can't take over, and a student who has left gets no n
     desk = ivo.client.with_header("idempotency-key", "shift")
     expect outcome(change_escort(desk, id, ivo.id)) == "409 escort_out"
 
-    ann.set_active(ann.student.id, false)
+    expect set_active(ann.owner, ann.student.id, false) == 204
     expect outcome(change_escort(ivo.client, id, bob.student.id)) == "400 bad_escort"
     expect outcome(change_escort(ivo.client, id, none)) == "409 inactive_student"
     expect records_of(ann) == before
 
-    ann.set_active(ann.student.id, true)
+    expect set_active(ann.owner, ann.student.id, true) == 204
     expect outcome(change_escort(ivo.client, bobs, none)) == "201"
     expect outcome(change_escort(desk, id, ivo.id)) == "201"
   })

@@ -1,8 +1,8 @@
 import tasks
 import server/scenarios { day, move_clock, wait }
 import ./scenes {
-  Cast, assessment, enroll, outcome, return_keys, two_step_respect, verdict, with_drivers,
-  with_school,
+  Cast, assessment, enroll, outcome, return_keys, set_active, two_step_respect, verdict,
+  with_drivers, with_school,
 }
 
 with scenarios
@@ -29,9 +29,9 @@ test "an escorted clearance needs an escort who is on the staff" {
     expect cast.keys("rig town day", eve.id) == "granted"
     expect cast.keys("rig cones day") == "granted"
 
-    _ = cast.owner.put("/people/{eve.id}/status", `{"is_active":false}`)
+    expect set_active(cast.owner, eve.id, false) == 204
     for id in [eve.id, cast.student.id, ""] { expect cast.keys("rig town day", id) == "bad_escort" }
-    _ = cast.owner.put("/people/{cast.student.id}/status", `{"is_active":false}`)
+    expect set_active(cast.owner, cast.student.id, false) == 204
     expect cast.keys("rig cones day") == "inactive_student"
   })
 }
@@ -94,9 +94,9 @@ test "a void assessment counts for nothing" {
   with_school(cast => {
     pass = cast.assess("passed yard pup cones day")
     failure = cast.assess("failed yard pup cones day")
-    _ = cast.owner.post(cast.path("assessments/{failure}/void"), `{"reason":"slip"}`)
+    cast.void(failure)
     expect cast.keys("pup cones day") == "granted"
-    _ = cast.owner.post(cast.path("assessments/{pass}/void"), `{"reason":"slip"}`)
+    cast.void(pass)
     expect cast.keys("pup cones day") == "not_passed: yard automatic short quiet day"
   })
 }
@@ -119,7 +119,7 @@ test "a pass that's recorded late doesn't cover what the truck has been refitted
     late = assessment("passed yard pup cones day", Clock.now())
     wait(1h)
     _ = cast.owner.put("/vehicles/pup", `{"features":["manual","long"]}`)
-    _ = cast.ida.client.post(cast.path("assessments"), late)
+    _ = cast.record(late)
     expect cast.keys("rig cones day").starts_with("not_passed")
   })
 }

@@ -97,15 +97,12 @@ fn set_up_student(school: School, name: Str) -> Customer {
   late = assessment("passed yard pup cones {school.conditions}", Clock.now() - 1h)
   for word in [true, false] {
     body = scenes.as_old_record(scenes.vouching(late, word), word)
-    expect instructor.post(cast.path("assessments"), body).status() == 201
+    expect cast.record(body).status() == 201
   }
 
   mistake = cast.assess("failed yard pup cones {school.conditions}")
   expect cast.keys("mule town {school.conditions}").starts_with("suspended")
-  _ = owner.post(
-    cast.path("assessments/{mistake}/void"),
-    json.object().put("reason", "not {name}").finish(),
-  )
+  cast.void(mistake, reason: "not {name}")
   expect cast.keys("mule town {school.conditions}", ida.id) == "granted"
   alone = cast.set_out("mule town {school.conditions}")
   escorted = scenes.change_escort(instructor, alone, ida.id).text_at("id")

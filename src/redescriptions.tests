@@ -100,8 +100,7 @@ fn void(casts: [Cast], edit model: Model, position: Position) {
   if position >= model.checks.size { return }
 
   Check { id, who, .. } = model.checks.remove(model.checks.size - 1 - position)
-  cast = casts[Int(who)]
-  expect cast.owner.post(cast.path("assessments/{id}/void"), `{"reason":"slip"}`).status() == 200
+  casts[Int(who)].void(id)
 }
 
 fn said(features: [Str]) -> List<Text> {

@@ -1,7 +1,9 @@
 import json
 import tasks
 import server/scenarios { kill, start }
-import ./scenes { Cast, intending, outcome, refusal, two_step_respect, with_drivers, with_school }
+import ./scenes {
+  Cast, intending, outcome, refusal, set_active, two_step_respect, with_drivers, with_school,
+}
 
 with scenarios
 
@@ -124,8 +126,8 @@ test "a truck or a route can't be made easier than a failed check recorded" {
 
     // Nor do those count as changes for a late record.
     late = scenes.assessment("failed yard ox cones night", Clock.now() - 1s)
-    failure_in_yard = ann.ida.client.post(ann.path("assessments"), late).text_at("id")
-    void(ann, failure_in_yard)
+    failure_in_yard = ann.record(late).text_at("id")
+    ann.void(failure_in_yard)
 
     expect owner.put("/vehicles/ox", manual_long).status() == 200
     expect owner.put("/vehicles/rig", manual_short).status() == 200
@@ -137,17 +139,12 @@ test "a truck or a route can't be made easier than a failed check recorded" {
   })
 }
 
-fn void(student: Cast, id: Str) {
-  expect student.owner.post(student.path("assessments/{id}/void"), `{"reason":"slip"}`).status()
-    == 200
-}
-
 type Release = intended | voided | made_good
 
 test "a truck can be made easier if that's intended, or once the check is void or made good" {
   release = each(Release.all)
   with_failure_in_ox((ann, failure) => {
-    if release is :voided { void(ann, failure) }
+    if release is :voided { ann.void(failure) }
     if release is :made_good { ann.assess("passed road rig town day") }
 
     body = if release is :intended { intending(manual_short) } else { manual_short }
@@ -174,9 +171,9 @@ test "a failure is put right by recording it again for the corrected truck, and 
     taken_at = Clock.now()
     scenarios.wait(1h)
     expect ann.owner.put("/vehicles/ox", intending(manual_short)).status() == 200
-    again = scenes.vouching(scenes.assessment("failed road ox town day", taken_at), true)
-    expect ann.ida.client.post(ann.path("assessments"), again).status() == 201
-    void(ann, failure)
+    again = scenes.vouching(scenes.assessment("failed road ox town day", taken_at))
+    expect ann.record(again).status() == 201
+    ann.void(failure)
     expect ann.keys("ox town day") == "suspended: road manual short busy day"
   })
 }
@@ -204,7 +201,7 @@ test "if a failure is recorded just as its truck is corrected, it still suspends
     failure = scenes.assessment("failed road rig town day")
     _ = simulate(only: [], () => tasks.map_index(2, task => {
       if task == 0 { return ann.owner.put("/vehicles/rig", manual_short) }
-      ann.ida.client.post(ann.path("assessments"), failure)
+      ann.record(failure)
     }))
 
     expect ann.keys("rig town day").starts_with("suspended")
@@ -246,10 +243,10 @@ test "only a pass that isn't void stands in the way of new conditions, whoever h
     bob = ann.with_student("bob")
     ann.assess("failed yard pup cones day")
     passes = [ann, bob].map(student => student.assess("passed road rig town day"))
-    bob.set_active(bob.student.id, false)
-    void(ann, passes[0])
+    expect set_active(bob.owner, bob.student.id, false) == 204
+    ann.void(passes[0])
     expect outcome(ann.owner.put("/respects/weather", weather())) == "409 strands_passes"
-    void(bob, passes[1])
+    bob.void(passes[1])
     expect outcome(ann.owner.put("/respects/weather", weather())) == "200"
   })
 }
@@ -283,7 +280,7 @@ test "a check that's reopened by a void doesn't suspend a truck that was made ea
   with_failure_in_ox((ann, _) => {
     retest = ann.assess("passed road rig town day")
     expect ann.owner.put("/vehicles/ox", manual_short).status() == 200
-    void(ann, retest)
+    ann.void(retest)
     expect ann.keys("rig town day") == "suspended: road manual long busy day"
     expect ann.keys("ox town day") == "granted"
   })
@@ -309,9 +306,9 @@ test "the same features in another order are a new description" {
     expect owner.put("/vehicles/ox", manual_long).status() == 200
     late = scenes.assessment("passed road rig town day", Clock.now() - 1h)
     expect owner.put("/vehicles/rig", manual_long).status() == 200
-    expect outcome(cat.ida.client.post(cat.path("assessments"), late)) == "201"
+    expect outcome(cat.record(late)) == "201"
     expect owner.put("/vehicles/rig", `{"features":["long","manual"]}`).status() == 200
-    expect outcome(cat.ida.client.post(cat.path("assessments"), late)) == "409 changed_since"
+    expect outcome(cat.record(late)) == "409 changed_since"
 
     ann.assess("failed road ox town day")
     expect owner.put("/vehicles/ox", intending(manual_short)).status() == 200
@@ -324,7 +321,7 @@ test "the same features in another order are a new description" {
 test "a student who is shut out still has their failed checks and their clearances, but no keys" {
   with_drivers((ann, _) => {
     failure = ann.assess("failed road mule town day")
-    ann.set_active(ann.student.id, false)
+    expect set_active(ann.owner, ann.student.id, false) == 204
     reply = ann.owner.put("/vehicles/mule", `{"features":["automatic","short"]}`)
     expect reply.status() == 409
     expect reply.body

@@ -102,36 +102,54 @@ pub fn assessment(description: Str, taken_at: Moment? = none) -> Text {
     .finish()
 }
 
-pub fn vouching(assessment_body: Str, was_as_described: Bool) -> Text {
-  assessment_body.replace("}", `,"was_as_described":` + "{was_as_described}}")
+fn with_flag(body: Str, flag: Str, value: Bool) -> Text {
+  var tree = json.Tree.read_json(body) else panic("a body is JSON")
+  expect tree.put(flag, :bool(value))
+  tree.json()
 }
 
-pub fn as_old_record(assessment_body: Str, is_old_record: Bool = true) -> Text {
-  assessment_body.replace("}", `,"is_old_record":` + "{is_old_record}}")
+pub fn vouching(body: Str, was_as_described: Bool = true) -> Text {
+  with_flag(body, "was_as_described", was_as_described)
 }
 
-pub fn intending(description: Str, is_intended: Bool = true) -> Text {
-  description[..description.size - 1] + `,"is_intended":` + "{is_intended}}"
+pub fn as_old_record(body: Str, is_old_record: Bool = true) -> Text {
+  with_flag(body, "is_old_record", is_old_record)
 }
 
-pub fn Cast.set_active(self, id: Str, is_active: Bool) {
-  body = json.object().put("is_active", is_active).finish()
-  expect @owner.put("/people/{id}/status", body).status() == 204
+pub fn intending(body: Str, is_intended: Bool = true) -> Text {
+  with_flag(body, "is_intended", is_intended)
+}
+
+// Shuts someone out or lets them in, and returns the status.
+pub fn set_active(by: TestClient, id: Str, is_active: Bool) -> Int {
+  by.put("/people/{id}/status", json.object().put("is_active", is_active).finish()).status()
 }
 
 pub fn Cast.path(self, rest: Str) -> Text { "/students/{@student.id}/{rest}" }
 
+// Has Ida send this assessment of the student.
+pub fn Cast.record(self, body: Str) -> Reply { @ida.client.post(@path("assessments"), body) }
+
 // Has Ida assess the student a moment from now, and returns the assessment's id.
 pub fn Cast.assess(self, description: Str, taken_at: Moment? = none) -> ignorable Text {
   scenarios.wait(1s)
-  @ida.client.post(@path("assessments"), assessment(description, taken_at)).text_at("id")
+  @record(assessment(description, taken_at)).text_at("id")
 }
 
 // Like `assess`, for one that may have been taken over 30 days ago.
 pub fn Cast.add_old_record(self, description: Str, taken_at: Moment) -> ignorable Text {
   scenarios.wait(1s)
-  body = as_old_record(assessment(description, taken_at))
-  @ida.client.post(@path("assessments"), body).text_at("id")
+  @record(as_old_record(assessment(description, taken_at))).text_at("id")
+}
+
+// Has someone try to void one of the student's assessments.
+pub fn Cast.try_void(self, by: TestClient, id: Str, reason: Str = "slip") -> Reply {
+  by.post(@path("assessments/{id}/void"), json.object().put("reason", reason).finish())
+}
+
+// Like `try_void`, by the owner, and it has to succeed.
+pub fn Cast.void(self, id: Str, reason: Str = "slip") {
+  expect @try_void(@owner, id, reason).status() == 200
 }
 
 // Reads a vehicle, a route and conditions, as in "rig town day".

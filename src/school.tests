@@ -160,7 +160,7 @@ test "requiring respects changes no record, clearance or condition, and isn't a 
     expect pages.map(page => cast.owner.get(cast.path(page)).body) == before
 
     late = assessment("passed road rig town day", Clock.now() - day)
-    expect cast.ida.client.post(cast.path("assessments"), late).status() == 201
+    expect cast.record(late).status() == 201
     expect cast.owner.put("/vehicles/tug", `{"features":["manual"]}`).status() == 200
     expect cast.owner.put("/routes/dock", `{"ground":"yard","features":["quiet"]}`).status() == 200
   })

@@ -213,10 +213,7 @@ fn assess(cast: Cast, outcome: Str, trip: Trip, ticks_ago: Small) -> Event {
 }
 
 fn void(cast: Cast, edit events: List<Event>, position: Small) {
-  if position >= events.size { return }
-
-  path = cast.path("assessments/{events.remove(position).id}/void")
-  expect cast.owner.post(path, `{"reason":"slip"}`).status() == 200
+  if position < events.size { cast.void(events.remove(position).id) }
 }
 
 type Who = ann | bo
