@@ -13,7 +13,7 @@ const pages: List<Text> = [
   "clearances",
   "clearances?condition=day",
   "clearances?condition=night",
-  "clearances/pup/cones?condition=day",
+  "clearances/pup/depot?condition=day",
   "clearances/mule/town?condition=day",
   "clearances/rig/town?condition=night",
   "clearances/tram/town?condition=day",
@@ -56,7 +56,7 @@ fn Cast.make(self, secret: Secret, first_pass: Str) {
     :refusal => expect @keys("rig town night") == "not_passed: long night"
     :keys_out => expect scenes.verdict(@ask("mule town day")) == "granted"
     :pass => @assess("passed road rig town night")
-    :failure => @assess("failed yard pup cones day")
+    :failure => @assess("failed yard pup depot day")
     :voiding => @void(first_pass)
   }
 }
@@ -68,8 +68,8 @@ test "no reply to one student depends on another's records" {
     for_bo = for_ann.with_student("bo")
     (reader, other) = if is_first { (for_ann, for_bo) } else { (for_bo, for_ann) }
     first_pass = other.assess("passed road mule town day")
-    other.assess("passed yard pup cones day")
-    for _ in 0..2 { _ = other.keys("pup cones day") }
+    other.assess("passed yard pup depot day")
+    for _ in 0..2 { _ = other.keys("pup depot day") }
     handover = other.owner.get(other.path("key-requests")).text_at("items.0.id")
 
     // The reader has even got hold of the other's cursors.
@@ -81,7 +81,7 @@ test "no reply to one student depends on another's records" {
     // and their pass would end a suspension.
     if has_records {
       reader.add_old_record("passed road rig town day", Clock.now() - 24h * 90 + 1h)
-      reader.assess("failed yard barge cones day")
+      reader.assess("failed yard barge depot day")
       _ = reader.keys("rig town day")
     }
 

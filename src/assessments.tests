@@ -6,7 +6,7 @@ with scenarios
 
 test "an assessment keeps the features that it was taken with" {
   with_school(cast => {
-    cast.assess("passed yard pup cones day")
+    cast.assess("passed yard pup depot day")
     expect cast.owner.put("/vehicles/pup", `{"features":["manual","long"]}`).status() == 200
     expect cast.owner.delete("/respects/light").text_at("error") == "feature_in_use"
 
@@ -19,13 +19,13 @@ test "an assessment keeps the features that it was taken with" {
 test "an assessment that makes no sense isn't recorded" {
   with_school(cast => {
     for (body, code) in [
-      (assessment("passed yard tram cones day"), "unknown_vehicle"),
+      (assessment("passed yard tram depot day"), "unknown_vehicle"),
       (assessment("passed yard pup moon day"), "unknown_route"),
-      (assessment("passed road pup cones day"), "wrong_level"),
+      (assessment("passed road pup depot day"), "wrong_level"),
       (assessment("passed yard pup town day"), "wrong_level"),
-      (assessment("passed yard pup cones"), "missing_condition"),
-      (assessment("passed yard pup cones day manual"), "misplaced_feature"),
-      (assessment("passed yard pup cones day", Clock.now() + 1h), "in_the_future"),
+      (assessment("passed yard pup depot"), "missing_condition"),
+      (assessment("passed yard pup depot day manual"), "misplaced_feature"),
+      (assessment("passed yard pup depot day", Clock.now() + 1h), "in_the_future"),
     ] {
       expect cast.record(body).text_at("error") == code
     }
@@ -115,7 +115,7 @@ test "an old record from before a refit needs the instructor's word for both" {
 
 test "a record from before a description was changed needs the instructor's word for it" {
   with_school(cast => {
-    late = assessment("passed yard pup cones day", Clock.now() - day)
+    late = assessment("passed yard pup depot day", Clock.now() - day)
     _ = cast.owner.put("/vehicles/pup", `{"features":["automatic","long"]}`)
     refusal = cast.record(late)
     expect refusal.status() == 409 and refusal.text_at("error") == "changed_since"
@@ -128,7 +128,7 @@ test "a record from before a description was changed needs the instructor's word
 test "sending the same description again isn't a change" {
   with_school(cast => {
     scenes.describe_school(cast.owner)
-    late = assessment("passed yard pup cones day", Clock.now() - day)
+    late = assessment("passed yard pup depot day", Clock.now() - day)
     expect cast.record(late).status() == 201
   })
 }
@@ -137,7 +137,7 @@ test "a failure can be recorded as it happens, even if the clock was set back si
   with_school(cast => {
     _ = cast.owner.put("/vehicles/pup", `{"features":["automatic","long"]}`)
     move_clock(-1h)
-    failure = assessment("failed yard pup cones day")
+    failure = assessment("failed yard pup depot day")
     expect cast.record(failure).status() == 201
   })
 }
@@ -153,7 +153,7 @@ test "only students are assessed, and they neither record assessments nor see ea
 
 test "a manager voids a mistake once, and it stays on the record" {
   with_school(cast => {
-    id = cast.assess("failed yard pup cones day")
+    id = cast.assess("failed yard pup depot day")
     expect cast.try_void(cast.ida.client, id).status() == 403
     statuses = simulate(
       only: [],
@@ -193,12 +193,12 @@ test "whatever the clock does, the assessment that was taken last decides" (roun
       }
 
       match entry {
-        :pass => cast.assess("passed yard pup cones day")
-        :failure => cast.assess("failed yard pup cones day")
-        :dated_failure => cast.assess("failed yard pup cones day", Clock.now())
+        :pass => cast.assess("passed yard pup depot day")
+        :failure => cast.assess("failed yard pup depot day")
+        :dated_failure => cast.assess("failed yard pup depot day", Clock.now())
       }
 
-      expect (cast.keys("pup cones day") == "granted") == (entry is :pass)
+      expect (cast.keys("pup depot day") == "granted") == (entry is :pass)
     }
   })
 }

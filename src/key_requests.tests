@@ -9,11 +9,11 @@ with scenarios
 
 test "keys need one pass that is as hard in the vehicle, the route and the conditions" {
   with_school(cast => {
-    expect cast.keys("pup cones day") == "not_passed: yard automatic short quiet day"
-    cast.assess("passed yard mule cones day")
-    cast.assess("passed yard barge cones day")
-    expect cast.keys("pup cones day") == "granted"
-    expect cast.keys("rig cones day") == "not_passed: long"
+    expect cast.keys("pup depot day") == "not_passed: yard automatic short quiet day"
+    cast.assess("passed yard mule depot day")
+    cast.assess("passed yard barge depot day")
+    expect cast.keys("pup depot day") == "granted"
+    expect cast.keys("rig depot day") == "not_passed: long"
     expect cast.keys("pup town night") == "not_passed: road busy night"
 
     listed = cast.student.client.get(cast.path("key-requests"))
@@ -27,23 +27,23 @@ test "an escorted clearance needs an escort who is on the staff" {
     eve = enroll(cast.owner, "eve", "instructor")
     expect cast.keys("rig town day") == "not_passed: road"
     expect cast.keys("rig town day", eve.id) == "granted"
-    expect cast.keys("rig cones day") == "granted"
+    expect cast.keys("rig depot day") == "granted"
 
     expect set_active(cast.owner, eve.id, false) == 204
     for id in [eve.id, cast.student.id, ""] { expect cast.keys("rig town day", id) == "bad_escort" }
     expect set_active(cast.owner, cast.student.id, false) == 204
-    expect cast.keys("rig cones day") == "inactive_student"
+    expect cast.keys("rig depot day") == "inactive_student"
   })
 }
 
 test "a failed check withholds keys until it's retaken, whatever order things are recorded in" {
   with_school(cast => {
-    cast.assess("failed yard mule cones day")
+    cast.assess("failed yard mule depot day")
     cast.assess("passed road rig town night", Clock.now() - 2h)
     expect cast.keys("rig town day") == "suspended: yard manual short quiet day"
     expect cast.keys("barge town night") == "granted"
 
-    cast.assess("passed yard mule cones day")
+    cast.assess("passed yard mule depot day")
     expect cast.keys("rig town day") == "granted"
   })
 }
@@ -51,10 +51,10 @@ test "a failed check withholds keys until it's retaken, whatever order things ar
 test "a failed check suspends even if the clock has been set back since the pass" {
   with_school(cast => {
     wait(3h)
-    cast.assess("passed yard pup cones day")
+    cast.assess("passed yard pup depot day")
     move_clock(-2h)
-    cast.assess("failed yard pup cones day")
-    expect cast.keys("pup cones day") == "suspended: yard automatic short quiet day"
+    cast.assess("failed yard pup depot day")
+    expect cast.keys("pup depot day") == "suspended: yard automatic short quiet day"
   })
 }
 
@@ -62,72 +62,72 @@ test "a failed check that gives its date suspends too, after a fast clock is put
   step = each(day, 1h, 30s)
   with_school(cast => {
     move_clock(step)
-    cast.assess("passed yard pup cones day")
+    cast.assess("passed yard pup depot day")
     move_clock(-step + 10s)
-    cast.assess("failed yard pup cones day", Clock.now() - 5s)
-    expect cast.keys("pup cones day") == "suspended: yard automatic short quiet day"
+    cast.assess("failed yard pup depot day", Clock.now() - 5s)
+    expect cast.keys("pup depot day") == "suspended: yard automatic short quiet day"
   })
 }
 
 test "a failed check that gives its date suspends while the store's time is standing still" {
   with_school(cast => {
-    cast.assess("passed yard pup cones day")
+    cast.assess("passed yard pup depot day")
     wait(1s)
-    expect cast.keys("pup cones day") == "granted"
+    expect cast.keys("pup depot day") == "granted"
     move_clock(-30s)
-    cast.assess("failed yard pup cones day", Clock.now())
-    expect cast.keys("pup cones day") == "suspended: yard automatic short quiet day"
+    cast.assess("failed yard pup depot day", Clock.now())
+    expect cast.keys("pup depot day") == "suspended: yard automatic short quiet day"
   })
 }
 
 test "a retest ends a suspension, after a fast clock is put right" {
   with_school(cast => {
     move_clock(day)
-    cast.assess("failed yard pup cones day")
+    cast.assess("failed yard pup depot day")
     move_clock(-day + 1h)
-    cast.assess("passed yard pup cones day")
-    expect cast.keys("pup cones day") == "granted"
+    cast.assess("passed yard pup depot day")
+    expect cast.keys("pup depot day") == "granted"
   })
 }
 
 test "a void assessment counts for nothing" {
   with_school(cast => {
-    pass = cast.assess("passed yard pup cones day")
-    failure = cast.assess("failed yard pup cones day")
+    pass = cast.assess("passed yard pup depot day")
+    failure = cast.assess("failed yard pup depot day")
     cast.void(failure)
-    expect cast.keys("pup cones day") == "granted"
+    expect cast.keys("pup depot day") == "granted"
     cast.void(pass)
-    expect cast.keys("pup cones day") == "not_passed: yard automatic short quiet day"
+    expect cast.keys("pup depot day") == "not_passed: yard automatic short quiet day"
   })
 }
 
 test "an old pass doesn't cover a refitted truck or a new condition" {
   with_school(cast => {
-    cast.assess("passed yard pup cones day")
+    cast.assess("passed yard pup depot day")
     _ = cast.owner.put("/vehicles/pup", `{"features":["automatic","long"]}`)
     _ = cast.owner.put(
       "/respects/grip",
       scenes.intending(two_step_respect(:conditions, "dry", "icy")),
     )
-    expect cast.keys("pup cones day") == "missing_condition"
-    expect cast.keys("pup cones day dry") == "not_passed: long dry"
+    expect cast.keys("pup depot day") == "missing_condition"
+    expect cast.keys("pup depot day dry") == "not_passed: long dry"
   })
 }
 
 test "a pass that's recorded late doesn't cover what the truck has been refitted with since" {
   with_school(cast => {
-    late = assessment("passed yard pup cones day", Clock.now())
+    late = assessment("passed yard pup depot day", Clock.now())
     wait(1h)
     _ = cast.owner.put("/vehicles/pup", `{"features":["manual","long"]}`)
     _ = cast.record(late)
-    expect cast.keys("rig cones day").starts_with("not_passed")
+    expect cast.keys("rig depot day").starts_with("not_passed")
   })
 }
 
 test "a feature can't be dropped once keys were granted for it" {
   with_school(cast => {
-    cast.assess("passed yard pup cones night")
-    expect cast.keys("pup cones day") == "granted"
+    cast.assess("passed yard pup depot night")
+    expect cast.keys("pup depot day") == "granted"
     without_day = two_step_respect(:conditions, "dusk", "night")
     expect cast.owner.put("/respects/light", without_day).text_at("error") == "feature_in_use"
   })
@@ -158,7 +158,7 @@ test "when desks ask while a failure is recorded, no keys go out once one has be
     wait(1s)
     answers = simulate(only: [], () => tasks.map_index(3, desk => {
       if desk == 0 {
-        failure = assessment("failed yard pup cones day")
+        failure = assessment("failed yard pup depot day")
         expect cast.owner.post(cast.path("assessments"), failure).status() == 201
       }
 

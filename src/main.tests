@@ -14,7 +14,7 @@ with scenarios
 
 fn record_failure(cast: Cast, attempt: Int) -> Reply {
   client = cast.ida.client.with_header("idempotency-key", "key-{attempt}")
-  client.post(cast.path("assessments"), assessment("failed yard pup cones day"))
+  client.post(cast.path("assessments"), assessment("failed yard pup depot day"))
 }
 
 test "whatever fails, an acknowledged assessment is kept and a retry doesn't save it twice" {
@@ -94,13 +94,13 @@ fn set_up_student(school: School, name: Str) -> Customer {
   extend_school(owner)
   cast.assess("passed road mule town {school.conditions}")
   cast.assess("passed escorted rig town {school.conditions}")
-  late = assessment("passed yard pup cones {school.conditions}", Clock.now() - 1h)
+  late = assessment("passed yard pup depot {school.conditions}", Clock.now() - 1h)
   for word in [true, false] {
     body = scenes.as_old_record(scenes.vouching(late, word), word)
     expect cast.record(body).status() == 201
   }
 
-  mistake = cast.assess("failed yard pup cones {school.conditions}")
+  mistake = cast.assess("failed yard pup depot {school.conditions}")
   expect cast.keys("mule town {school.conditions}").starts_with("suspended")
   cast.void(mistake, reason: "not {name}")
   expect cast.keys("mule town {school.conditions}", ida.id) == "granted"

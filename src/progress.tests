@@ -13,7 +13,7 @@ test "a student sees what they're cleared for in the conditions that they give" 
     cast.assess("passed escorted mule town day")
     by_day = cast.student.client.get(cast.path("clearances?condition=day"))
     expect listed(by_day, "cleared")
-      == ["yard mule cones", "escorted mule town", "yard pup cones", "escorted pup town"]
+      == ["yard mule depot", "escorted mule town", "yard pup depot", "escorted pup town"]
     expect by_day.int_at("restricted.size") == 8
 
     expect cast.student.client.get(cast.path("clearances?condition=night")).int_at("cleared.size")
@@ -44,11 +44,11 @@ test "passing each suggested assessment lifts just what was promised" {
   with_school(cast => {
     _ = cast.owner.delete("/vehicles/rig")
     cast.assess("passed road mule town day")
-    cast.assess("failed yard mule cones day")
+    cast.assess("failed yard mule depot day")
 
     clearances = cast.path("clearances?condition=day")
     next = cast.path("next-assessment?condition=day")
-    for expected in ["yard mule cones", "road barge town"] {
+    for expected in ["yard mule depot", "road barge town"] {
       before = listed(cast.student.client.get(clearances), "cleared")
       reply = cast.student.client.get(next)
       parts = ["level", "vehicle", "route"].map(field => reply.text_at("assessment.{field}"))

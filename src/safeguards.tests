@@ -241,7 +241,7 @@ test "a respect of conditions is added after a pass only if that's intended" {
 test "only a pass that isn't void stands in the way of new conditions, whoever has it" {
   with_school(ann => {
     bob = ann.with_student("bob")
-    ann.assess("failed yard pup cones day")
+    ann.assess("failed yard pup depot day")
     passes = [ann, bob].map(student => student.assess("passed road rig town day"))
     expect set_active(bob.owner, bob.student.id, false) == 204
     ann.void(passes[0])

@@ -45,7 +45,7 @@ pub fn describe_school(manager: TestClient) {
     ("/vehicles/mule", `{"features":["manual","short"]}`),
     ("/vehicles/barge", `{"features":["automatic","long"]}`),
     ("/vehicles/rig", `{"features":["manual","long"]}`),
-    ("/routes/cones", `{"ground":"yard","features":["quiet"]}`),
+    ("/routes/depot", `{"ground":"yard","features":["quiet"]}`),
     ("/routes/town", `{"ground":"public","features":["busy"]}`),
   ]
   for (path, body) in descriptions { expect manager.put(path, body).status() == 200 }
@@ -54,7 +54,7 @@ pub fn describe_school(manager: TestClient) {
 // The people in a scene about one student. Ida is an instructor.
 pub data Cast { owner: TestClient, ida: Person, student: Person }
 
-// A described school, whose one student is Ann.
+// The school of `describe_school`, whose yard is the quiet depot. Its one student is Ann.
 pub fn with_school(scene: fn(Cast)) {
   with_server(() => {
     owner = log_in("owner")
@@ -79,10 +79,14 @@ pub fn Cast.with_driver(self, name: Str) -> Cast {
   cast
 }
 
-// The school has no barge and a bare yard, and both Ann and Bob are cleared for all of it by day.
+// The school has no barge, and its yard is cones, which has no features. Both Ann and Bob are
+// cleared for all of it by day.
 pub fn with_drivers(scene: fn(Cast, Cast)) {
   with_school(ann => {
-    expect ann.owner.delete("/vehicles/barge").status() == 204
+    for path in ["/vehicles/barge", "/routes/depot"] {
+      expect ann.owner.delete(path).status() == 204
+    }
+
     expect ann.owner.put("/routes/cones", `{"ground":"yard","features":[]}`).status() == 200
     ann.assess("passed road rig town day")
     scene(ann, ann.with_driver("bob"))

@@ -70,7 +70,7 @@ test "a feature can't be dropped while it's in use" {
     expect owner.put("/respects/traffic", as_conditions).text_at("error") == "feature_in_use"
     expect owner.delete("/respects/traffic").text_at("error") == "feature_in_use"
 
-    for path in ["/routes/cones", "/routes/town", "/respects/traffic", "/vehicles/rig"] {
+    for path in ["/routes/depot", "/routes/town", "/respects/traffic", "/vehicles/rig"] {
       expect owner.delete(path).status() == 204
       expect owner.delete(path).status() == 404
     }
@@ -115,15 +115,15 @@ test "a respect can't be required until every route has one of its features" {
   with_school(cast => {
     owner = cast.owner
     bare_yard = `{"ground":"yard","features":[]}`
-    expect owner.put("/routes/cones", bare_yard).status() == 200
+    expect owner.put("/routes/depot", bare_yard).status() == 200
     cast.assess("passed road rig town day")
 
     traffic = two_step_respect(:route, "quiet", "busy", is_required: true)
     expect refusal(owner.put("/respects/traffic", traffic))
-      == `409 not_described: the route "cones" has none of these features`
+      == `409 not_described: the route "depot" has none of these features`
     expect owner.get("/school").json_at("respects.traffic.is_required") == "false"
 
-    expect owner.put("/routes/cones", `{"ground":"yard","features":["quiet"]}`).status() == 200
+    expect owner.put("/routes/depot", `{"ground":"yard","features":["quiet"]}`).status() == 200
     expect owner.put("/respects/traffic", traffic).status() == 200
     expect refusal(owner.put("/routes/dock", bare_yard))
       == `400 missing_respect: give a feature for "traffic"`
@@ -147,7 +147,7 @@ test "a new respect can't be required while there's a vehicle, and by default it
 test "requiring respects changes no record, clearance or condition, and isn't a refit" {
   with_school(cast => {
     cast.assess("passed road mule town day")
-    cast.assess("failed yard mule cones night")
+    cast.assess("failed yard mule depot night")
     pages = ["assessments", "clearances", "clearances?condition=day", "clearances?condition=night"]
     before = pages.map(page => cast.owner.get(cast.path(page)).body)
 

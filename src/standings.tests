@@ -18,7 +18,7 @@ table Truck | is_manual: Bool | is_long: Bool {
 }
 
 table Stage | route: Str {
-  yard      | "cones"
+  yard      | "depot"
   escorted  | "town"
   road      | "town"
 }
