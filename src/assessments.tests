@@ -53,12 +53,6 @@ fn pass_dated(taken_at: Str) -> Text {
   assessment("passed road rig town day").replace("null", json.quote(taken_at))
 }
 
-test "a date that RFC 3339 can't give in UTC is refused" {
-  with_school(cast => {
-    expect outcome(cast.record(pass_dated("0000-01-01T00:00:00+01:00"))) == "400 too_long_ago"
-  })
-}
-
 test "a pass from over 30 days ago needs the instructor's word that it's an old record" {
   with_school(cast => {
     bob = cast.with_student("bob")
@@ -85,11 +79,13 @@ test "30 days ago is recent enough, and a moment before isn't" {
 test "even an old record is from 1900 or later, and not from the future" {
   with_school(cast => {
     for taken_at in [
-      "0000-01-01T00:00:00+01:00",
+      "0000-01-01T00:00:00+01:00",  // RFC 3339 can't give this in UTC.
       "1900-01-01T00:30:00+01:00",
       "1899-12-31T23:59:59.999999999Z",
     ] {
-      expect outcome(cast.record(as_old_record(pass_dated(taken_at)))) == "400 too_long_ago"
+      for body in [pass_dated(taken_at), as_old_record(pass_dated(taken_at))] {
+        expect outcome(cast.record(body)) == "400 too_long_ago"
+      }
     }
 
     expect outcome(cast.record(as_old_record(pass_dated("{Clock.now() + day}"))))

@@ -12,13 +12,6 @@ pub Reason is Json
 
 // A student's history, made ready to answer many questions.
 pub type Standing { pub readonly history: History, open_failures: List<Check> }
-  claim every failure in @open_failures {
-    not @history.has_made_good(failure)
-      and any known in @history.failures { identical(known, failure) }
-  }
-  claim every failure in @history.failures {
-    @history.has_made_good(failure) or any open in @open_failures { identical(open, failure) }
-  }
   claim identical(
     @open_failures,
     @history.failures.filter(failure => not @history.has_made_good(failure)),

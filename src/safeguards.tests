@@ -17,14 +17,6 @@ fn trailers(ranking: Str) -> Text {
   `{"describes":"vehicle","features":[` + features.join(",") + "]}"
 }
 
-test "forgetting which trailer is harder doesn't end a suspension" {
-  with_drivers((ann, _) => {
-    ann.assess("failed road mule town day")
-    _ = ann.owner.put("/respects/trailer", trailers("short, long, double"))
-    expect ann.keys("rig town day") == "suspended: road manual short busy day"
-  })
-}
-
 test "a ranking is lost only if that's intended, even one that went through another feature" {
   with_drivers((ann, _) => {
     owner = ann.owner
@@ -36,6 +28,8 @@ test "a ranking is lost only if that's intended, even one that went through anot
     }
 
     expect owner.get("/school").body == before
+    expect ann.keys("rig town day") == "suspended: road manual short busy day"
+
     expect owner.put("/respects/trailer", trailers("short, long short, double long")).status()
       == 200
     expect refusal(owner.put("/respects/trailer", trailers("short, long short, double short")))
@@ -95,13 +89,6 @@ fn with_failure_in_ox(scene: fn(Cast, Text)) {
   })
 }
 
-test "correcting a truck doesn't end a suspension in that very truck" {
-  with_failure_in_ox((ann, _) => {
-    _ = ann.owner.put("/vehicles/ox", manual_short)
-    expect ann.keys("ox town day") == "suspended: road manual long busy day"
-  })
-}
-
 fn naming_checks(cast: Cast, id: Str) -> Text {
   "[{json.object().put("student", cast.student.id).put("assessment", id).finish()}]"
 }
@@ -122,6 +109,7 @@ test "a truck or a route can't be made easier than a failed check recorded" {
       expect outcome(reply) == "409 ends_suspension"
       expect reply.json_at("checks") == naming_checks(ann, failure)
       expect owner.get("/school").body == before
+      expect ann.keys("ox town day") == "suspended: road manual long busy day"
     }
 
     // Nor do those count as changes for a late record.
@@ -210,13 +198,6 @@ test "if a failure is recorded just as its truck is corrected, it still suspends
 
 fn weather() -> Text { two_step_respect(:conditions, "dry", "wet") }
 
-test "adding weather doesn't stop the whole school" {
-  with_drivers((_, bob) => {
-    _ = bob.owner.put("/respects/weather", weather())
-    expect bob.keys("pup cones day") == "granted" or bob.keys("pup cones day dry") == "granted"
-  })
-}
-
 test "a respect of conditions is added after a pass only if that's intended" {
   with_drivers((_, bob) => {
     owner = bob.owner
@@ -228,7 +209,8 @@ test "a respect of conditions is added after a pass only if that's intended" {
     }
 
     expect owner.get("/school").body == before
-    _ = bob.set_out("pup cones day")
+    expect scenes.verdict(bob.ask("pup cones day")) == "granted"
+
     expect owner.put("/respects/weather", intending(weather())).status() == 200
     expect owner.get("/keys").json_at("out.0.should_recall") == "false"
     expect bob.keys("rig cones day dry") == "not_passed: dry"

@@ -81,22 +81,20 @@ fn required_gearbox() -> Text {
   two_step_respect(:vehicle, "automatic", "manual", is_required: true)
 }
 
-test "a school that requires the gearbox can't forget a truck's, and so give it to anyone" {
-  with_school(cast => {
-    expect cast.owner.put("/respects/gearbox", required_gearbox()).status() == 200
-    cast.assess("passed road pup town day")
-    cast.assess("failed road pup town day")
-    _ = cast.owner.put("/vehicles/mule", `{"features":["short"]}`)
-    expect cast.keys("mule town day") != "granted"
-  })
-}
-
 test "a vehicle needs a feature in each required respect, and can leave out the others" {
-  with_school((Cast { owner, .. }) => {
-    expect owner.delete("/vehicles/mule").status() == 204
+  with_school(cast => {
+    owner = cast.owner
     expect owner.put("/respects/gearbox", required_gearbox()).json_at("is_required") == "true"
 
+    // Without its gearbox, the mule would be too easy for this failure to suspend.
     missing = `400 missing_respect: give a feature for "gearbox"`
+    cast.assess("passed road pup town day")
+    cast.assess("failed road pup town day")
+    expect refusal(owner.put("/vehicles/mule", `{"features":["short"]}`)) == missing
+    expect cast.keys("mule town day")
+      == "suspended: road automatic short busy day, not_passed: manual"
+
+    expect owner.delete("/vehicles/mule").status() == 204
     before = owner.get("/school").body
     expect refusal(owner.put("/vehicles/mule", `{"features":["short"]}`)) == missing
     expect refusal(owner.put("/vehicles/rig", `{"features":["long"]}`)) == missing
