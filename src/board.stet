@@ -29,7 +29,7 @@ fn reasons_to_recall(
   described: Outing?,
   now: Moment,
 ) -> List<Reason> {
-  proved require ranking.variants == state.variants()
+  proved require ranking.features == state.all_features()
   claim result.is_empty()
     == (key_rules.clears(state, student.id, granted, now)
       and if described is some(outing) { key_rules.clears(state, student.id, outing, now) })

@@ -1,7 +1,7 @@
 // How a school describes what it teaches.
 import bitset { BitSet }
 import json { Json }
-import ./difficulty { Combination, Difficulty, Feature, Level }
+import ./difficulty { Combination, Difficulty, RatedFeature, Level }
 import ./hardness { leads_to, shows }
 import ./refusals
 
@@ -16,21 +16,22 @@ pub type Subject = vehicle | route | conditions
 // A refusal names a level among the features, so the two can't share a name.
 pub type FeatureName = Name where Level.from_name(it) is none, "can't be yard, escorted or road"
 
-pub data Variant { name: FeatureName, harder_than: List<Name> = [] }
+// One alternative in a respect, such as a manual gearbox.
+pub data Feature { name: FeatureName, harder_than: List<Name> = [] }
 
-pub type Variants = List<Variant>
+pub type Features = List<Feature>
   where is_easiest_first(it),
     "must be 1 to 32 different features, each harder only than earlier ones"
 
 // A feature can only be harder than one that's listed before it, which rules out a cycle.
-fn is_easiest_first(variants: [Variant]) -> Bool {
-  if not (1 <= variants.size <= 32) { return false }
+fn is_easiest_first(features: [Feature]) -> Bool {
+  if not (1 <= features.size <= 32) { return false }
 
   var earlier = Set<Text>()
-  for variant in variants {
-    if earlier.has(variant.name) { return false }
-    if not variant.harder_than.all(name => earlier.has(name)) { return false }
-    earlier.add(variant.name)
+  for feature in features {
+    if earlier.has(feature.name) { return false }
+    if not feature.harder_than.all(name => earlier.has(name)) { return false }
+    earlier.add(feature.name)
   }
 
   true
@@ -40,7 +41,7 @@ fn is_easiest_first(variants: [Variant]) -> Bool {
 // its alternatives. Two of them needn't be comparable, as a tanker and a long trailer aren't.
 pub data Respect {
   describes: Subject,
-  features: Variants,
+  features: Features,
 
   // Whether each vehicle or route that it describes needs one of its features. Conditions always
   // do.
@@ -102,93 +103,91 @@ pub Policy is Json
 // The school's features, each with how hard it is. Skills are numbered afresh in each Ranking, so
 // compare only difficulties that come from the same one, and never store them.
 pub type Ranking {
-  features: Map<Text, Feature> = Map(),
+  rated: Map<Text, RatedFeature> = Map(),
 
   // A feature's position here is the number of its skill.
-  pub readonly variants: ProofOnly<List<Variant>> = proof_only([]),
+  pub readonly features: ProofOnly<List<Feature>> = proof_only([]),
 }
-  claim @features.size == @variants.size
-  claim every variant in @variants { @features.has(variant.name) }
-  claim every name, feature in @features {
-    feature.name == name
-      and feature.difficulty.level is :yard
-      and any variant in @variants { variant.name == name }
+  claim @rated.size == @features.size
+  claim every feature in @features { @rated.has(feature.name) }
+  claim every name, rated in @rated {
+    rated.name == name
+      and rated.difficulty.level is :yard
+      and any feature in @features { feature.name == name }
   }
-  claim every name, feature in @features {
+  claim every name, rated in @rated {
     every skill: Int {
-      feature.difficulty.skills.has(skill)
-        == (0 <= skill < @variants.size and leads_to(@variants, name, @variants[skill].name))
+      rated.difficulty.skills.has(skill)
+        == (0 <= skill < @features.size and leads_to(@features, name, @features[skill].name))
     }
   }
   claim every hard: Text {
     every easy: Text {
-      if hard != easy and leads_to(@variants, hard, easy) {
-        @features.has(hard) and @features.has(easy)
-      }
+      if hard != easy and leads_to(@features, hard, easy) { @rated.has(hard) and @rated.has(easy) }
     }
   }
-  claim hardness.is_transitive(@variants)
+  claim hardness.is_transitive(@features)
 
 pub fn Ranking.new(respects: [Respect]) -> Ranking {
-  claim result.variants == respects.flat_map(respect => respect.features)
+  claim result.features == respects.flat_map(respect => respect.features)
   claim every name: Text {
     result.has(name) == any respect in respects {
-      any variant in respect.features { variant.name == name }
+      any feature in respect.features { feature.name == name }
     }
   }
 
   var ranking = Ranking {}
   for at, respect in respects {
-    invariant ranking.variants == respects[..at].flat_map(done => done.features)
+    invariant ranking.features == respects[..at].flat_map(done => done.features)
 
-    spec earlier = ranking.variants
-    for position, variant in respect.features {
-      invariant ranking.variants == earlier + respect.features[..position]
+    spec earlier = ranking.features
+    for position, feature in respect.features {
+      invariant ranking.features == earlier + respect.features[..position]
 
-      ranking.add(variant)
+      ranking.add(feature)
     }
   }
 
   ranking
 }
 
-fn Ranking.add(edit self, variant: Variant) {
-  claim @variants == old @variants + [variant]
+fn Ranking.add(edit self, feature: Feature) {
+  claim @features == old @features + [feature]
 
-  if @features.has(variant.name) { panic("no two features have the same name") }
+  if @rated.has(feature.name) { panic("no two features have the same name") }
 
-  var difficulty = Difficulty { level: :yard, skills: BitSet.of([@features.size]) }
-  for at, easier in variant.harder_than {
+  var difficulty = Difficulty { level: :yard, skills: BitSet.of([@rated.size]) }
+  for at, easier in feature.harder_than {
     invariant difficulty.level is :yard
-    invariant every listed in variant.harder_than[..at] { @features.has(listed) }
+    invariant every listed in feature.harder_than[..at] { @rated.has(listed) }
     invariant every skill: Int {
       difficulty.skills.has(skill)
-        == (skill == @variants.size or @has_skill(variant.harder_than[..at], skill))
+        == (skill == @features.size or @has_skill(feature.harder_than[..at], skill))
     }
 
-    difficulty.raise_to(@feature(easier).difficulty)
+    difficulty.raise_to(@rating_of(easier).difficulty)
   }
 
-  proof hardness.chains_after_adding(@variants, variant)
-  @features[variant.name] = Feature { name: variant.name, difficulty }
-  @variants = proof_only(@variants + [variant])
+  proof hardness.chains_after_adding(@features, feature)
+  @rated[feature.name] = RatedFeature { name: feature.name, difficulty }
+  @features = proof_only(@features + [feature])
 }
 
 spec fn Ranking.has_skill(self, names: [Text], skill: Int) -> Bool {
-  0 <= skill < @variants.size and shows(@variants, names, @variants[skill].name)
+  0 <= skill < @features.size and shows(@features, names, @features[skill].name)
 }
 
-pub spec fn Ranking.has(self, name: Text) -> Bool { @features.has(name) }
+pub spec fn Ranking.has(self, name: Text) -> Bool { @rated.has(name) }
 
 // The rules in feature_rules.stet keep the store from naming a feature that it doesn't have.
-fn Ranking.feature(self, name: Str) -> read Feature {
-  @features.get(name) else panic("a feature that is in use is never removed")
+fn Ranking.rating_of(self, name: Str) -> read RatedFeature {
+  @rated.get(name) else panic("a feature that is in use is never removed")
 }
 
 // Whether this is the difficulty of driving with these features at this level.
 pub spec fn Ranking.measures(self, difficulty: Difficulty, level: Level, names: [Text]) -> Bool {
   difficulty.level == level
-    and every name in names { @features.has(name) }
+    and every name in names { @rated.has(name) }
     and every skill: Int { difficulty.skills.has(skill) == @has_skill(names, skill) }
 }
 
@@ -199,7 +198,7 @@ pub spec fn Ranking.describes(self, combination: Combination, level: Level, name
     and features.size == names.size + 1
     and features[0].name == level.name
     and @measures(features[0].difficulty, level, [])
-    and every i, name in names { identical(@features.get(name), some(features[i + 1])) }
+    and every i, name in names { identical(@rated.get(name), some(features[i + 1])) }
 }
 
 pub fn Ranking.combination(self, level: Level, names: [Text]) -> Combination {
@@ -209,7 +208,7 @@ pub fn Ranking.combination(self, level: Level, names: [Text]) -> Combination {
   for at, name in names {
     invariant @describes(combination, level, names[..at])
 
-    combination.add(@feature(name))
+    combination.add(@rating_of(name))
   }
 
   combination
@@ -218,10 +217,10 @@ pub fn Ranking.combination(self, level: Level, names: [Text]) -> Combination {
 // Whether `hard` is `easy` or a harder version of it. A name that isn't here is harder than
 // nothing.
 pub fn Ranking.is_as_hard(self, hard: Text, easy: Text) -> Bool {
-  claim result == leads_to(@variants, hard, easy)
+  claim result == leads_to(@features, hard, easy)
 
-  above = @features.get(hard) else return hard == easy
-  below = @features.get(easy) else return false
+  above = @rated.get(hard) else return hard == easy
+  below = @rated.get(easy) else return false
   above.difficulty.covers(below.difficulty)
 }
 
@@ -238,11 +237,11 @@ pub proof fn Ranking.covering_follows_the_lists(
 
   claim hard.covers(easy)
     == (hardness.is_as_high(hard.level, easy.level)
-      and every name in easy_names { shows(@variants, hard_names, name) })
+      and every name in easy_names { shows(@features, hard_names, name) })
 
   // Each feature has a skill of its own, which whatever covers it has to have too.
   prove every name in easy_names {
-    any skill in 0..@variants.size { @variants[skill].name == name and easy.skills.has(skill) }
+    any skill in 0..@features.size { @features[skill].name == name and easy.skills.has(skill) }
   }
 }
 
@@ -256,7 +255,7 @@ pub proof fn Ranking.lacking_follows_the_lists(
   shown_names: [Text],
 ) {
   spec level = wanted.difficulty.level
-  spec unshown = wanted_names.filter(name => not shows(@variants, shown_names, name))
+  spec unshown = wanted_names.filter(name => not shows(@features, shown_names, name))
 
   require @describes(wanted, level, wanted_names), @measures(shown, shown.level, shown_names)
 
@@ -266,7 +265,7 @@ pub proof fn Ranking.lacking_follows_the_lists(
 
   rest = wanted.features[1..]
   prove every i, name in wanted_names {
-    rest[i].name == name and shown.covers(rest[i].difficulty) == shows(@variants, shown_names, name)
+    rest[i].name == name and shown.covers(rest[i].difficulty) == shows(@features, shown_names, name)
   } by {
     @covering_follows_the_lists(shown, shown_names, rest[i].difficulty, [name])
   }

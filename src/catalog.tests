@@ -13,14 +13,14 @@ test "one combination covers another when each feature has a chain of harder ver
   passed: [Number],
   wanted: [Number],
 ) {
-  var variants = List<Variant>()
+  var features = List<Feature>()
   for number in 0..6 {
-    var variant = Variant { name: "f{number}" }
-    for easier in names_of(directly_easier(links, number)) { variant.harder_than.push(easier) }
-    variants.push(variant)
+    var feature = Feature { name: "f{number}" }
+    for easier in names_of(directly_easier(links, number)) { feature.harder_than.push(easier) }
+    features.push(feature)
   }
 
-  ranking = Ranking([Respect { describes: :vehicle, features: variants }])
+  ranking = Ranking([Respect { describes: :vehicle, features }])
   shown = graph.reachable(passed, number => directly_easier(links, number))
   unshown = names_of(wanted.filter(number => not shown.has(number)))
 

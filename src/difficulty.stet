@@ -56,10 +56,14 @@ pub fn Difficulty.lower_to(edit self, other: Difficulty) {
   @skills.retain_all(other.skills)
 }
 
-pub data Feature { name: Text, difficulty: Difficulty }
+// The name of a feature or of a level, with how hard it is by itself.
+pub data RatedFeature { name: Text, difficulty: Difficulty }
 
 // The features of one drive. Its level counts as one, so that a refusal can name that too.
-pub type Combination { pub readonly features: List<Feature>, pub readonly difficulty: Difficulty }
+pub type Combination {
+  pub readonly features: List<RatedFeature>,
+  pub readonly difficulty: Difficulty,
+}
   claim not @features.is_empty()
   claim every test: Difficulty {
     test.covers(@difficulty) == every feature in @features { test.covers(feature.difficulty) }
@@ -67,10 +71,10 @@ pub type Combination { pub readonly features: List<Feature>, pub readonly diffic
 
 pub fn Combination.new(level: Level) -> Combination {
   difficulty = Difficulty { level, skills: BitSet.new() }
-  Combination { features: [Feature { name: level.name, difficulty }], difficulty }
+  Combination { features: [RatedFeature { name: level.name, difficulty }], difficulty }
 }
 
-pub fn Combination.add(edit self, take feature: Feature) {
+pub fn Combination.add(edit self, take feature: RatedFeature) {
   @difficulty.raise_to(feature.difficulty)
   @features.push(feature)
 }

@@ -1,5 +1,5 @@
-// The store's rules about the names of features, which keep `Ranking.feature` from meeting one that
-// has gone, and a description from leaving out one that's required. They share no code with
+// The store's rules about the names of features, which keep `Ranking.rating_of` from meeting one
+// that has gone, and a description from leaving out one that's required. They share no code with
 // features.stet, which the routes use to follow them.
 import ./catalog { Respect, Subject }
 import ./state { State }
@@ -7,7 +7,7 @@ import ./state { State }
 pub spec fn exists(state: State, name: Text) -> Bool {
   any key: Text {
     state.respects.row(key) is some(respect)
-      and any variant in respect.features { variant.name == name }
+      and any feature in respect.features { feature.name == name }
   }
 }
 
@@ -15,7 +15,7 @@ pub spec fn describes(state: State, name: Text, subject: Subject) -> Bool {
   any key: Text {
     state.respects.row(key) is some(respect)
       and respect.describes == subject
-      and any variant in respect.features { variant.name == name }
+      and any feature in respect.features { feature.name == name }
   }
 }
 
@@ -85,7 +85,7 @@ pub spec fn is_met(state: State, respect: Respect) -> Bool {
 
 pub spec fn meets(subject: Subject, names: [Text], respect: Respect) -> Bool {
   if respect.is_required and respect.describes == subject {
-    any variant in respect.features { is_among(variant.name, names) }
+    any feature in respect.features { is_among(feature.name, names) }
   }
 }
 
@@ -118,14 +118,14 @@ pub fn those_in_use_stay(before: State, after: State) -> Bool {
   after.respects.all_changes(before.respects, (_, was, now) => {
     original = was else return true
     original.features.all(
-      variant => stays(variant.name, original, now) or is_unused(after, variant.name)
+      feature => stays(feature.name, original, now) or is_unused(after, feature.name)
     )
   })
 }
 
 pub fn stays(name: Str, original: Respect, replacement: Respect?) -> Bool {
   next = replacement else return false
-  next.describes == original.describes and next.features.any(variant => variant.name == name)
+  next.describes == original.describes and next.features.any(feature => feature.name == name)
 }
 
 fn is_unused(state: State, name: Str) -> Bool {

@@ -1,5 +1,5 @@
 // Keeps the names of features in step with the school's respects.
-import ./catalog { Name, Respect, Subject, Variant }
+import ./catalog { Name, Respect, Subject, Feature }
 import ./feature_rules { all_exist, is_needed }
 import ./outing_rules
 import ./rejections { rejection }
@@ -98,30 +98,30 @@ pub fn describing(state: State, subject: Subject) -> Set<Text> {
   for at, respect in respects {
     invariant every name: Text {
       names.has(name) == any done in respects[..at] {
-        done.describes == subject and any variant in done.features { variant.name == name }
+        done.describes == subject and any feature in done.features { feature.name == name }
       }
     }
 
-    if respect.describes == subject { names.extend(respect.features.map(variant => variant.name)) }
+    if respect.describes == subject { names.extend(respect.features.map(feature => feature.name)) }
   }
 
   names
 }
 
 fn is_given(respect: Respect, names: [Text]) -> Bool {
-  respect.features.any(variant => names.has(variant.name))
+  respect.features.any(feature => names.has(feature.name))
 }
 
 // Fails with 409 if the replacement drops a feature that is in use, or gives it another subject.
 pub fn check_replacement(state: State, current: Respect, replacement: Respect?) {
-  claim succeeds == every variant in current.features {
-    feature_rules.stays(variant.name, current, replacement) or not is_needed(state, variant.name)
+  claim succeeds == every feature in current.features {
+    feature_rules.stays(feature.name, current, replacement) or not is_needed(state, feature.name)
   }
 
-  for Variant { name, .. } in current.features {
+  for Feature { name, .. } in current.features {
     is_kept = replacement is some(next)
       and next.describes == current.describes
-      and next.features.any(variant => variant.name == name)
+      and next.features.any(feature => feature.name == name)
     if not is_kept and is_in_use(state, name) {
       fail rejection(409, "feature_in_use", `the feature "{0}" is in use`, [name])
     }

@@ -8,7 +8,7 @@ import ./records { KeyRequest, Outcome, Outing }
 import ./state { State }
 
 pub spec fn is_history_of(history: History, state: State, ranking: Ranking, student: Text) -> Bool {
-  ranking.variants == state.variants()
+  ranking.features == state.all_features()
     and history.max_gap == 24h * state.policy.max_gap_days
     and are_checks_of(history.passes, :passed, state, ranking, student)
     and are_checks_of(history.failures, :failed, state, ranking, student)
@@ -89,7 +89,7 @@ pub proof fn clears_the_same(
 }
 
 proof fn covers_the_same(state: State, ranking: Ranking, wanted: Difficulty, outing: Outing) {
-  require ranking.variants == state.variants(), measures(ranking, wanted, outing)
+  require ranking.features == state.all_features(), measures(ranking, wanted, outing)
 
   claim every other: Difficulty {
     every saved: Outing {
@@ -128,7 +128,7 @@ pub proof fn made_good_the_same(
   ranking: Ranking,
   student: Text,
 ) {
-  require ranking.variants == state.variants()
+  require ranking.features == state.all_features()
   require are_checks_of(passes, :passed, state, ranking, student)
   require are_checks_of(failures, :failed, state, ranking, student)
 

@@ -12,7 +12,7 @@ import ./state { State }
 
 pub spec fn is_as_hard(state: State, hard: Outing, easy: Outing) -> Bool {
   hardness.is_as_high(hard.level, easy.level)
-    and every name in easy.features { hardness.shows(state.variants(), hard.features, name) }
+    and every name in easy.features { hardness.shows(state.all_features(), hard.features, name) }
 }
 
 pub spec fn counts_as(assessment: Assessment, outcome: Outcome) -> Bool {

@@ -4,7 +4,7 @@ import tasks
 import server/access_test { Customer }
 import server/request_search
 import server/scenarios { Reply, TestClient }
-import ./catalog { Respect, Variant }
+import ./catalog { Respect, Feature }
 import ./scenes {
   Cast, assessment, describe_school, enroll, intending, log_in, two_step_respect, with_school,
   with_server,
@@ -62,9 +62,9 @@ fn extend_school(manager: TestClient) {
   slope = Respect {
     describes: :route,
     features: [
-      Variant { name: "flat" },
-      Variant { name: "hilly", harder_than: ["flat"] },
-      Variant { name: "steep", harder_than: ["flat", "hilly"] },
+      Feature { name: "flat" },
+      Feature { name: "hilly", harder_than: ["flat"] },
+      Feature { name: "steep", harder_than: ["flat", "hilly"] },
     ],
   }
 

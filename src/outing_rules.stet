@@ -17,7 +17,7 @@ pub spec fn is_true(state: State, outing: Outing) -> Bool {
 pub spec fn has_every_condition(state: State, names: [Text]) -> Bool {
   every key: Text {
     if state.respects.row(key) is some(respect) and respect.describes is :conditions {
-      any variant in respect.features { names.has(variant.name) }
+      any feature in respect.features { names.has(feature.name) }
     }
   }
 }

@@ -19,7 +19,7 @@ pub fn check_ranking(current: Respect, replacement: Respect) {
   claim succeeds == hardness.keeps_ranking(current.features, replacement.features)
 
   (before, after) = (Ranking([current]), Ranking([replacement]))
-  prove before.variants == current.features and after.variants == replacement.features
+  prove before.features == current.features and after.features == replacement.features
   for hard in replacement.features {
     for easy in replacement.features {
       if before.is_as_hard(hard.name, easy.name) and not after.is_as_hard(hard.name, easy.name) {

@@ -1,5 +1,5 @@
 // A small school for the tests of the rules.
-import ./catalog { Ranking, Respect, Variant }
+import ./catalog { Ranking, Respect, Feature }
 import ./difficulty { Combination, Level }
 import ./history { Check, History }
 
@@ -7,17 +7,17 @@ fn ranking() -> Ranking {
   gearbox = Respect {
     describes: :vehicle,
     features: [
-      Variant { name: "automatic" },
-      Variant { name: "manual", harder_than: ["automatic"] },
+      Feature { name: "automatic" },
+      Feature { name: "manual", harder_than: ["automatic"] },
     ],
   }
 
   trailer = Respect {
     describes: :vehicle,
     features: [
-      Variant { name: "short" },
-      Variant { name: "long", harder_than: ["short"] },
-      Variant { name: "tanker", harder_than: ["short"] },
+      Feature { name: "short" },
+      Feature { name: "long", harder_than: ["short"] },
+      Feature { name: "tanker", harder_than: ["short"] },
     ],
   }
 

@@ -1,7 +1,7 @@
 // Helpers for the tests that run the real server on a simulated network, disk and clock.
 import json
 import server/scenarios { Reply, TestClient, anonymous, as_user }
-import ./catalog { FeatureName, Respect, Subject, Variant }
+import ./catalog { FeatureName, Respect, Subject, Feature }
 import ./clearance { Reason }
 import ./main
 
@@ -31,8 +31,8 @@ pub fn two_step_respect(
   hard: FeatureName,
   is_required: Bool = false,
 ) -> Text {
-  harder = Variant { name: hard, harder_than: [easy] }
-  json.encode(Respect { describes, features: [Variant { name: easy }, harder], is_required })
+  harder = Feature { name: hard, harder_than: [easy] }
+  json.encode(Respect { describes, features: [Feature { name: easy }, harder], is_required })
 }
 
 pub fn describe_school(manager: TestClient) {

@@ -6,7 +6,7 @@ import server/saved_state { Tx }
 import server/store
 import server/verbs { Verbs }
 import ./access { Manager }
-import ./catalog { Description, Ground, Name, Policy, Respect, Route, Subject, Variants, Vehicle }
+import ./catalog { Description, Ground, Name, Policy, Respect, Route, Subject, Features, Vehicle }
 import ./feature_rules
 import ./features
 import ./hardness
@@ -19,7 +19,7 @@ import ./suspension_rules
 pub fn add_routes(edit router: http.Router<Text>) {
   router.read("GET /school", show_school)
 
-  // allow(mass-assignment): a manager sets all of a respect.
+  // allow(mass-assignment): a manager may set any field of a respect.
   router.write("PUT /respects/:name", put_respect)
   router.write("DELETE /respects/:name", delete_respect)
 
@@ -61,7 +61,7 @@ fn check_name(name: Str) -> Name {
 
 data RespectSent {
   describes: Subject,
-  features: Variants,
+  features: Features,
   is_required: Bool?,
   is_intended: Bool = false,
 }

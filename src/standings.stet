@@ -17,7 +17,7 @@ pub fn reasons_against(
   outing: Outing,
   now: Moment,
 ) -> List<Reason> {
-  proved require ranking.variants == state.variants()
+  proved require ranking.features == state.all_features()
   claim result.is_empty() == key_rules.clears(state, student.id, outing, now)
   claim key_rules.explain(result, state, student.id, outing, now)
 
@@ -30,7 +30,7 @@ pub fn reasons_against(
 }
 
 pub fn of(state: State, ranking: Ranking, student: Student, now: Moment) -> Standing {
-  proved require ranking.variants == state.variants()
+  proved require ranking.features == state.all_features()
   claim gathering.is_history_of(result.history, state, ranking, student.id)
     and result.history.now == now
 
@@ -41,7 +41,7 @@ pub fn of(state: State, ranking: Ranking, student: Student, now: Moment) -> Stan
 
 // The ids of the student's failed checks that are neither void nor made good.
 pub fn open_failures(state: State, ranking: Ranking, student: Student) -> List<Text> {
-  proved require ranking.variants == state.variants()
+  proved require ranking.features == state.all_features()
   claim every id: Text {
     result.has(id)
       == (state.assessments.row((student.id, id)) is some(saved)

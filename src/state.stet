@@ -2,7 +2,7 @@
 import error
 import server/saved_state { Tx }
 import server/store
-import ./catalog { Policy, Ranking, Respect, Route, Variant, Vehicle }
+import ./catalog { Policy, Ranking, Respect, Route, Feature, Vehicle }
 import ./date_rules
 import ./feature_rules
 import ./handover_rules
@@ -18,10 +18,10 @@ pub RespectIndexes is store.Indexes<Text, Respect> {
   fn add_keys(edit self, _name: Text, respect: Respect) {
     claim every name: Text {
       @feature.has(name)
-        == ((old @feature).has(name) or any variant in respect.features { variant.name == name })
+        == ((old @feature).has(name) or any feature in respect.features { feature.name == name })
     }
 
-    for variant in respect.features { @feature.add_unique(variant.name) }
+    for feature in respect.features { @feature.add_unique(feature.name) }
   }
 }
 
@@ -82,12 +82,12 @@ pub type State {
 
 pub State is store.Tables
 
-pub spec fn State.variants(self) -> [Variant] {
+pub spec fn State.all_features(self) -> [Feature] {
   @respects.entries().map(entry => entry.1).flat_map(respect => respect.features)
 }
 
 pub fn State.ranking(self) -> Ranking {
-  claim result.variants == @variants()
+  claim result.features == @all_features()
   claim every name: Text { result.has(name) == feature_rules.exists(self, name) }
 
   Ranking(@respects.all().values())

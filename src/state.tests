@@ -25,7 +25,7 @@ fn broken_rule(before: State, role: Role, make_edit: fn(edit State)) -> Text? {
 }
 
 fn add_respect(edit state: State, number: Int) {
-  respect = Respect { describes: :vehicle, features: [Variant { name: "feature-{number}" }] }
+  respect = Respect { describes: :vehicle, features: [Feature { name: "feature-{number}" }] }
   state.respects.put("{number}", respect)
 }
 
@@ -178,7 +178,7 @@ test "an assessment that's already saved can be voided, however it's dated" {
 }
 
 fn respect_of(describes: Subject, names: [FeatureName]) -> Respect {
-  Respect { describes, features: names.map(name => Variant { name }) }
+  Respect { describes, features: names.map(name => Feature { name }) }
 }
 
 // Returns the rule that's broken by this edit to a school whose one respect is the gearbox.

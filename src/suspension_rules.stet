@@ -17,7 +17,7 @@ pub spec fn is_open(state: State, key: (Text, Text), saved: Assessment) -> Bool 
 // Whether these features are at least as hard as all that the outing recorded of this subject.
 pub spec fn live_up_to(state: State, subject: Subject, names: [Text], failed: Outing) -> Bool {
   every name in failed.features {
-    if describes(state, name, subject) { hardness.shows(state.variants(), names, name) }
+    if describes(state, name, subject) { hardness.shows(state.all_features(), names, name) }
   }
 }
 

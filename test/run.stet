@@ -17,7 +17,7 @@ data Answer is Json { id: Text, is_granted: Bool }
 data Handover is Json { id: Text, should_recall: Bool = false }
 data Board is Json { free: List<Text>, out: List<Handover> }
 data Handovers is Json { items: List<Handover> }
-data Variant is Json { name: Text, harder_than: List<Text> }
+data Feature is Json { name: Text, harder_than: List<Text> }
 
 // The largest school that the quotas allow, and a student with years of records.
 const respect_count = 32
@@ -56,12 +56,12 @@ fn put(api: web.Client, path: Url, body: Str) {
 fn put_respects(api: web.Client, is_required: Bool) {
   for respect in 0..respect_count {
     describes = if respect < 28 { "conditions" } else if respect < 30 { "route" } else { "vehicle" }
-    variants = List.filled_by(features_per_respect, step => Variant {
+    ranked = List.filled_by(features_per_respect, step => Feature {
       name: feature(respect, step),
       harder_than: List.filled_by(step, easier => feature(respect, easier)),
     })
 
-    body = json.object().put("describes", describes).put("features", variants)
+    body = json.object().put("describes", describes).put("features", ranked)
     put(api, "/respects/{respect.zero_pad(2)}", body.put("is_required", is_required).finish())
   }
 }
@@ -192,12 +192,12 @@ fn check_safeguards(api: web.Client) {
   }
 
   // Only the last pair of features loses its ranking.
-  variants = List.filled_by(features_per_respect, step => Variant {
+  ranked = List.filled_by(features_per_respect, step => Feature {
     name: feature(0, step),
     harder_than: List.filled_by(min(step, features_per_respect - 2), easier => feature(0, easier)),
   })
 
-  respect = json.object().put("describes", "conditions").put("features", variants).finish()
+  respect = json.object().put("describes", "conditions").put("features", ranked).finish()
   if refusal_of(api, "/respects/00", respect).error != "ranking_lost" {
     panic("a ranking was lost")
   }
