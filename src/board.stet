@@ -5,13 +5,13 @@ import server/http { Request, Staff }
 import server/members { Members }
 import server/verbs { Verbs }
 import ./access { Student }
-import ./catalog { Ranking }
 import ./clearance { Reason }
 import ./features
 import ./handovers { HandoverView, account }
 import ./holds
 import ./key_rules
 import ./outings
+import ./rankings { Ranking }
 import ./records { Handover, Outing }
 import ./standings
 import ./state { database, State }

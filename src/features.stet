@@ -1,5 +1,5 @@
 // Keeps the names of features in step with the school's respects.
-import ./catalog { Name, Respect, Subject, Feature }
+import ./catalog { Feature, Name, Respect, Subject }
 import ./feature_rules { all_exist, is_needed }
 import ./outing_rules
 import ./rejections { rejection }

@@ -1,9 +1,9 @@
 // What it means for a history to be a student's stored records, and the proof that such a history
 // clears just what key_rules.stet says that those records do. None of this runs.
-import ./catalog { Ranking }
 import ./difficulty { Difficulty }
 import ./history { Check, Drive, History, make_good }
 import ./key_rules { counts_as, is_as_hard, is_drive }
+import ./rankings { Ranking }
 import ./records { KeyRequest, Outcome, Outing }
 import ./state { State }
 

@@ -1,5 +1,5 @@
 // What "at least as hard" means in the school's own words, which are the names of its features and
-// their `harder_than` lists. The spec functions never run. `catalog.Ranking` is proved to agree
+// their `harder_than` lists. The spec functions never run. `Ranking` is proved to agree
 // with them.
 import ./catalog { Feature }
 import ./difficulty { Level }

@@ -1,11 +1,11 @@
 // The rule for every saved answer to a request for keys. It restates history.stet for the stored
 // rows and the names of features, and never runs. `State.rules` has it proved for every route.
-import ./catalog { Ranking }
 import ./clearance { Reason }
 import ./difficulty { Combination }
 import ./gathering
 import ./hardness
 import ./history { History, longest_gap }
+import ./rankings { Ranking }
 import ./records { Assessment, KeyRequest, Outcome, Outing }
 import ./refusals
 import ./state { State }

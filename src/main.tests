@@ -4,7 +4,7 @@ import tasks
 import server/access_test { Customer }
 import server/request_search
 import server/scenarios { Reply, TestClient }
-import ./catalog { Respect, Feature }
+import ./catalog { Feature, Respect }
 import ./scenes {
   Cast, assessment, describe_school, enroll, intending, log_in, two_step_respect, with_school,
   with_server,

@@ -3,11 +3,12 @@ import json { Json }
 import server/http { Request, SignedIn }
 import server/verbs { Verbs }
 import ./access
-import ./catalog { Name, Ranking }
+import ./catalog { Name }
 import ./clearance { Reason }
 import ./difficulty { Difficulty, Level }
 import ./features
 import ./outings
+import ./rankings { Ranking }
 import ./standings
 import ./state { database, State }
 import ./suggestion

@@ -3,11 +3,12 @@
 import error
 import json { Json }
 import ./access { Manager }
-import ./catalog { Description, Ranking, Respect, Subject }
+import ./catalog { Description, Respect, Subject }
 import ./difficulty { Level }
 import ./features
 import ./hardness
 import ./key_rules
+import ./rankings { Ranking }
 import ./records { Assessment }
 import ./rejections { rejection }
 import ./standings

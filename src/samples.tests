@@ -1,7 +1,8 @@
 // A small school for the tests of the rules.
-import ./catalog { Ranking, Respect, Feature }
+import ./catalog { Feature, Respect }
 import ./difficulty { Combination, Level }
 import ./history { Check, History }
+import ./rankings { Ranking }
 
 fn ranking() -> Ranking {
   gearbox = Respect {

@@ -1,7 +1,7 @@
 // Helpers for the tests that run the real server on a simulated network, disk and clock.
 import json
 import server/scenarios { Reply, TestClient, anonymous, as_user }
-import ./catalog { FeatureName, Respect, Subject, Feature }
+import ./catalog { Feature, FeatureName, Respect, Subject }
 import ./clearance { Reason }
 import ./main
 

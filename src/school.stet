@@ -6,7 +6,7 @@ import server/saved_state { Tx }
 import server/store
 import server/verbs { Verbs }
 import ./access { Manager }
-import ./catalog { Description, Ground, Name, Policy, Respect, Route, Subject, Features, Vehicle }
+import ./catalog { Description, Features, Ground, Name, Policy, Respect, Route, Subject, Vehicle }
 import ./feature_rules
 import ./features
 import ./hardness

@@ -1,10 +1,10 @@
 // Gathers a student's stored records into the history that clearances are decided from.
 import ./access { Student }
-import ./catalog { Ranking }
 import ./clearance { Reason, Standing }
 import ./gathering
 import ./history { Check, Drive, History }
 import ./key_rules
+import ./rankings { Ranking }
 import ./records { Assessment, Outing }
 import ./state { State }
 import ./suspension_rules

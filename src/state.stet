@@ -2,13 +2,14 @@
 import error
 import server/saved_state { Tx }
 import server/store
-import ./catalog { Policy, Ranking, Respect, Route, Feature, Vehicle }
+import ./catalog { Feature, Policy, Respect, Route, Vehicle }
 import ./date_rules
 import ./feature_rules
 import ./handover_rules
 import ./key_rules
 import ./outing_rules
 import ./permanence_rules
+import ./rankings { Ranking }
 import ./records { Assessment, Handover, KeyRequest }
 import ./role_rules
 
