@@ -1,7 +1,7 @@
 // Decides what a student is cleared for, and explains each refusal.
 import json { Json }
 import ./difficulty { Combination, Difficulty, Level }
-import ./history { Check, Drive, History, is_backdated, longest_gap, make_good }
+import ./history { Check, Drive, History, is_backdated, is_made_good, longest_gap }
 import ./refusals
 
 pub type ReasonKind = not_passed | suspended | lapsed
@@ -20,12 +20,18 @@ pub type Standing { pub readonly history: History, open_failures: List<Check> }
 pub fn Standing.new(take history: History) -> Standing {
   claim identical(result.history, history)
 
-  open_failures = history.failures.filter(failure => not is_made_good(failure, history.passes))
-  Standing { history, open_failures }
+  Standing { open_failures: open_failures(history.failures, history.passes), history }
 }
 
-pub fn is_made_good(failure: Check, passes: [Check]) -> Bool {
-  claim result == make_good(passes, failure)
+// The failures that no pass has made good.
+pub fn open_failures(failures: [Check], passes: [Check]) -> List<Check> {
+  claim identical(result, failures.filter(failure => not is_made_good(failure, passes)))
+
+  failures.filter(failure => not has_retest(failure, passes))
+}
+
+fn has_retest(failure: Check, passes: [Check]) -> Bool {
+  claim result == is_made_good(failure, passes)
 
   failed = failure.combination.difficulty
   passes.any(pass => is_later(pass, failure) and pass.combination.difficulty.covers(failed))

@@ -1,7 +1,7 @@
 // What it means for a history to be a student's stored records, and the proof that such a history
 // clears just what key_rules.stet says that those records do. None of this runs.
 import ./difficulty { Difficulty }
-import ./history { Check, Drive, History, make_good }
+import ./history { Check, Drive, History, is_made_good }
 import ./key_rules { counts_as, is_as_hard, is_drive }
 import ./rankings { Ranking }
 import ./records { KeyRequest, Outcome, Outing }
@@ -134,7 +134,7 @@ pub proof fn made_good_the_same(
 
   claim every failure in failures {
     if state.assessments.row((student, failure.id)) is some(saved) {
-      make_good(passes, failure) == key_rules.has_made_good(state, student, failure.id, saved)
+      is_made_good(failure, passes) == key_rules.has_made_good(state, student, failure.id, saved)
     }
   } by {
     if state.assessments.row((student, failure.id)) is some(saved) {

@@ -40,13 +40,13 @@ pub spec fn came_after(pass: Check, failure: Check) -> Bool {
   }
 }
 
-pub spec fn make_good(passes: [Check], failure: Check) -> Bool {
+pub spec fn is_made_good(failure: Check, passes: [Check]) -> Bool {
   any pass in passes {
     came_after(pass, failure) and pass.combination.difficulty.covers(failure.combination.difficulty)
   }
 }
 
-pub spec fn History.has_made_good(self, failure: Check) -> Bool { make_good(@passes, failure) }
+pub spec fn History.has_made_good(self, failure: Check) -> Bool { is_made_good(failure, @passes) }
 
 pub spec fn History.suspends(self, wanted: Difficulty) -> Bool {
   any failure in @failures {

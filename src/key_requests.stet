@@ -94,7 +94,7 @@ fn ask(caller: Staff<Text>, request: Request, student_id: Str, wanted: KeysWante
 
 // Grants or refuses the request, going by the student's records and not by what's held.
 pub fn decide(state: State, tx: Tx, student: Student, wanted: KeysWanted) -> KeyRequest {
-  claim if succeeds { key_rules.is_right(result, state, student.id) }
+  claim if succeeds { key_rules.follows_from_records(result, state, student.id) }
   claim if succeeds {
     (result.outing.vehicle, result.outing.route) == (wanted.vehicle, wanted.route)
       and result.escort == wanted.escort
@@ -120,8 +120,12 @@ pub fn save(edit state: State, student: Student, id: Str, asked: KeyRequest) {
       and added.outing == asked.outing
   }
 
-  claim if succeeds and key_rules.is_right(asked, old state, student.id) {
-    key_rules.is_right(asked, State { ..old state, handovers: state.handovers }, student.id)
+  claim if succeeds and key_rules.follows_from_records(asked, old state, student.id) {
+    key_rules.follows_from_records(
+      asked,
+      State { ..old state, handovers: state.handovers },
+      student.id,
+    )
   }
 
   claim if succeeds and none_has_gone(old state) and all_exist(old state, asked.outing.features) {

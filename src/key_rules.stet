@@ -126,16 +126,17 @@ pub spec fn explain(
 
 // A new request is saved as granted exactly when that student's saved records clear them for it,
 // and otherwise with the right reasons. Keys that come back in the same change count as returned.
-pub spec fn answers_rightly(before: State, after: State) -> Bool {
+pub spec fn new_answers_follow_from_records(before: State, after: State) -> Bool {
   records = State { ..before, handovers: after.handovers }
   every key: (Text, Text) {
     if before.key_requests.row(key) is none and after.key_requests.row(key) is some(asked) {
-      is_right(asked, records, key.0)
+      follows_from_records(asked, records, key.0)
     }
   }
 }
 
-pub spec fn is_right(asked: KeyRequest, state: State, student: Text) -> Bool {
+// Whether this is the answer that the student's records call for, with the right reasons.
+pub spec fn follows_from_records(asked: KeyRequest, state: State, student: Text) -> Bool {
   asked.reasons.is_empty() == clears(state, student, asked.outing, asked.at)
     and explain(asked.reasons, state, student, asked.outing, asked.at)
 }
@@ -152,7 +153,9 @@ pub proof fn new_handover_changes_no_answer(
   require after.handovers.differs_only_at(before.handovers, (student, id))
   require before.key_requests.row((student, id)) is none
 
-  claim if is_right(asked, before, student) { is_right(asked, after, student) }
+  claim if follows_from_records(asked, before, student) {
+    follows_from_records(asked, after, student)
+  }
 
   // The student has the same drives, and so the same clearances and the same history.
   prove every other: Text {

@@ -6,7 +6,7 @@ import ./state { State }
 
 // It has its vehicle's features, its route's and then the conditions, at a level that suits the
 // route.
-pub spec fn is_true(state: State, outing: Outing) -> Bool {
+pub spec fn is_as_described(state: State, outing: Outing) -> Bool {
   vehicle = state.vehicles.row(outing.vehicle) else return false
   route = state.routes.row(outing.route) else return false
   (vehicle.features + route.features).is_prefix_of(outing.features)
@@ -22,16 +22,16 @@ pub spec fn has_every_condition(state: State, names: [Text]) -> Bool {
   }
 }
 
-pub spec fn new_ones_are_true(before: State, after: State) -> Bool {
+pub spec fn new_ones_are_as_described(before: State, after: State) -> Bool {
   in_assessments = every key: (Text, Text) {
     if before.assessments.row(key) is none and after.assessments.row(key) is some(added) {
-      is_true(before, added.outing)
+      is_as_described(before, added.outing)
     }
   }
 
   in_assessments and every key: (Text, Text) {
     if before.key_requests.row(key) is none and after.key_requests.row(key) is some(asked) {
-      is_true(before, asked.outing)
+      is_as_described(before, asked.outing)
         and (asked.outing.level is not :escorted or asked.escort is not none)
     }
   }

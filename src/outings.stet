@@ -49,7 +49,7 @@ pub fn describe(
 ) -> Outing {
   claim if succeeds {
     (result.vehicle, result.route, result.level) == (vehicle_name, route_name, level)
-      and outing_rules.is_true(state, result)
+      and outing_rules.is_as_described(state, result)
       and every name in conditions { result.features.has(name) }
   }
 

@@ -123,7 +123,7 @@ fn check_failures(
 
     open = open_by_student.get_or_insert_by(
       student,
-      () => standings.open_failures(state, ranking, access.assessed_student(manager, student)),
+      () => standings.open_failure_ids(state, ranking, access.assessed_student(manager, student)),
     )
     if open.has(id) { checks.push(FailedCheck { student, assessment: id }) }
   }

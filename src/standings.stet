@@ -40,7 +40,7 @@ pub fn of(state: State, ranking: Ranking, student: Student, now: Moment) -> Stan
 }
 
 // The ids of the student's failed checks that are neither void nor made good.
-pub fn open_failures(state: State, ranking: Ranking, student: Student) -> List<Text> {
+pub fn open_failure_ids(state: State, ranking: Ranking, student: Student) -> List<Text> {
   proved require ranking.features == state.all_features()
   claim every id: Text {
     result.has(id)
@@ -50,7 +50,7 @@ pub fn open_failures(state: State, ranking: Ranking, student: Student) -> List<T
 
   (passes, failures) = checks_of(state, ranking, student)
   proof gathering.made_good_the_same(passes, failures, state, ranking, student.id)
-  failures.filter(failure => not clearance.is_made_good(failure, passes)).map(failure => failure.id)
+  clearance.open_failures(failures, passes).map(failure => failure.id)
 }
 
 // The student's passes, and then their failures.

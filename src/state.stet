@@ -207,7 +207,7 @@ pub State is saved_state.Stored {
 
     // Only proved, so these never run. Just the tests that break a rule on purpose skip them.
     if not tx.skips_proof {
-      proved require key_rules.answers_rightly(before, after)
+      proved require key_rules.new_answers_follow_from_records(before, after)
       proved require handover_rules.match_grants(before, after)
       proved require if handover_rules.holds_nothing_twice(before) {
         handover_rules.holds_nothing_twice(after)
@@ -217,7 +217,7 @@ pub State is saved_state.Stored {
         handover_rules.has_all_that_are_out(after)
       }
 
-      proved require outing_rules.new_ones_are_true(before, after)
+      proved require outing_rules.new_ones_are_as_described(before, after)
       proved require if feature_rules.none_has_gone(before) { recorded_exist }
       proved require if feature_rules.none_has_gone(before) { feature_rules.none_has_gone(after) }
       proved require if feature_rules.none_is_forgotten(before) {

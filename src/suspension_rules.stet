@@ -87,7 +87,7 @@ pub proof fn nobody_repeats_a_failure(
   require vehicle_keeps_suspensions(state, failed.vehicle)
   require route_keeps_suspensions(state, failed.route)
   require repeat.vehicle == failed.vehicle, repeat.route == failed.route
-  require outing_rules.is_true(state, repeat)
+  require outing_rules.is_as_described(state, repeat)
   require not (failed.level is :road and repeat.level is :escorted)
   require every name in failed.features {
     if describes(state, name, :conditions) { repeat.features.has(name) }
