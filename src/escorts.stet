@@ -10,7 +10,7 @@ import ./features
 import ./handover_rules
 import ./handovers
 import ./key_requests { KeysWanted }
-import ./records { Return }
+import ./records { RecordKey, Return }
 import ./rejections { rejection }
 import ./state { database, State }
 
@@ -38,7 +38,7 @@ fn hand_on(
   id: Str,
   escort: Text?,
   was_driven: Bool,
-) -> (Text, Text) {
+) -> RecordKey {
   claim if succeeds {
     (holder, new_id) = result
     state.handovers.row((holder, id)) is some(last)
@@ -48,19 +48,19 @@ fn hand_on(
       and handover_rules.carries_on(last, next)
   }
 
-  (key, current) = handovers.find_open(state, id)
+  (holder, current) = handovers.find_open(state, id)
   outing =
     current.outing else fail error.conflict("a member of staff has these keys", code: "no_student")
   if escort == current.escort {
     fail error.conflict("this wouldn't change the escort", code: "same_escort")
   }
 
-  student = access.student_with_keys(caller, key.0)
+  student = access.student_with_keys(caller, holder)
   key_requests.check_escort(tx.members, escort)
   key_requests.check_student(tx.members, student)
 
   // The return comes first, so that keys which weren't driven don't keep the student cleared.
-  handovers.close(edit state, tx, key, current, was_driven)
+  handovers.close(edit state, tx, (holder, id), current, was_driven)
   conditions = outing.features_among(features.describing(state, :conditions))
   wanted = KeysWanted { vehicle: current.vehicle, route: outing.route, conditions, escort }
   asked = key_requests.decide(state, tx, student, wanted)
@@ -72,5 +72,5 @@ fn hand_on(
 
   new_id = tx.new_id()
   key_requests.save(edit state, student, new_id, asked)
-  (student.id, new_id)
+  (holder, new_id)
 }

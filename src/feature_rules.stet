@@ -2,6 +2,7 @@
 // that has gone, and a description from leaving out one that's required. They share no code with
 // features.stet, which the routes use to follow them.
 import ./catalog { Respect, Subject }
+import ./records { RecordKey }
 import ./state { State }
 
 pub spec fn exists(state: State, name: Text) -> Bool {
@@ -46,13 +47,13 @@ pub spec fn none_has_gone(state: State) -> Bool {
 }
 
 spec fn notes_every_record(state: State) -> Bool {
-  in_assessments = every key: (Text, Text) {
+  in_assessments = every key: RecordKey {
     if state.assessments.row(key) is some(assessment) {
       all_recorded(state, assessment.outing.features)
     }
   }
 
-  in_assessments and every key: (Text, Text) {
+  in_assessments and every key: RecordKey {
     if state.key_requests.row(key) is some(asked) and asked.reasons.is_empty() {
       all_recorded(state, asked.outing.features)
     }

@@ -1,7 +1,7 @@
 // What any route may do to the handovers. None of this runs, or uses the indexes that holds.stet
 // goes by. `State.rules` has it proved for every route.
 import ./key_rules { clears }
-import ./records { Handover, Outing }
+import ./records { Handover, Outing, RecordKey }
 import ./state { State }
 
 spec fn is_escorted(handover: Handover) -> Bool {
@@ -18,25 +18,27 @@ pub spec fn clash(holder: Text, one: Handover, other_holder: Text, other: Handov
 }
 
 pub spec fn has_to_wait(state: State, holder: Text, wanted: Handover) -> Bool {
-  any key: (Text, Text) {
-    state.handovers.row(key) is some(saved) and clash(key.0, saved, holder, wanted)
+  any key: RecordKey {
+    (its_holder, _) = key
+    state.handovers.row(key) is some(saved) and clash(its_holder, saved, holder, wanted)
   }
 }
 
 pub spec fn holds_nothing_twice(state: State) -> Bool {
-  every key: (Text, Text) {
-    every other_key: (Text, Text) {
+  every key: RecordKey {
+    every other_key: RecordKey {
+      ((holder, _), (other_holder, _)) = (key, other_key)
       if key != other_key
           and state.handovers.row(key) is some(one)
           and state.handovers.row(other_key) is some(other) {
-        not clash(key.0, one, other_key.0, other)
+        not clash(holder, one, other_holder, other)
       }
     }
   }
 }
 
 pub spec fn has_all_that_are_out(state: State) -> Bool {
-  every key: (Text, Text) {
+  every key: RecordKey {
     if state.handovers.row(key) is some(handover) and handover.returned is none {
       state.vehicles.row(handover.vehicle) is not none
     }
@@ -49,7 +51,7 @@ pub proof fn all_is_well_at_first() {
 
 // Each new grant is a new handover of just what was granted, and a student gets one no other way.
 pub spec fn match_grants(before: State, after: State) -> Bool {
-  every key: (Text, Text) {
+  every key: RecordKey {
     added = if before.handovers.row(key) is none { after.handovers.row(key) } else { none }
     if before.key_requests.row(key) is none
         and after.key_requests.row(key) is some(asked)
@@ -82,7 +84,7 @@ pub proof fn no_return_restores(
   now: Moment,
 ) {
   require identical(after, State { ..before, handovers: after.handovers })
-  require every key: (Text, Text) {
+  require every key: RecordKey {
     if before.handovers.row(key)?.returned is not none {
       identical(after.handovers.row(key), before.handovers.row(key))
     }

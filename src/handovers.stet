@@ -10,7 +10,7 @@ import ./feature_rules { none_has_gone }
 import ./holds
 import ./outings
 import ./pages { Page, PageWanted }
-import ./records { Handover, Outing, Remark, Return }
+import ./records { Handover, Outing, RecordKey, Remark, Return }
 import ./state { database, State }
 
 pub fn add_routes(edit router: http.Router<Text>) {
@@ -70,30 +70,31 @@ data KeysBack is Json { was_driven: Bool }
 
 fn return_keys(caller: Staff<Text>, request: Request, id: Str, back: KeysBack) -> Response {
   database.write(request, caller, (state, tx) => {
-    (key, handover) = find_open(state, id)
-    closed = close(edit state, tx, key, handover, back.was_driven)
-    http.json_of(200, view(tx.members, key.0, id, closed))
+    (holder, handover) = find_open(state, id)
+    closed = close(edit state, tx, (holder, id), handover, back.was_driven)
+    http.json_of(200, view(tx.members, holder, id, closed))
   })
 }
 
-// Returns the handover with its key, which is its holder's id and then its own.
-pub fn find_open(state: State, id: Str) -> ((Text, Text), Handover) {
+// Returns its holder's id, and the handover.
+pub fn find_open(state: State, id: Str) -> (Text, Handover) {
   claim if succeeds {
-    result.0.1 == id and identical(state.handovers.row(result.0), some(result.1))
+    (its_holder, open) = result
+    identical(state.handovers.row((its_holder, id)), some(open))
   }
 
-  (key, handover) = error.found(state.handovers.find(it => it.id, id))
+  ((holder, _), handover) = error.found(state.handovers.find(it => it.id, id))
   if handover.returned is not none {
     fail error.conflict("these keys have already been returned", code: "already_returned")
   }
 
-  (key, handover)
+  (holder, handover)
 }
 
 pub fn close(
   edit state: State,
   tx: Tx,
-  key: (Text, Text),
+  key: RecordKey,
   open: Handover,
   was_driven: Bool,
 ) -> ignorable Handover {

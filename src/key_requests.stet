@@ -66,7 +66,7 @@ fn list(
     page = rows.page(
       wanted.from,
       wanted.limit,
-      (key, asked) => answer_to(key.1, asked, state.handovers.get(key)),
+      ((_, id), asked) => answer_to(id, asked, state.handovers.get((student.id, id))),
     )
     Page { items: page.items, next: page.next }
   })

@@ -6,7 +6,7 @@ import ./gathering
 import ./hardness
 import ./history { History, longest_gap }
 import ./rankings { Ranking }
-import ./records { Assessment, KeyRequest, Outcome, Outing }
+import ./records { Assessment, KeyRequest, Outcome, Outing, RecordKey }
 import ./refusals
 import ./state { State }
 
@@ -128,9 +128,10 @@ pub spec fn explain(
 // and otherwise with the right reasons. Keys that come back in the same change count as returned.
 pub spec fn new_answers_follow_from_records(before: State, after: State) -> Bool {
   records = State { ..before, handovers: after.handovers }
-  every key: (Text, Text) {
+  every key: RecordKey {
+    (student, _) = key
     if before.key_requests.row(key) is none and after.key_requests.row(key) is some(asked) {
-      follows_from_records(asked, records, key.0)
+      follows_from_records(asked, records, student)
     }
   }
 }

@@ -1,7 +1,7 @@
 // What a new record has to say of its outing, so that none seems easier than it was.
 // None of this runs. `State.rules` has it proved for every route.
 import ./key_rules
-import ./records { Outing }
+import ./records { Outing, RecordKey }
 import ./state { State }
 
 // It has its vehicle's features, its route's and then the conditions, at a level that suits the
@@ -23,13 +23,13 @@ pub spec fn has_every_condition(state: State, names: [Text]) -> Bool {
 }
 
 pub spec fn new_ones_are_as_described(before: State, after: State) -> Bool {
-  in_assessments = every key: (Text, Text) {
+  in_assessments = every key: RecordKey {
     if before.assessments.row(key) is none and after.assessments.row(key) is some(added) {
       is_as_described(before, added.outing)
     }
   }
 
-  in_assessments and every key: (Text, Text) {
+  in_assessments and every key: RecordKey {
     if before.key_requests.row(key) is none and after.key_requests.row(key) is some(asked) {
       is_as_described(before, asked.outing)
         and (asked.outing.level is not :escorted or asked.escort is not none)
@@ -39,7 +39,7 @@ pub spec fn new_ones_are_as_described(before: State, after: State) -> Bool {
 
 // A pass that lacks one of the conditions clears nobody, since every request has to give them all.
 pub spec fn strands_no_pass(before: State, after: State) -> Bool {
-  every key: (Text, Text) {
+  every key: RecordKey {
     if before.assessments.row(key) is some(pass)
         and key_rules.counts_as(pass, :passed)
         and has_every_condition(before, pass.outing.features) {

@@ -4,6 +4,9 @@ import ./catalog { Name }
 import ./clearance { Reason }
 import ./difficulty { Level }
 
+// Where a record is kept: the id of its student, or of a handover's holder, and then its own id.
+pub type RecordKey = (Text, Text)
+
 // `features` has those of the vehicle, the route and the conditions. They're copied when the record
 // is made, so that refitting a truck doesn't change what anyone passed in.
 pub data Outing { vehicle: Name, route: Name, level: Level, features: List<Name> }

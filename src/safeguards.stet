@@ -9,7 +9,7 @@ import ./features
 import ./hardness
 import ./key_rules
 import ./rankings { Ranking }
-import ./records { Assessment }
+import ./records { Assessment, RecordKey }
 import ./rejections { rejection }
 import ./standings
 import ./state { State }
@@ -38,7 +38,7 @@ pub fn check_passes(state: State, current: Respect?, replacement: Respect) {
   spec adds_conditions =
     replacement.describes is :conditions and current?.describes != Subject.conditions
   claim fails
-    == (adds_conditions and any key: (Text, Text) {
+    == (adds_conditions and any key: RecordKey {
       state.assessments.row(key) is some(saved) and key_rules.counts_as(saved, :passed)
     })
 
@@ -87,7 +87,7 @@ pub fn check_suspensions(state: State, manager: Manager, name: Text, description
 fn check_failures(
   state: State,
   manager: Manager,
-  failures: [(Text, Text)],
+  failures: [RecordKey],
   subject: Subject,
   highest: Level,
   names: [Text],

@@ -5,7 +5,7 @@ import ./gathering
 import ./history { Check, Drive, History }
 import ./key_rules
 import ./rankings { Ranking }
-import ./records { Assessment, Outing }
+import ./records { Assessment, Outing, RecordKey }
 import ./state { State }
 import ./suspension_rules
 
@@ -78,7 +78,8 @@ fn checks_of(state: State, ranking: Ranking, student: Student) -> (List<Check>, 
     if voided is not none { continue }
 
     combination = ranking.combination(outing.level, outing.features)
-    check = Check { id: row.key().1, at: taken_at, recorded_at, combination }
+    (_, id) = row.key()
+    check = Check { id: id, at: taken_at, recorded_at, combination }
     match outcome {
       :passed => passes.push(check)
       :failed => failures.push(check)
@@ -108,7 +109,7 @@ fn drives_of(state: State, ranking: Ranking, student: Student) -> List<Drive> {
 
     difficulty = ranking.combination(asked.outing.level, asked.outing.features).difficulty
     drive = Drive { at: asked.at, difficulty }
-    prove identical(state.key_requests.row((student.id, row.key().1)), some(asked))
+    prove identical(state.key_requests.row(row.key()), some(asked))
     prove gathering.is_saved_drive(drive, state, ranking, student.id)
     drives.push(drive)
   }
@@ -117,6 +118,6 @@ fn drives_of(state: State, ranking: Ranking, student: Student) -> List<Drive> {
   drives
 }
 
-fn came_back_undriven(state: State, key: (Text, Text)) -> Bool {
+fn came_back_undriven(state: State, key: RecordKey) -> Bool {
   state.handovers.read(key, handover => handover.returned?.was_driven == false) == true
 }

@@ -10,7 +10,7 @@ import ./key_rules
 import ./outing_rules
 import ./permanence_rules
 import ./rankings { Ranking }
-import ./records { Assessment, Handover, KeyRequest }
+import ./records { Assessment, Handover, KeyRequest, RecordKey }
 import ./role_rules
 
 pub data RespectIndexes { feature: store.Index<Text> }
@@ -29,8 +29,8 @@ pub RespectIndexes is store.Indexes<Text, Respect> {
 // The vehicle and the route of each failed check that isn't void.
 pub data AssessmentIndexes { failed_in: store.Index<Text>, failed_on: store.Index<Text> }
 
-pub AssessmentIndexes is store.Indexes<(Text, Text), Assessment> {
-  fn add_keys(edit self, _key: (Text, Text), assessment: Assessment) {
+pub AssessmentIndexes is store.Indexes<RecordKey, Assessment> {
+  fn add_keys(edit self, _key: RecordKey, assessment: Assessment) {
     if assessment.outcome is :passed or assessment.voided is not none { return }
 
     @failed_in.add(assessment.outing.vehicle)
@@ -40,7 +40,7 @@ pub AssessmentIndexes is store.Indexes<(Text, Text), Assessment> {
 
 pub data HandoverIndexes {
   id: store.Index<Text>,
-  log: store.Index<(Text, Text)>,
+  log: store.Index<(Text, Text)>,  // The vehicle's name, and then the handover's id.
 
   // What the open handovers hold. These are unique, so the store itself refuses a second hold.
   held_vehicle: store.Index<Text>,
@@ -48,14 +48,15 @@ pub data HandoverIndexes {
   held_escort: store.Index<Text>,
 }
 
-pub HandoverIndexes is store.Indexes<(Text, Text), Handover> {
-  fn add_keys(edit self, key: (Text, Text), handover: Handover) {
-    @id.add_unique(key.1)
-    @log.add((handover.vehicle, key.1))
+pub HandoverIndexes is store.Indexes<RecordKey, Handover> {
+  fn add_keys(edit self, key: RecordKey, handover: Handover) {
+    (holder, id) = key
+    @id.add_unique(id)
+    @log.add((handover.vehicle, id))
     if handover.returned is not none { return }
 
     @held_vehicle.add_unique(handover.vehicle)
-    if handover.outing is not none { @held_student.add_unique(key.0) }
+    if handover.outing is not none { @held_student.add_unique(holder) }
     if handover.held_escort() is some(escort) { @held_escort.add_unique(escort) }
   }
 }
@@ -71,20 +72,18 @@ pub type State {
   pub vehicles_changed: store.Table<Text, Moment> = store.Table(),
   pub routes_changed: store.Table<Text, Moment> = store.Table(),
 
-  // A student's records are kept by the student's id, and then their own.
-  pub assessments: store.Table<(Text, Text), Assessment, store.InMemory, AssessmentIndexes> =
+  pub assessments: store.Table<RecordKey, Assessment, store.InMemory, AssessmentIndexes> =
     store.Table(),
-  pub key_requests: store.Table<(Text, Text), KeyRequest> = store.Table(),
+  pub key_requests: store.Table<RecordKey, KeyRequest> = store.Table(),
 
-  // These are kept by the holder's id, and then their own, so a student's has its request's key.
-  pub handovers: store.Table<(Text, Text), Handover, store.InMemory, HandoverIndexes> =
-    store.Table(),
+  // A student's handover has the same key as its request.
+  pub handovers: store.Table<RecordKey, Handover, store.InMemory, HandoverIndexes> = store.Table(),
 }
 
 pub State is store.Tables
 
 pub spec fn State.all_features(self) -> [Feature] {
-  @respects.entries().map(entry => entry.1).flat_map(respect => respect.features)
+  @respects.entries().map(((_, respect)) => respect).flat_map(respect => respect.features)
 }
 
 pub fn State.ranking(self) -> Ranking {

@@ -6,12 +6,13 @@ import ./feature_rules { describes }
 import ./hardness
 import ./key_rules
 import ./outing_rules
-import ./records { Assessment, Outing }
+import ./records { Assessment, Outing, RecordKey }
 import ./state { State }
 
 // Whether this is a failed check that's neither void nor made good.
-pub spec fn is_open(state: State, key: (Text, Text), saved: Assessment) -> Bool {
-  key_rules.counts_as(saved, :failed) and not key_rules.has_made_good(state, key.0, key.1, saved)
+pub spec fn is_open(state: State, key: RecordKey, saved: Assessment) -> Bool {
+  (student, id) = key
+  key_rules.counts_as(saved, :failed) and not key_rules.has_made_good(state, student, id, saved)
 }
 
 // Whether these features are at least as hard as all that the outing recorded of this subject.
@@ -24,7 +25,7 @@ pub spec fn live_up_to(state: State, subject: Subject, names: [Text], failed: Ou
 // The same for each of these checks that's open, none of which was above the `highest` level.
 pub spec fn all_lived_up_to(
   state: State,
-  checks: [(Text, Text)],
+  checks: [RecordKey],
   subject: Subject,
   highest: Level,
   names: [Text],
@@ -51,7 +52,7 @@ pub spec fn route_is_as_hard(state: State, failed: Outing) -> Bool {
 
 // This vehicle is at least as hard as it was for each open failure in it.
 pub spec fn vehicle_keeps_suspensions(state: State, name: Text) -> Bool {
-  every key: (Text, Text) {
+  every key: RecordKey {
     if state.assessments.row(key) is some(saved)
         and saved.outing.vehicle == name
         and is_open(state, key, saved) {
@@ -61,7 +62,7 @@ pub spec fn vehicle_keeps_suspensions(state: State, name: Text) -> Bool {
 }
 
 pub spec fn route_keeps_suspensions(state: State, name: Text) -> Bool {
-  every key: (Text, Text) {
+  every key: RecordKey {
     if state.assessments.row(key) is some(saved)
         and saved.outing.route == name
         and is_open(state, key, saved) {
