@@ -1,18 +1,42 @@
 # Cleared for Which Truck
 
-An HTTP service for a truck driving school. It works out which trucks and routes each student may
-use, in the yard, with an escort or alone on the road, from the equipment and conditions in which they
-passed their assessments. Failed checks and long gaps narrow those clearances. It answers requests for
-keys, tracks who has them, and suggests the assessment that would lift the most restrictions. NOTES.md
-has the rules.
+This is an HTTP service for a truck driving school. A manager describes the school's trucks and routes,
+and instructors record the assessments that students pass or fail. From those, the service decides who
+may have which keys, says why it refuses, and tracks the keys that are out. It also suggests the
+assessment that would lift the most restrictions. NOTES.md has the rules that must always hold, and the
+finer ones that this page leaves out.
+
+## How it sees a school
+
+- A **respect** is one way in which driving can be easier or harder, such as the gearbox. It describes
+  vehicles, routes or conditions.
+- A **feature** is one alternative in a respect, such as manual. It's harder than the features in its
+  `harder_than` list, and than all that those are harder than. A vehicle or a route has at most one
+  feature in each respect, and the conditions need exactly one, whatever `is_required` says.
+- The **level** is `yard` on a yard route. On a public route it's `escorted` with an escort, who is an
+  active member of staff, and `road` alone. Each of those three is harder than the one before.
+- An **outing** is a vehicle on a route, at a level and in some conditions, with all of their features.
+- An **assessment** records that a student passed or failed an outing. A failed one is also called a failed
+  check. A manager can **void** a mistaken one, which then stays on the record and counts for nothing.
+- A **handover** records who has a vehicle's keys. A granted request for keys is also a **drive**, even while
+  they're out, unless they come back undriven.
+
+A student is **cleared** for an outing by one pass that was at least as hard in its level and in every
+respect. A failed check **suspends** that outing and all harder ones, until a later pass that's at least as
+hard **makes it good**. A clearance also **lapses** by one level for each `max_gap_days` in a row without a
+drive in something as hard. That's 90 by default, so an unused road pass becomes escorted after 90 days,
+yard after 180 and nothing after 270.
 
 ## Running it
+
+Build the server, and start it with a name and a password for the first owner:
 
     stet build
     OWNER_NAME=olga OWNER_PASSWORD='a long password' tmp/main
 
-That adds the first account. The server listens on `HOST` and `PORT` (127.0.0.1:8080), and keeps its
-data in the folder `DATA` (data/). In another shell:
+The server listens on `HOST` and `PORT` (127.0.0.1:8080), and keeps its data in the folder `DATA`
+(data/). Run this in another shell, with curl and Python. It describes a small school, and records Ann's
+pass in an automatic. She is refused the manual, and then takes out the automatic and brings it back.
 
 ```sh
 field() { python3 -c "import json, sys; print(json.load(sys.stdin)['$1'])"; }
@@ -54,6 +78,7 @@ which ends their sessions, and an owner can also shut out another owner.
 
 | Request | Least role | Body or reply |
 |-|-|-|
+| `GET /healthz` | | Needs no token, and returns 200 while the server is up |
 | `POST /login` | | `name`, `password`. Returns a bearer `token` |
 | `GET /me`, `POST /logout` | student | |
 | `PUT /me/password` | student | `old_password`, `password` |
@@ -80,15 +105,22 @@ which ends their sessions, and an owner can also shut out another owner.
 | `GET /students/:id/next-assessment` | student | An `assessment`, or null, and what it `lifts` |
 
 The last three take the conditions as `?condition=night&condition=wet`. A page has `items` and `next`,
-and takes `?from=NEXT&limit=50`. An error is `{"error":"code","message":"…"}`. Send an
-`Idempotency-Key` header to make a write safe to retry. A repeat gets the first answer, or 409
-`already_done` if it has a password.
+and takes `?from=NEXT&limit=50`, with a limit of 1 to 200. An error is `{"error":"code","message":"…"}`.
+
+Send an `Idempotency-Key` header to make a write safe to retry. A repeat within a day gets the first
+answer, even if the student has failed a check or the keys have come back since, so **each handover needs
+a new key.** A repeat of a write that has a password gets 409 `already_done` instead, and isn't made again.
+A request that got a 4xx saved nothing, not even its key, so a repeat of it is decided afresh.
+
+### Required respects
 
 A vehicle or a route that leaves a respect out counts as easier than all of its features, so require
 those that mustn't be forgotten. Leaving out a required one gets 400 `missing_respect`. Saving a respect
 as required gets 409 `not_described` while a vehicle or a route that it describes has none of its
 features. In that case save it as not required, describe them, and then require it. A PUT replaces the
 whole respect, except that leaving out `is_required` leaves it as it was, or false for a new one.
+
+### Assessments that are recorded late
 
 An assessment gets 400 `too_long_ago` if its `taken_at` is more than 30 days (720 hours) ago, which
 catches a mistyped year. If it really is that old, send it again with `"is_old_record":true`. A date
@@ -99,6 +131,8 @@ After that check, an assessment gets 409 `changed_since` if its vehicle or its r
 its `taken_at`. If the description was only put right, send it again with `"was_as_described":true`. If
 the truck really was different, name one that's described as it was, which a manager can add and then
 delete. Neither flag stands in for the other.
+
+### Reasons for a refusal
 
 | A reason's `kind` | Its `features` | Its `assessment` |
 |-|-|-|
@@ -128,6 +162,11 @@ If a check was failed in a truck, or on a route, that was wrongly described, put
 3. A manager voids each original.
 
 A pass that was recorded with the wrong description goes on counting for it, until it's put right the same way.
+
+**Voiding a pass may reopen a failed check that no longer suspends its truck.** That happens if the truck,
+or the route, was described as easier while the pass made the check good. Neither the edit nor the void
+warns of it. So after voiding a pass, look at that student's failed checks, and put any such check right
+by steps 2 and 3.
 
 ### Handovers
 
@@ -174,114 +213,70 @@ these that applies is given. Each saves nothing, and leaves the old handover ope
 
 ## What's proved, and what's tested
 
-The proofs take the store's own code on trust, and say nothing of a request that panics, which saves
-nothing. They cover what's decided and saved, so these are only tested, for every rule below:
+`stet prove --thorough` checks the proofs, and `stet test --thorough --scripts` runs the tests. The proofs
+cover what's decided and what's saved, but not how a request is read or a reply is written. They take the
+store's own code on trust, and say nothing of a request that panics, which saves nothing.
 
-- That what's saved is what the caller sent: the student, vehicle, route, conditions, escort, outcome,
-  date, flags, `purpose` and `was_driven`.
-- That a valid request is accepted, and which error any other gets.
-- That a reply shows what was decided or saved.
+### Proved of whatever any route saves
 
-A *drive* is a granted request for keys, even if they're still out, unless they came back undriven.
+- **Keys go to just those who are cleared.** A request, including that of a change of escort, is saved as
+  granted exactly when that student's own records clear them, as the top of this page describes.
+- **A refusal says why.** It has a reason for each check that suspends the student, and one more if no pass
+  supports them. Each is as the table of reasons says, and names a feature or the level. "Closest" means
+  lacking the fewest, and a tie may go either way.
+- **A new record leaves nothing out.** It has its vehicle's and its route's features, and one for each
+  respect of conditions. Its level is yard just when its route is a yard, and an escorted request names
+  an escort.
+- **Records are permanent.** None is removed or changed, except that an assessment may be voided once, and a
+  handover, which starts out open, may be returned once.
+- **Records are dated when they're saved,** and so are returns, and changes to a vehicle or a route. A new
+  assessment was taken in the last 30 days, or else is saved as an old record from 1900 or later.
+- **Nothing goes out twice.** No vehicle or student is held by two open handovers, nobody escorts two at the
+  escorted level, and a vehicle that's out is never removed.
+- **Each new grant is saved with its handover,** which has the same id, vehicle, outing and escort. No other
+  handover has an outing.
+- **The school's description stays whole.** A feature that a vehicle, a route, an assessment or a granted
+  request names is never dropped. Every vehicle and route has a feature in each required respect that
+  describes it.
 
-### Proved of what any route saves
+The proofs about holds and the school's description show that each write keeps them true. Nothing checks
+saved data for them at start-up. `State.rules` in src/state.stet shows which rules are also checked on
+every write.
 
-Clearance:
+### Proved of the functions that decide
 
-- A request for keys, including the one that a change of escort makes, is saved as granted exactly when
-  all of these are true of that student's own records. Void assessments don't count (src/key_rules.stet).
-  - One pass was at least as hard in every respect.
-  - No gap in their drives since that pass has been too long.
-  - Every failed check at that combination or an easier one has been made good, by a later pass that's at
-    least as hard as the check.
-- "At least as hard" means that the level is as high, and that each wanted feature was there, or a harder
-  version of it by the school's `harder_than` lists (src/hardness.stet).
-- A pass survives a gap of up to `max_gap_days` at its own level, twice that at the level below, and three
-  times that at the level below that (src/history.stet).
-- A refusal has a reason for each check that suspends the student, and one more if no pass supports
-  them. Each is as the table of reasons says, and names at least one feature or the level. "Closest" means
-  lacking the fewest, and a tie may go either way (src/refusals.stet). That no check is named twice is
-  only tested.
-
-Records:
-
-- A new record has its vehicle's and its route's features, and a feature for each respect of conditions.
-  Its level is yard just when its route is a yard, and a request at the escorted level names an escort
-  (src/outing_rules.stet). That it has no other features, that the student is active, and that the escort
-  is an active member of staff, are only tested.
-- A record is dated when it's saved, and an assessment's `taken_at` is no later. No record is removed or
-  changed, except that an assessment may be voided once. These are also checked on every write.
-- A new assessment is dated within the last 30 days, or else is saved as an old record and is from 1900
-  or later. This is also checked on every write.
-
-Handovers (src/handover_rules.stet):
-
-- No vehicle or student is held by two open handovers, and nobody escorts two at the escorted level. This
-  is also checked on every write. That a request with an escort on a public route gets that level, and so
-  holds its escort, is only tested.
-- A vehicle that's out is never removed.
-- Each new grant is saved together with a handover of the same id, vehicle, outing and escort, and no other
-  handover has an outing. That the others go to staff is checked on every write.
-- A handover starts out open, and is never removed or changed, except to be returned once. It and its
-  return are each dated when they're saved. These are also checked on every write.
-
-The school's description:
-
-- The time is saved whenever a vehicle or a route is altered or removed. That an assessment from before
-  then is refused is only tested.
-- A feature that a vehicle, a route, an assessment or a granted request names is never dropped
-  (src/feature_rules.stet). Each write is checked too, but saved data isn't checked at start-up.
-- Every vehicle and route has a feature in each required respect that describes it
-  (src/feature_rules.stet).
-
-### Proved of the decisions
-
-- The clearances and reasons that a student can look up are decided by the same rules as a request for
-  keys, from just that student's records. Listing the vehicles and routes to decide on is only tested.
+- The clearances and reasons that a student looks up follow the same rules as a request for keys, from just
+  that student's records. Whoever is cleared for something is cleared for all that's easier.
 - Nobody is cleared to drive alone on the road who hasn't passed or driven something as hard within
   `max_gap_days`, going by the records' dates. A pass that's dated ahead of the clock counts as recent.
-- Whoever is cleared for something is cleared for all that's easier.
-- Neither waiting nor more driving brings back a clearance that has lapsed, so long as the policy and
-  the ranking of features stay the same, and the clock isn't set back.
-- Keys that came back undriven leave a student cleared for just what they would be if they had never
-  asked for them, and no return clears anyone for more than before.
-- A handover has to wait only when an open one holds something that it needs (src/holds.stet).
-- The board finds no reasons against a student just when they're cleared both for what was granted and for
-  the outing as it's described now (src/board.stet). Working out that second outing, and which reasons are
-  shown, are only tested.
-- When an escort is changed, the old handover is returned in the caller's name, and at that same moment
-  one begins with the new escort, for the same student, vehicle and route (src/escorts.stet). That it has
-  the same conditions, and that a refused change leaves the old one open, are only tested.
-- Passing the suggested assessment now, with no `taken_at`, lifts just what it's said to. No other vehicle,
-  route and level would lift more in the given conditions, and there's a suggestion whenever something is
-  restricted. Choosing the easiest in a tie is only tested.
-- A failure that's recorded within a minute of when it was taken is never made good by a pass that was
-  recorded before it. Nor is any failure made good by a pass that was on the record, and dated ahead of the
-  clock, when the failure was recorded. That records stay in order when the clock is set back, and that
-  leaving out `taken_at` means now, are only tested.
-- The check that opens a student's records lets in only that student and staff. That each route makes
-  the check, or is for staff alone, is only tested.
-- The check that lets one owner shut out another passes only an active owner, and never for themselves
-  (src/access.stet). That there's no other way to shut out an owner, and so that the school always has an
-  active one, is only tested.
+- Neither waiting nor more driving brings back a lapsed clearance, so long as the policy and the ranking of
+  features stay the same, and the clock isn't set back.
+- No return clears anyone for more than before, and undriven keys leave a student as if they had never asked.
+- A failure isn't made good by a pass that was already on the record, if the failure was recorded within a
+  minute of being taken, or the pass was then dated ahead of the clock.
+- Passing the suggested assessment now, with no `taken_at`, lifts just what it's said to. No other of the
+  listed vehicles, routes and levels would lift more, and there's a suggestion whenever one is restricted.
+- A handover has to wait only when an open one holds something that it needs.
+- Given an outing as it was granted and as it's described now, the board finds no reasons against a student
+  just when they're cleared for both.
+- A change of escort returns the old handover in the caller's name. At that same moment it begins one with
+  the new escort, for the same student, vehicle and route.
+- The check that opens a student's records lets in only that student and staff. The check that lets one
+  owner shut out another passes only an active owner, and never for themselves.
 
-### Proved of the PUTs that describe the school
+### Proved of the functions that save the school's description
 
-These are claims on the functions in src/school.stet that those routes save through. No other route saves
-a description today, but nothing proves that. Unless a PUT has `is_intended`:
+Unless a PUT has `is_intended`, these hold when it's saved:
 
-- Of two features that a respect keeps, one that was harder than the other by its `harder_than` lists still is.
+- Of two features that a respect keeps, one that was harder than the other still is.
 - A pass that isn't void, and had a feature in every respect of conditions, still has.
-- A new description of a vehicle or a route is at least as hard as what each failed check that names it
-  recorded, unless that check is void or made good. While that's true of both its vehicle and its route,
-  the student is refused them in the same conditions, except that one who failed alone may be cleared with
-  an escort (src/suspension_rules.stet).
+- A new description of a vehicle or a route is at least as hard as what each failed check recorded of it,
+  unless that check is void or made good. While that's true of both, the student is refused them in the
+  same conditions, except that one who failed alone may be cleared with an escort.
 
-Whatever is intended, a respect's `is_required` changes only to what was sent.
-
-The checks behind `ranking_lost` and `strands_passes` refuse just what their table says. That
-`ends_suspension` refuses no more than it should, and what's in its `checks`, are only tested, and so are
-the pair that's named and the order of the errors.
+With or without it, `is_required` changes only to what was sent. The checks behind `ranking_lost` and
+`strands_passes` refuse just what their table says. Nothing proves that another route couldn't save a
+description without these functions, but none does today.
 
 ### Checked on every write, but not proved
 
@@ -291,23 +286,27 @@ school stays within its quotas. A feature's `harder_than` lists only earlier fea
 
 ### Only tested
 
-- Valid requests are accepted, and the answers about keys, changes of escort, clearances, suggestions and
-  the board agree with a plain model of two students (src/standings.tests).
-- While trucks and routes are redescribed, deleted and added again, `ends_suspension` and the board agree
-  with a second model, and nobody can repeat what they failed (src/redescriptions.tests).
-- What the board and the log show, including `should_recall`, and that keys which are out stop no failure,
-  void or shutting out. The board's reasons come from the same proved function as a refusal's.
-- Of requests that race for a vehicle, a student, an escort or a return, just one succeeds.
-- No request gets the truck during a change of escort, and a crash leaves the whole change or none of it.
-  Which error a change gets, and its `reasons`, agree with the table above (src/escorts.tests).
-- Data that was saved before handovers opens, and its grants count as drives and hold nothing
-  (src/upgrade.tests).
-- The status and body of a reply to one student don't change with another's passes, failures, voided
-  assessments or requests for keys. That covers the requests listed in src/access.tests, and not how
-  long a reply takes.
-- Each route keeps students apart and refuses too low a rank (src/main.tests). That test runs on a school
-  with one respect of conditions and on one with two. Each run notes as "not tested" the number of
-  conditions that only the other school accepts.
-- Each role can shut out, let in and reset the passwords of just those that NOTES.md says. When two or
-  three owners shut each other out at once, one stays active (src/accounts.tests).
-- What was acknowledged is kept through crashes and disk faults, and a retry isn't saved twice.
+Everything else is only tested, and that includes the following.
+
+- **Requests and replies.** A valid request is accepted, and any other gets the right error, in the right
+  order. What's saved is what the caller sent, and a reply shows what was decided or saved.
+- **Access.** Each route keeps students apart and refuses too low a rank. The status and body of a reply to
+  one student don't depend on another's records, though its timing isn't tested. The school always has an
+  active owner.
+- **Records.** A record has no features but its outing's, and records stay in order when the clock is set back.
+  An assessment from before its vehicle or its route changed is refused without `was_as_described`.
+- **Keys.** The student is active, and the escort is an active member of staff. An escort on a public route
+  makes the level escorted, and so is held. A refusal names no check twice.
+- **Changes of escort.** The conditions stay the same, and a refused change leaves the old handover open.
+- **The board and the log.** They show the right handovers, reasons and `should_recall`, and the board works
+  out the outing as it's described now.
+- **Lists and suggestions.** Every vehicle and route is listed, and the easiest suggestion wins a tie.
+- **Safeguards.** `ends_suspension` refuses no more than it should and has the right `checks`, and
+  `ranking_lost` names a pair that would be lost.
+- **Races and crashes.** Of requests that race for a vehicle, a student, an escort or a return, just one
+  succeeds. What was acknowledged outlasts crashes and disk faults, a change of escort is saved whole or not
+  at all, and a retry isn't saved twice.
+- **Old data.** Data from before there were handovers still opens.
+
+Two plain models are compared with the server on generated steps. One follows two students
+(src/standings.tests), and the other a school that keeps being redescribed (src/redescriptions.tests).

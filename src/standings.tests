@@ -1,5 +1,6 @@
 // Runs generated steps for two students on the real server and on a plain model, and compares
-// every answer. The model is written from NOTES.md, and must share no code with the server.
+// every answer. The model is written from NOTES.md and README.md, and must share no code with the
+// server.
 import json { Json }
 import server/scenarios { kill, move_clock, start }
 import ./scenes { Cast, with_school }
