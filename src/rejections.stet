@@ -1,13 +1,11 @@
-// Errors with details. To add one, `fail rejection(…)`, which also discards any edits of the change
-// that it's in. An error with no details needs nothing from here, so use `error.conflict` and so
-// on.
+// Errors with details. To add one, `fail rejection(…)`, which also discards the edits of any change
+// that it's in. For an error with no details, use std's own, such as `error.conflict`.
 import error
 import json
 import server/http
 
-// The `names` fill the message's placeholders, as in `there is no vehicle "{0}"`. The `fields` are
-// added to the body, and each is a name and its JSON. Both go to the caller and stay out of the
-// log.
+// The `names` fill the message's placeholders, as in `there is no vehicle "{0}"`. Each of the
+// `fields` is a name and its JSON, to add to the body. The caller sees both, and the log neither.
 pub fn rejection(
   status: u16,
   code: Literal,
